@@ -1,0 +1,92 @@
+// The tower as its staff describe it, and which drives each team can reach after each loss.
+
+pub data Document { file: Text, teams: List<Size> }  // Teams are given by their positions.
+
+// One way for a team to get to a drive. It's open only while everything in `via` is there.
+pub data Route { team: Text, via: List<Text> = [] }
+
+pub data Drive {
+  name: Text,
+  location: Text,
+  capacity: Size,
+  needs: List<Text>,  // what anyone needs in order to use the drive, such as a power circuit
+  routes: List<Route>,
+}
+
+pub data Scenario { name: Text, loses: List<Text> }
+
+pub type Tower {
+  pub readonly teams: List<Text>,
+  pub readonly documents: List<Document>,
+  pub readonly drives: List<Drive>,
+  pub readonly scenarios: List<Scenario>,
+  pub readonly reach: List<List<List<Size>>>,  // the drives within reach, by team and scenario
+}
+  claim every document in @documents {
+    every team in document.teams { team < @teams.size }
+  }
+  claim @reach.size == @teams.size
+  claim every row in @reach { row.size == @scenarios.size }
+  claim every row in @reach {
+    every found in row {
+      every drive in found { drive < @drives.size }
+    }
+  }
+
+  // The table is never out of step with the drives and the scenarios.
+  claim every team, row in @reach {
+    every scenario, found in row {
+      every at, drive in @drives {
+        found.has(at) == can_reach(@teams[team], drive, @scenarios[scenario])
+      }
+    }
+  }
+
+pub fn Tower.new(
+  take teams: List<Text>,
+  take documents: List<Document>,
+  take drives: List<Drive>,
+  take scenarios: List<Scenario>,
+) -> Tower {
+  require every document in documents {
+    every team in document.teams { team < teams.size }
+  }
+
+  reach = teams.map(team => scenarios.map(scenario => drives_in_reach(team, drives, scenario)))
+  Tower { teams, documents, drives, scenarios, reach }
+}
+
+fn drives_in_reach(team: Str, drives: [Drive], scenario: Scenario) -> List<Size> {
+  claim every at in result { at < drives.size }
+  claim every at, drive in drives { result.has(at) == can_reach(team, drive, scenario) }
+
+  var found = List<Size>()
+  for at, drive in drives {
+    if can_reach(team, drive, scenario) { found.push(at) }
+  }
+
+  found
+}
+
+pub fn can_reach(team: Str, drive: Drive, scenario: Scenario) -> Bool {
+  // Nobody is sent to a drive that's lost, or that's in a lost place or on a dead circuit.
+  claim every lost in scenario.loses {
+    if lost == drive.name or lost == drive.location or drive.needs.has(lost) { not result }
+  }
+
+  // Nobody is sent down a lost stairwell, or to a drive that isn't listed for their team.
+  claim if result {
+    any route in drive.routes {
+      route.team == team and every passed in route.via { not scenario.loses.has(passed) }
+    }
+  }
+
+  claim if scenario.loses.is_empty() { result == drive.routes.any(route => route.team == team) }
+
+  not scenario.loses.has(drive.name)
+    and not scenario.loses.has(drive.location)
+    and scenario.spares(drive.needs)
+    and drive.routes.any(route => route.team == team and scenario.spares(route.via))
+}
+
+fn Scenario.spares(self, names: [Text]) -> Bool { names.all(name => not @loses.has(name)) }
