@@ -1,0 +1,127 @@
+// Reads tower.json. Every name has to be declared before it's used, since a misspelled stairwell
+// would otherwise survive every scenario and hide a gap.
+import json { Json }
+import settings
+import unicode
+import ./tower { Document, Drive, Route, Scenario, Tower }
+
+// The scenario that's always checked, ahead of the listed ones.
+pub const no_loss = "no loss"
+
+pub data Invalid { message: Text }
+
+data Listing is Json {
+  teams: List<Text>,
+  locations: List<Text>,
+  facilities: List<Text> = [],
+  documents: List<ListedDocument>,
+  drives: List<ListedDrive>,
+  scenarios: List<ListedScenario>,
+}
+
+data ListedDocument is Json { file: Text, teams: List<Text> }
+data ListedRoute is Json { team: Text, via: List<Text> = [] }
+data ListedScenario is Json { name: Text, loses: List<Text> }
+
+data ListedDrive is Json {
+  name: Text,
+  location: Text,
+  capacity: Text,
+  needs: List<Text> = [],
+  reached_by: List<ListedRoute>,
+}
+
+pub fn parse(contents: [u8]) -> Tower {
+  // Some Windows editors begin a file with a byte-order mark.
+  unmarked = contents.strip_prefix("\u{feff}") else contents
+  listing = json.decode_strict<Listing>(unmarked) catch e { fail Invalid { message: "{e}" } }
+  if listing.documents.is_empty() { fail Invalid { message: "no document is listed" } }
+
+  drive_names = listing.drives.map(drive => drive.name)
+  check_names("team", listing.teams)
+  check_names("location or facility", listing.locations + listing.facilities)
+  check_names("document", listing.documents.map(document => document.file))
+  check_names("drive", drive_names)
+  check_names("scenario", [no_loss] + listing.scenarios.map(scenario => scenario.name))
+
+  losable = listing.locations + listing.facilities + drive_names
+  var scenarios: List<Scenario> = [Scenario { name: no_loss, loses: [] }]
+  for listed in listing.scenarios {
+    check_listed("scenario \"{listed.name}\"", listed.loses, "location, facility or drive", losable)
+    scenarios.push(Scenario { name: listed.name, loses: listed.loses })
+  }
+
+  documents = listing.documents.map(listed => listing.document(listed))
+  drives = listing.drives.map(listed => listing.drive(listed))
+  Tower(listing.teams, documents, drives, scenarios)
+}
+
+fn Listing.document(self, listed: ListedDocument) -> Document {
+  subject = "document \"{listed.file}\""
+  if not is_portable(listed.file) {
+    fail Invalid { message: "{subject}: not every drive can hold a file of that name" }
+  }
+
+  if listed.teams.is_empty() {
+    fail Invalid { message: "{subject}: no team is listed for it" }
+  }
+
+  check_listed(subject, listed.teams, "team", @teams)
+
+  var teams = List<Size>()
+  for team, name in @teams {
+    if listed.teams.has(name) { teams.push(team) }
+  }
+
+  Document { file: listed.file, teams }
+}
+
+fn Listing.drive(self, listed: ListedDrive) -> Drive {
+  subject = "drive \"{listed.name}\""
+  places = @locations + @facilities
+  check_listed(subject, [listed.location], "location", @locations)
+  check_listed(subject, listed.needs, "location or facility", places)
+  for route in listed.reached_by {
+    check_listed(subject, [route.team], "team", @teams)
+    check_listed(subject, route.via, "location or facility", places)
+  }
+
+  capacity = parse_capacity(listed.capacity)
+    else fail Invalid { message: "{subject}: the capacity has to be a size such as \"16 GB\"" }
+
+  routes = listed.reached_by.map(route => Route { team: route.team, via: route.via })
+  Drive { name: listed.name, location: listed.location, capacity, needs: listed.needs, routes }
+}
+
+fn parse_capacity(text: Str) -> Size? { Size.of(try settings.SizeBase.decimal.parse_size(text)) }
+
+// Names that differ only in case count as the same, as they do on most removable drives.
+fn check_names(kind: Str, names: [Text]) {
+  var keys = Set<Text>()
+  for name in names {
+    if unicode.trim(name).is_empty() or name.chars.any(c => c.is_unsafe_to_print()) {
+      fail Invalid { message: "the name of a {kind} is blank or has a control character" }
+    }
+
+    if not keys.add(unicode.name_key(name)) {
+      fail Invalid { message: "there's already a {kind} named \"{name}\"" }
+    }
+  }
+}
+
+fn check_listed(subject: Str, names: [Text], kind: Str, listed: [Text]) {
+  if names.first_where(name => not listed.has(name)) is some(unknown) {
+    fail Invalid { message: "{subject}: \"{unknown}\" isn't a listed {kind}" }
+  }
+}
+
+const forbidden_in_file_names = ascii_set(`/\:*?"<>|`)
+
+// Removable drives mostly use FAT, which refuses or alters some names. A leading dot would hide the
+// document from the team that's looking for it.
+fn is_portable(file: Str) -> Bool {
+  file.find_in(forbidden_in_file_names) is none
+    and not file.starts_with(".")
+    and not file.ends_with(".")
+    and not file.ends_with(" ")
+}

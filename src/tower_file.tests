@@ -1,0 +1,76 @@
+const sample = `
+  {
+    "teams": ["fire", "救護班"],
+    "locations": ["1F", "12F"],
+    "facilities": ["east stairs", "circuit A"],
+    "documents": [{"file": "避難図.pdf", "teams": ["救護班", "fire"]}, {"file": "a.csv", "teams": ["fire"]}],
+    "drives": [
+      {"name": "red", "location": "1F", "capacity": "16 GB", "reached_by": [{"team": "fire"}]},
+      {"name": "blue", "location": "12F", "capacity": "2 KiB", "needs": ["circuit A"],
+       "reached_by": [{"team": "救護班", "via": ["east stairs"]}]}
+    ],
+    "scenarios": [{"name": "blackout", "loses": ["circuit A"]}]
+  }
+  `
+
+fn refusal(old_text: Str, new_text: Str) -> Text {
+  _ = parse(sample.replace(old_text, new_text)) catch e { return e.message }
+  "accepted"
+}
+
+test "a listing is read, with or without a byte-order mark" {
+  listed = parse("{each("", "\u{feff}")}{sample}")
+  expect listed.documents.map(document => document.teams) == [[0, 1], [0]]
+  expect listed.drives.map(drive => drive.capacity) == [16_000_000_000, 2048]
+  expect listed.scenarios.map(scenario => scenario.name) == ["no loss", "blackout"]
+  expect listed.reach == [[[0], [0]], [[1], []]]
+}
+
+test "a misspelled name is refused, wherever it's used" {
+  expect refusal(`"loses": ["circuit A"]`, `"loses": ["circuit a"]`)
+    == `scenario "blackout": "circuit a" isn't a listed location, facility or drive`
+  expect refusal(`"needs": ["circuit A"]`, `"needs": ["circuit"]`)
+    == `drive "blue": "circuit" isn't a listed location or facility`
+  expect refusal(`"via": ["east stairs"]`, `"via": ["stairs"]`)
+    == `drive "blue": "stairs" isn't a listed location or facility`
+  expect refusal(`"location": "1F"`, `"location": "2F"`)
+    == `drive "red": "2F" isn't a listed location`
+  expect refusal(`"team": "fire"`, `"team": "fir"`) == `drive "red": "fir" isn't a listed team`
+  expect refusal(`"teams": ["fire"]`, `"teams": ["fir"]`)
+    == `document "a.csv": "fir" isn't a listed team`
+  expect refusal(`"needs"`, `"need"`)
+    == `"drives[1]": line 8: need isn't allowed here. Did you mean needs?`
+}
+
+test "names have to be readable and distinct" {
+  expect refusal(`"blue"`, `"RED"`) == `there's already a drive named "RED"`
+  expect refusal("blackout", "No loss") == `there's already a scenario named "No loss"`
+  expect refusal("避難図.pdf", "A.CSV") == `there's already a document named "a.csv"`
+  expect refusal("blue", each("", "\u{3000}", `a\nb`))
+    == "the name of a drive is blank or has a control character"
+}
+
+test "a document's file name has to suit any drive" {
+  file = each("../a", "a/b", ".a", "a.", "a ", "a:b", "a?")
+  expect refusal("a.csv", file)
+    == "document \"{file}\": not every drive can hold a file of that name"
+}
+
+test "a listing that asks for nothing is refused" {
+  expect refusal(`"teams": ["fire"]`, `"teams": []`) == `document "a.csv": no team is listed for it`
+  expect parse(
+    `{"teams": [], "locations": [], "documents": [], "drives": [], "scenarios": []}`
+  ) fails Invalid { message: "no document is listed" }
+}
+
+test "a capacity has to be a size" {
+  expect refusal("16 GB", each("", "big", "-1", "0.5", "9000 PB"))
+    == `drive "red": the capacity has to be a size such as "16 GB"`
+}
+
+test "a damaged listing is read or refused, and never panics" (position: u16, new_byte: u8?) {
+  var contents = copy sample.bytes
+  at = Int(position) % contents.size
+  if new_byte is some(byte) { contents[at] = byte } else { contents.truncate(at) }
+  _ = parse(contents) catch _ { return }
+}
