@@ -1,0 +1,140 @@
+// Which drive holds which document, and where that leaves a team without one.
+import ./tower { Tower }
+
+// What a drive holds under a document's name. A copy is current only if it was read and matched the
+// master. Any other is stale, whether it's outdated, damaged or unreadable.
+pub type Slot = empty | stale(size: Size) | current(size: Size)
+
+pub fn Slot.size(self) -> Size {
+  match self {
+    :empty => 0
+    :stale(size) | :current(size) => size
+  }
+}
+
+// What's known of one drive.
+pub type Stock {
+  pub readonly is_attached: Bool,  // whether it was read in this run, and can be changed
+  pub readonly capacity: Size,
+  pub readonly other_bytes: Size,  // what's on it besides the documents
+  pub readonly slots: List<Slot>,  // one for each document
+  pub readonly used: Int,
+}
+  claim @used == @other_bytes + @slots.sum(slot => slot.size())
+
+pub fn Stock.new(
+  is_attached: Bool,
+  capacity: Size,
+  other_bytes: Size,
+  take slots: List<Slot>,
+) -> Stock {
+  used = other_bytes + slots.sum(slot => Int(slot.size()))
+  Stock { is_attached, capacity, other_bytes, slots, used }
+}
+
+pub fn Stock.room(self) -> Int { @capacity - @used }
+
+// A team's need for a document in a scenario, each given by its position in the tower.
+pub data Need { document: Size, team: Size, scenario: Size }
+
+pub type Placement {
+  pub readonly tower: Frozen<Tower>,
+  pub readonly sizes: List<Size>,    // of each document's master
+  pub readonly stocks: List<Stock>,  // one for each drive
+}
+  claim @sizes.size == @tower.documents.size
+  claim @stocks.size == @tower.drives.size
+  claim every stock in @stocks { stock.slots.size == @sizes.size }
+
+pub fn Placement.new(
+  take tower: Tower,
+  take sizes: List<Size>,
+  take stocks: List<Stock>,
+) -> Placement {
+  require sizes.size == tower.documents.size, stocks.size == tower.drives.size
+  require every stock in stocks { stock.slots.size == sizes.size }
+
+  Placement { tower: Frozen.of(tower), sizes, stocks }
+}
+
+pub fn Placement.slot(self, document: Size, drive: Size) -> Slot { @stocks[drive].slots[document] }
+
+pub fn Placement.reach(self, need: Need) -> [Size] { @tower.reach[need.team][need.scenario] }
+
+spec fn Placement.is_listed(self, need: Need) -> Bool {
+  need.document < @tower.documents.size
+    and @tower.documents[need.document].teams.has(need.team)
+    and need.scenario < @tower.scenarios.size
+}
+
+spec fn Placement.has_current_copy(self, need: Need) -> Bool {
+  need.document < @sizes.size
+    and need.team < @tower.teams.size
+    and need.scenario < @tower.scenarios.size
+    and any drive in @tower.reach[need.team][need.scenario] {
+      @stocks[drive].slots[need.document] is :current(_)
+    }
+}
+
+pub fn Placement.covers(self, need: Need) -> Bool {
+  @reach(need).any(drive => @slot(need.document, drive) is :current(_))
+}
+
+// Returns the needs that no current copy meets, in order of document, team and scenario.
+pub fn Placement.gaps(self) -> List<Need> {
+  // Every gap is found, and nothing else.
+  claim every need: Need {
+    result.has(need) == (@is_listed(need) and not @has_current_copy(need))
+  }
+
+  var gaps = List<Need>()
+  for document in 0..@sizes.size {
+    invariant every need: Need {
+      gaps.has(need)
+        == (need.document < document and @is_listed(need) and not @has_current_copy(need))
+    }
+
+    gaps.append(@gaps_in(document))
+  }
+
+  gaps
+}
+
+pub fn Placement.gaps_in(self, document: Size) -> List<Need> {
+  claim every need: Need {
+    result.has(need)
+      == (need.document == document and @is_listed(need) and not @has_current_copy(need))
+  }
+
+  @needs_for(document).filter(need => not @covers(need))
+}
+
+fn Placement.needs_for(self, document: Size) -> List<Need> {
+  claim every need: Need {
+    result.has(need) == (need.document == document and @is_listed(need))
+  }
+
+  teams = @tower.documents[document].teams
+  var needs = List<Need>()
+  for at, team in teams {
+    invariant every need: Need {
+      needs.has(need)
+        == (need.document == document
+          and teams[..at].has(need.team)
+          and need.scenario < @tower.scenarios.size)
+    }
+
+    spec earlier = needs
+    for scenario in 0..@tower.scenarios.size {
+      invariant every need: Need {
+        needs.has(need)
+          == (earlier.has(need)
+            or (need.document == document and need.team == team and need.scenario < scenario))
+      }
+
+      needs.push(Need { document, team, scenario })
+    }
+  }
+
+  needs
+}
