@@ -1,4 +1,4 @@
-// Which drive holds which document, and where that leaves a team without one.
+// Which drive holds which document, where that leaves a team without one, and which steps are safe.
 import ./tower { Tower }
 
 // What a drive holds under a document's name. A copy is current only if it was read and matched the
@@ -34,8 +34,17 @@ pub fn Stock.new(
 
 pub fn Stock.room(self) -> Int { @capacity - @used }
 
+fn Stock.put(edit self, document: Size, slot: Slot) {
+  @used += slot.size() - @slots[document].size()
+  @slots[document] = slot
+}
+
 // A team's need for a document in a scenario, each given by its position in the tower.
 pub data Need { document: Size, team: Size, scenario: Size }
+
+// A write puts a current copy on the drive, in place of any stale one.
+pub type Action = write | remove
+pub data Step { action: Action, document: Size, drive: Size }
 
 pub type Placement {
   pub readonly tower: Frozen<Tower>,
@@ -73,6 +82,15 @@ spec fn Placement.has_current_copy(self, need: Need) -> Bool {
     and need.scenario < @tower.scenarios.size
     and any drive in @tower.reach[need.team][need.scenario] {
       @stocks[drive].slots[need.document] is :current(_)
+    }
+}
+
+spec fn Placement.has_any_copy(self, need: Need) -> Bool {
+  need.document < @sizes.size
+    and need.team < @tower.teams.size
+    and need.scenario < @tower.scenarios.size
+    and any drive in @tower.reach[need.team][need.scenario] {
+      @stocks[drive].slots[need.document] is not :empty
     }
 }
 
@@ -137,4 +155,77 @@ fn Placement.needs_for(self, document: Size) -> List<Need> {
   }
 
   needs
+}
+
+// Returns the needs that would be at risk without this copy, whether it's current or stale. Only a
+// copy on an attached drive can stand in for it, as any other may have been lost since it was read.
+pub fn Placement.relying_on(self, document: Size, drive: Size) -> List<Need> {
+  @needs_for(document).filter(need => @reach(need).has(drive) and not @has_stand_in(need, drive))
+}
+
+pub fn Placement.has_stand_in(self, need: Need, drive: Size) -> Bool {
+  @reach(need).any(
+    other => other != drive
+      and @stocks[other].is_attached
+      and @slot(need.document, other) is :current(_)
+  )
+}
+
+pub fn Placement.allows(self, step: Step) -> Bool {
+  spec stock = @stocks[step.drive]
+
+  // A drive that isn't attached is never changed.
+  claim if result { stock.is_attached }
+
+  // The old copy stays until the new one is verified, so both have to fit.
+  claim if result and step.action == :write {
+    stock.other_bytes + stock.slots.sum(slot => slot.size()) + @sizes[step.document]
+      <= stock.capacity
+  }
+
+  // Everyone who could reach a removed copy can reach a current one that was read in this run.
+  claim if result and step.action == :remove {
+    every need: Need {
+      if need.document == step.document and @is_listed(need) and @reach(need).has(step.drive) {
+        any other in @reach(need) {
+          other != step.drive
+            and @stocks[other].is_attached
+            and @slot(need.document, other) is :current(_)
+        }
+      }
+    }
+  }
+
+  slot = @slot(step.document, step.drive)
+  @stocks[step.drive].is_attached and match step.action {
+    :write => slot is not :current(_) and @sizes[step.document] <= @stocks[step.drive].room()
+    :remove => slot is not :empty and @relying_on(step.document, step.drive).is_empty()
+  }
+}
+
+// Takes the step if it's allowed, and returns whether it was.
+pub fn Placement.apply(edit self, step: Step) -> Bool {
+  claim result == (old self).allows(step)
+
+  // No step opens a gap, or takes a team's last copy even if that one is stale.
+  claim every need: Need {
+    if (old self).is_listed(need) and (old self).has_current_copy(need) { @has_current_copy(need) }
+  }
+
+  claim every need: Need {
+    if (old self).is_listed(need) and (old self).has_any_copy(need) { @has_any_copy(need) }
+  }
+
+  // No drive goes over its capacity, and one that was already over doesn't get any fuller.
+  claim @stocks.size == (old @stocks).size
+  claim every drive, stock in old @stocks { @stocks[drive].used <= max(stock.capacity, stock.used) }
+
+  if not @allows(step) { return false }
+  slot: Slot = match step.action {
+    :write => :current(@sizes[step.document])
+    :remove => :empty
+  }
+
+  @stocks[step.drive].put(step.document, slot)
+  true
 }

@@ -1,6 +1,6 @@
 // Small towers for tests, and a slow model of the spec's rules that calls none of the real ones.
 import arrays
-import ./placement { Need, Placement, Slot, Stock }
+import ./placement { Need, Placement, Slot, Step, Stock }
 import ./tower { Document, Drive, Route, Scenario, Tower }
 
 pub type Weight = Int where 1 <= it <= 5
@@ -107,4 +107,38 @@ pub fn Sketch.gaps(self) -> List<Need> {
       drive => drive.is_reached(need) and drive.held[need.document] == :current
     )
   )
+}
+
+pub fn Sketch.room(self, at: Size) -> Int {
+  drive = @drives[at]
+  var room = drive.capacity - if drive.has_other_file { 1 } else { 0 }
+  for document, held in drive.held {
+    room -= match held {
+      :nothing => 0
+      :stale(size) => size
+      :current => @documents[document].size
+    }
+  }
+
+  room
+}
+
+// Takes the step if the rules allow it, and returns whether they do.
+pub fn Sketch.apply(edit self, step: Step) -> Bool {
+  if not @drives[step.drive].is_attached { return false }
+  held = @drives[step.drive].held[step.document]
+  if step.action == :write {
+    if held == :current or @room(step.drive) < @documents[step.document].size { return false }
+    @drives[step.drive].held[step.document] = :current
+    return true
+  }
+
+  var after = copy self
+  after.drives[step.drive].held[step.document] = :nothing
+  in_hand = Sketch { ..after, drives: after.drives.filter(drive => drive.is_attached) }
+  is_missed =
+    in_hand.gaps().any(gap => gap.document == step.document and @drives[step.drive].is_reached(gap))
+  if held == :nothing or is_missed { return false }
+  self = after
+  true
 }
