@@ -1,7 +1,7 @@
 // Chooses the steps that close gaps. It only proposes them: each goes through Placement.apply,
 // which holds the rules, so a mistake here can leave a gap open but can't lose a copy or overfill a
 // drive.
-import ./placement { Need, Placement, Step }
+import ./placement { Need, Placement, Step, Stock }
 
 // Some steps, and the placement that they lead to.
 pub data Draft { outcome: Placement, steps: List<Step> = [] }
@@ -25,13 +25,25 @@ fn search(start: Placement) -> Draft {
   attempt(start, gaps)
 }
 
+// How far to go to make room on a drive. Each level includes those before it.
+type Effort = use_free_room | remove_spares | move_copies
+
+// The smallest size that each effort has failed to make room for, by drive. It saves trying a full
+// drive again for every gap. It can go out of date, so each attempt starts a new one.
+type Failures = Map<(Size, Effort), Size>
+
 fn attempt(start: Placement, gaps: [Need]) -> Draft {
-  var draft = Draft { outcome: start }
+  var draft = Draft { outcome: start }, failures = Failures()
   for gap in gaps {
-    if not draft.outcome.covers(gap) { _ = draft.place(gap) }
+    if not draft.outcome.covers(gap) { _ = draft.place(gap, :move_copies, none, edit failures) }
   }
 
-  for drive in 0..start.stocks.size { draft.clear_stale_copies(drive) }
+  for drive, stock in start.stocks {
+    if not stock.is_attached { continue }
+    _ = draft.make_room(drive, 0, :move_copies, edit failures)  // It may have begun overfull.
+    draft.clear_stale_copies(drive)
+  }
+
   draft
 }
 
@@ -42,19 +54,106 @@ fn Draft.offer(edit self, step: Step) -> Bool {
   true
 }
 
-// Writes a copy that meets the need, on the drive where it closes the most gaps.
-fn Draft.place(edit self, need: Need) -> Bool {
+// Writes a copy that meets the need, with the least effort that will do. If it's to stand in for
+// another copy, `leaving` is that one's drive.
+fn Draft.place(
+  edit self,
+  need: Need,
+  limit: Effort,
+  leaving: Size?,
+  edit failures: Failures,
+) -> Bool {
   document = need.document
-  drives =
-    @outcome.reach(need).filter(drive => @outcome.allows(Step { action: :write, document, drive }))
-  if drives.is_empty() { return false }
+  size = @outcome.sizes[document]
+  for effort in Effort.all[..=Int(limit)] {
+    drives = @outcome.reach(need)
+      .filter(drive => drive != leaving and may_make_room(@outcome, drive, size, effort, failures))
+    if drives.is_empty() { continue }
 
-  wanted = @outcome.gaps_in(document)
-  for drive in drives.sorted_by(drive => rank(@outcome, document, wanted, drive)) {
-    if @offer(Step { action: :write, document, drive }) { return true }
+    wanted = if leaving is some(drive) {
+      @outcome.relying_on(document, drive)
+    } else {
+      @outcome.gaps_in(document)
+    }
+
+    for drive in drives.sorted_by(drive => rank(@outcome, document, wanted, drive)) {
+      if @make_room(drive, size, effort, edit failures) {
+        if not @offer(Step { action: :write, document, drive }) { panic("room was just made") }
+        return true
+      }
+    }
   }
 
   false
+}
+
+fn may_make_room(
+  placement: Placement,
+  drive: Size,
+  size: Size,
+  effort: Effort,
+  failures: Failures,
+) -> Bool {
+  stock = placement.stocks[drive]
+  if not stock.is_attached { return false }
+  if size <= stock.room() { return true }
+  if effort == :use_free_room or size > stock.capacity - stock.other_bytes { return false }
+  if failures.get((drive, effort)) is some(failed) { size < failed } else { true }
+}
+
+// Frees enough of the drive for `size` more bytes, or else changes nothing.
+fn Draft.make_room(
+  edit self,
+  drive: Size,
+  size: Size,
+  effort: Effort,
+  edit failures: Failures,
+) -> Bool {
+  if size <= @outcome.stocks[drive].room() { return true }
+  if not may_make_room(@outcome, drive, size, effort, failures) { return false }
+
+  var trial = copy self
+  for is_moving in [false, true] {
+    if is_moving and effort != :move_copies { break }
+    for document in removal_order(trial.outcome.stocks[drive]) {
+      if is_moving {
+        trial.move_copy(document, drive, edit failures)
+      } else {
+        _ = trial.offer(Step { action: :remove, document, drive })
+      }
+
+      if size <= trial.outcome.stocks[drive].room() {
+        self = trial
+        return true
+      }
+    }
+  }
+
+  failures[(drive, effort)] = size
+  false
+}
+
+// Stale copies go first, and then large ones, so that few current copies have to.
+fn removal_order(stock: Stock) -> List<Size> {
+  var documents = List<Size>()
+  for document, slot in stock.slots {
+    if slot is not :empty { documents.push(document) }
+  }
+
+  documents.sorted_by(
+    document => (stock.slots[document] is :current(_), -stock.slots[document].size())
+  )
+}
+
+// Gives everyone who relies on this copy another one and then removes it, or else changes nothing.
+fn Draft.move_copy(edit self, document: Size, drive: Size, edit failures: Failures) {
+  var trial = copy self
+  for need in @outcome.relying_on(document, drive) {
+    if trial.outcome.has_stand_in(need, drive) { continue }
+    if not trial.place(need, :remove_spares, drive, edit failures) { return }
+  }
+
+  if trial.offer(Step { action: :remove, document, drive }) { self = trial }
 }
 
 // Lower is better. Among drives that meet as many needs, one with a stale copy has to be written

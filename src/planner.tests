@@ -55,3 +55,40 @@ test "no gap remains that one more copy would close" (start: Sketch) {
 test "a second plan finds nothing to do" (start: Sketch) {
   expect plan(after_plan(start).placement()).steps.is_empty()
 }
+
+test "a spare copy makes way for a missing one" {
+  drives: List<SketchedDrive> = [
+    holding([:current, :nothing, :nothing], 3),
+    holding([:current, :nothing, :nothing], 2),
+  ]
+
+  expect steps_for([2, 3, 0], drives) == ["remove 0 on 0", "write 1 on 0"]
+}
+
+test "a copy that's relied on is written elsewhere before it makes way" {
+  drives: List<SketchedDrive> = [
+    holding([:current, :nothing, :nothing], 3),
+    SketchedDrive { capacity: 2, access: [:direct, :closed] },
+    SketchedDrive { capacity: 2, access: [:closed, :direct] },
+  ]
+
+  expect steps_for([2, 3, 0], drives)
+    == ["write 0 on 1", "write 0 on 2", "remove 0 on 0", "write 1 on 0"]
+  expect steps_for([2, 3, 0], copy drives[..2]).is_empty()
+}
+
+test "nothing is removed if that wouldn't free enough" {
+  drives: List<SketchedDrive> = [
+    holding([:current, :current, :nothing], 4),
+    holding([:current, :nothing, :nothing], 1),
+  ]
+
+  expect steps_for([1, 2, 3], drives).is_empty()
+}
+
+test "an overfull drive gives up copies, but never a last one" {
+  overfull = holding([:current, :current, :nothing], 3)
+  expect steps_for([2, 3, 0], [overfull]).is_empty()
+  expect steps_for([2, 3, 0], [overfull, SketchedDrive { capacity: 2 }])
+    == ["write 0 on 1", "remove 0 on 0"]
+}
