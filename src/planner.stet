@@ -1,6 +1,8 @@
 // Chooses the steps that close gaps. It only proposes them: each goes through Placement.apply,
 // which holds the rules, so a mistake here can leave a gap open but can't lose a copy or overfill a
 // drive.
+import random
+import ./tower
 import ./placement { Need, Placement, Step, Stock }
 
 // Some steps, and the placement that they lead to.
@@ -19,10 +21,49 @@ pub fn plan(start: Placement) -> Draft {
   }
 }
 
+// Packing drives exactly is too hard in general, so this tries the gaps in several orders and keeps
+// the best. The seed is fixed, so that an update does what its preview showed.
 fn search(start: Placement) -> Draft {
-  // A gap that few drives can close goes first, before another takes its room.
-  gaps = start.gaps().sorted_by(gap => (start.reach(gap).size, start.sizes[gap.document]))
-  attempt(start, gaps)
+  var gaps =
+    start.gaps().filter(gap => start.reach(gap).any(drive => start.stocks[drive].is_attached))
+
+  // At first, a gap that few drives can close goes ahead, before another takes its room.
+  gaps.sort_by(gap => (start.reach(gap).size, start.sizes[gap.document]))
+  var best = attempt(start, gaps), rng = random.new(1)
+  if best.steps.is_empty() { return best }
+
+  var best_cost = cost(best, gaps)
+  for round in 0..retries(gaps.size) {
+    if best_cost.gaps == 0 { break }
+    rng.shuffle(edit gaps)
+    match round % 3 {
+      0 => gaps.sort_by(gap => (not is_everyday(gap), start.sizes[gap.document]))
+      1 => gaps.sort_by(gap => best.outcome.covers(gap))
+      else => {}
+    }
+
+    draft = attempt(start, gaps)
+    draft_cost = cost(draft, gaps)
+    if draft_cost < best_cost {
+      best = draft
+      best_cost = draft_cost
+    }
+  }
+
+  best
+}
+
+// A large tower gets fewer tries, which keeps its search to seconds.
+fn retries(gap_count: Size) -> Int { (200_000 / (gap_count + 1)).clamp(3, 60) }
+
+// A team that lacks a document even when nothing is lost is the worst off.
+fn is_everyday(gap: Need) -> Bool { gap.scenario == tower.no_loss }
+
+data Cost is Ordered { everyday_gaps: Int, gaps: Int, steps: Int }
+
+fn cost(draft: Draft, gaps: [Need]) -> Cost {
+  open = gaps.filter(gap => not draft.outcome.covers(gap))
+  Cost { everyday_gaps: open.count(is_everyday), gaps: open.size, steps: draft.steps.size }
 }
 
 // How far to go to make room on a drive. Each level includes those before it.

@@ -1,3 +1,4 @@
+import random
 import ./sketch { Sketch, SketchedDrive }
 
 fn steps_for(sizes: [Int; 3], take drives: List<SketchedDrive>) -> List<Text> {
@@ -91,4 +92,56 @@ test "an overfull drive gives up copies, but never a last one" {
   expect steps_for([2, 3, 0], [overfull]).is_empty()
   expect steps_for([2, 3, 0], [overfull, SketchedDrive { capacity: 2 }])
     == ["write 0 on 1", "remove 0 on 0"]
+}
+
+test "every team gets each document once before any gets a second copy" {
+  drives: List<SketchedDrive> = [
+    SketchedDrive { capacity: 2, needs_circuit: true },
+    SketchedDrive { capacity: 2, access: [:by_stairs, :by_stairs] },
+  ]
+
+  expect after_plan(sketch.of_sizes([2, 2, 0], drives)).gaps().all(gap => gap.scenario != 0)
+}
+
+fn random_empty_tower(edit rng: random.Rng) -> Sketch {
+  var drives = List<SketchedDrive>()
+  for _ in 0..3 {
+    drives.push(SketchedDrive {
+      capacity: 2 + rng.below(9),
+      access: [sketch.Access.all[rng.below(3)], sketch.Access.all[rng.below(3)]],
+      needs_circuit: rng.below(3) == 0,
+    })
+  }
+
+  sketch.of_sizes([1 + rng.below(5), 1 + rng.below(5), 1 + rng.below(5)], drives)
+}
+
+fn shortfall(model: Sketch) -> (Int, Int) {
+  gaps = model.gaps()
+  (gaps.count(gap => gap.scenario == 0), gaps.size)
+}
+
+// Tries every way to fill three empty drives with three documents.
+fn least_shortfall(start: Sketch) -> (Int, Int) {
+  var least = shortfall(start)
+  for choice in 0..512 {
+    var model = copy start
+    for bit in 0..9 {
+      if ((choice >> bit) & 1) == 1 { model.drives[bit / 3].held[bit % 3] = :current }
+    }
+
+    if [0, 1, 2].all(drive => model.room(drive) >= 0) and shortfall(model) < least {
+      least = shortfall(model)
+    }
+  }
+
+  least
+}
+
+test "on 500 small towers, no way of filling the drives beats the plan" {
+  var rng = random.new(7)
+  for _ in 0..500 {
+    start = random_empty_tower(edit rng)
+    expect shortfall(after_plan(start)) == least_shortfall(start)
+  }
 }

@@ -15,6 +15,9 @@ pub data Drive {
 
 pub data Scenario { name: Text, loses: List<Text> }
 
+// The position of the scenario in which nothing is lost, which comes ahead of the listed ones.
+pub const no_loss = 0
+
 pub type Tower {
   pub readonly teams: List<Text>,
   pub readonly documents: List<Document>,

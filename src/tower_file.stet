@@ -5,8 +5,7 @@ import settings
 import unicode
 import ./tower { Document, Drive, Route, Scenario, Tower }
 
-// The scenario that's always checked, ahead of the listed ones.
-pub const no_loss = "no loss"
+const no_loss_name = "no loss"
 
 pub data Invalid { message: Text }
 
@@ -42,10 +41,10 @@ pub fn parse(contents: [u8]) -> Tower {
   check_names("location or facility", listing.locations + listing.facilities)
   check_names("document", listing.documents.map(document => document.file))
   check_names("drive", drive_names)
-  check_names("scenario", [no_loss] + listing.scenarios.map(scenario => scenario.name))
+  check_names("scenario", [no_loss_name] + listing.scenarios.map(scenario => scenario.name))
 
   losable = listing.locations + listing.facilities + drive_names
-  var scenarios: List<Scenario> = [Scenario { name: no_loss, loses: [] }]
+  var scenarios: List<Scenario> = [Scenario { name: no_loss_name, loses: [] }]
   for listed in listing.scenarios {
     check_listed("scenario \"{listed.name}\"", listed.loses, "location, facility or drive", losable)
     scenarios.push(Scenario { name: listed.name, loses: listed.loses })
