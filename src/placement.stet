@@ -171,6 +171,14 @@ pub fn Placement.has_stand_in(self, need: Need, drive: Size) -> Bool {
   )
 }
 
+// Whether there would be no more gaps without this copy. That isn't enough to allow its removal.
+pub fn Placement.is_redundant(self, document: Size, drive: Size) -> Bool {
+  @slot(document, drive) is not :current(_)
+    or @relying_on(document, drive).all(
+      need => @reach(need).any(other => other != drive and @slot(document, other) is :current(_))
+    )
+}
+
 pub fn Placement.allows(self, step: Step) -> Bool {
   spec stock = @stocks[step.drive]
 

@@ -17,7 +17,31 @@ pub fn plan(start: Placement) -> Draft {
   loop {
     found = search(draft.outcome)
     if found.steps.is_empty() { return draft }
-    draft = Draft { outcome: found.outcome, steps: draft.steps + found.steps }
+    draft = without_waste(start, Draft { outcome: found.outcome, steps: draft.steps + found.steps })
+  }
+}
+
+// A later choice can make an earlier step pointless, as when a new copy is then moved. This leaves
+// out such steps, unless others depend on them.
+fn without_waste(start: Placement, take draft: Draft) -> Draft {
+  var best = draft
+  for (document, drive) in Set.of(best.steps.map(step => (step.document, step.drive))) {
+    if not could_stay(start, best.outcome, document, drive) { continue }
+    others = best.steps.filter(step => step.document != document or step.drive != drive)
+    var shorter = Draft { outcome: start }
+    if others.all(step => shorter.offer(step)) { best = shorter }
+  }
+
+  best
+}
+
+// Whether the outcome would be as good if this slot were left as it began.
+fn could_stay(start: Placement, outcome: Placement, document: Size, drive: Size) -> Bool {
+  match start.slot(document, drive) {
+    :stale(_) => false
+    :current(size) =>
+      outcome.slot(document, drive) is :current(_) or size <= outcome.stocks[drive].room()
+    :empty => outcome.is_redundant(document, drive)
   }
 }
 

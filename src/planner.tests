@@ -145,3 +145,26 @@ test "on 500 small towers, no way of filling the drives beats the plan" {
     expect shortfall(after_plan(start)) == least_shortfall(start)
   }
 }
+
+test "a spare copy stays if removing a larger one makes enough room" {
+  drives: List<SketchedDrive> = [
+    holding([:current, :current, :nothing], 5),
+    holding([:nothing, :current, :nothing], 1),
+    SketchedDrive { capacity: 3 },
+  ]
+
+  expect steps_for([3, 1, 4], drives) == ["write 0 on 2", "remove 0 on 0", "write 2 on 0"]
+}
+
+test "on empty drives, nothing is removed and every copy closes a gap" (sketched: Sketch) {
+  var start = copy sketched
+  for edit drive in start.drives { drive.held = [:nothing, :nothing, :nothing] }
+
+  model = after_plan(start)
+  for step in plan(start.placement()).steps {
+    expect step.action == :write
+    var without = copy model
+    without.drives[step.drive].held[step.document] = :nothing
+    expect without.gaps().size > model.gaps().size
+  }
+}
