@@ -66,6 +66,11 @@ pub fn Placement.new(
   Placement { tower: Frozen.of(tower), sizes, stocks }
 }
 
+// This is only for looking ahead. A step that's really taken is judged by the real placement.
+pub fn Placement.with_every_drive_attached(self) -> Placement {
+  Placement { ..self, stocks: @stocks.map(stock => Stock { ..stock, is_attached: true }) }
+}
+
 pub fn Placement.slot(self, document: Size, drive: Size) -> Slot { @stocks[drive].slots[document] }
 
 pub fn Placement.reach(self, need: Need) -> [Size] { @tower.reach[need.team][need.scenario] }

@@ -8,9 +8,32 @@ import ./placement { Need, Placement, Step, Stock }
 // Some steps, and the placement that they lead to.
 pub data Draft { outcome: Placement, steps: List<Step> = [] }
 
-// Returns steps that the attached drives allow, in the order that they have to be taken.
-pub fn plan(start: Placement) -> Draft {
-  var draft = Draft { outcome: start }
+pub data Plan {
+  now: Draft,    // what the attached drives allow, in the order that it has to be done
+  later: Draft,  // what would be left to do after that, with every drive attached
+}
+
+pub fn plan(start: Placement) -> Plan {
+  // The attached drives get their share of a plan for the whole tower first. Otherwise one could
+  // fill up with documents that an absent drive might hold, and leave out those that only it can.
+  var share = Draft { outcome: start }
+  if not start.stocks.all(stock => stock.is_attached) {
+    for step in plan_for_every_drive(start).steps {
+      if step.action == :write { _ = share.offer(step) }
+    }
+  }
+
+  now = complete(start, without_waste(start, share))
+  Plan { now, later: plan_for_every_drive(now.outcome) }
+}
+
+fn plan_for_every_drive(start: Placement) -> Draft {
+  supposed = start.with_every_drive_attached()
+  complete(supposed, Draft { outcome: supposed })
+}
+
+fn complete(start: Placement, take begun: Draft) -> Draft {
+  var draft = begun
 
   // One step can make way for another. Each search that finds any closes a gap or clears up a
   // drive, and undoes neither, so this ends.

@@ -2,7 +2,10 @@ import random
 import ./sketch { Sketch, SketchedDrive }
 
 fn steps_for(sizes: [Int; 3], take drives: List<SketchedDrive>) -> List<Text> {
-  steps = plan(sketch.of_sizes(sizes, drives).placement()).steps
+  described(plan(sketch.of_sizes(sizes, drives).placement()).now.steps)
+}
+
+fn described(steps: [Step]) -> List<Text> {
   steps.map(step => "{step.action.name} {step.document} on {step.drive}")
 }
 
@@ -13,7 +16,7 @@ fn holding(held: [sketch.Held; 3], capacity: sketch.Room) -> SketchedDrive {
 // Takes the planned steps in the model, which has to allow each one.
 fn after_plan(start: Sketch) -> Sketch {
   var model = copy start
-  for step in plan(start.placement()).steps { expect model.apply(step) }
+  for step in plan(start.placement()).now.steps { expect model.apply(step) }
   model
 }
 
@@ -54,7 +57,7 @@ test "no gap remains that one more copy would close" (start: Sketch) {
 }
 
 test "a second plan finds nothing to do" (start: Sketch) {
-  expect plan(after_plan(start).placement()).steps.is_empty()
+  expect plan(after_plan(start).placement()).now.steps.is_empty()
 }
 
 test "a spare copy makes way for a missing one" {
@@ -161,10 +164,43 @@ test "on empty drives, nothing is removed and every copy closes a gap" (sketched
   for edit drive in start.drives { drive.held = [:nothing, :nothing, :nothing] }
 
   model = after_plan(start)
-  for step in plan(start.placement()).steps {
+  for step in plan(start.placement()).now.steps {
     expect step.action == :write
     var without = copy model
     without.drives[step.drive].held[step.document] = :nothing
     expect without.gaps().size > model.gaps().size
   }
+}
+
+test "an attached drive keeps its room for what no other drive can provide" {
+  drives: List<SketchedDrive> = [
+    SketchedDrive { capacity: 3 },
+    SketchedDrive { capacity: 2, is_attached: false },
+  ]
+
+  planned = plan(sketch.of_sizes([2, 3, 0], drives).placement())
+  expect described(planned.now.steps) == ["write 1 on 0"]
+  expect described(planned.later.steps) == ["write 0 on 1"]
+}
+
+test "a gap that can be closed now doesn't wait for a better drive" {
+  drives: List<SketchedDrive> = [
+    SketchedDrive { capacity: 3, needs_circuit: true },
+    SketchedDrive { capacity: 3, is_attached: false },
+  ]
+
+  planned = plan(sketch.of_sizes([2, 0, 0], drives).placement())
+  expect described(planned.now.steps) == ["write 0 on 0"]
+  expect described(planned.later.steps) == ["write 0 on 1"]
+}
+
+test "a removal waits until the drive with the other copy is attached" {
+  drives: List<SketchedDrive> = [
+    holding([:current, :nothing, :nothing], 3),
+    SketchedDrive { ..holding([:current, :nothing, :nothing], 2), is_attached: false },
+  ]
+
+  planned = plan(sketch.of_sizes([2, 3, 0], drives).placement())
+  expect planned.now.steps.is_empty()
+  expect described(planned.later.steps) == ["remove 0 on 0", "write 1 on 0"]
 }
