@@ -1,0 +1,40 @@
+// Ties a physical drive to its name in the listing.
+import io
+import uuid
+import ./office { Office, Refusal }
+import ./record { Entry }
+import ./volume { Label }
+
+pub fn label_drive(edit home: Office, name: Str, path: Path, is_replacing: Bool) {
+  drive = home.tower.drives.first_where(drive => drive.name == name)
+    else fail Refusal { message: "\"{name}\" isn't a listed drive" }
+  root = io.Folder.open_to_edit(path) catch e { fail Refusal { message: "{e}" } }
+  found = volume.read_label(root)
+  owner = if found is some(label) { home.record.owner(label.id) } else { none }
+  if owner == name { return }
+
+  if not is_replacing and found is some(label) {
+    fail Refusal {
+      message: "\"{root.name}\" is already labeled \"{label.drive}\". To label it afresh, add --replace",
+    }
+  }
+
+  if not is_replacing and home.record.drives.has(name) {
+    fail Refusal {
+      message: "another drive is already labeled \"{name}\". If it was lost or erased, add --replace",
+    }
+  }
+
+  label = Label { drive: name, id: "{uuid.v4(Random.bytes(16))}" }
+  if volume.bytes_used(root) + label.contents().size > drive.capacity {
+    fail Refusal {
+      message: "\"{root.name}\" has no room for a label within the capacity of \"{name}\"",
+    }
+  }
+
+  // The record goes first, so that after a crash it can't credit this drive under its old name.
+  if owner is some(old_name) { _ = home.record.drives.swap_remove(old_name) }
+  home.record.drives[name] = Entry { id: label.id }
+  home.save_record()
+  volume.write_label(root, label)
+}

@@ -1,0 +1,50 @@
+// The tower's own folder, which holds its listing, its masters and the record of its drives.
+import io
+import json
+import ./record { Record }
+import ./tower { Tower }
+import ./tower_file
+
+const listing_file = "tower.json"
+const record_file = "record.json"
+
+// Something that the user has to put right. Nothing has been changed.
+pub data Refusal { message: Text }
+
+pub type Office { folder: io.Folder, lock: io.Lock, pub readonly tower: Tower, pub record: Record }
+
+// Waits for any other run to end. Two at once could each remove the copy that the other relies on.
+pub fn open(path: Path) -> Office {
+  {
+    folder = io.Folder.open_to_edit(path)
+    lock = folder.lock()
+    listed = read_listing(folder)
+    record = read_record(folder, listed)
+    Office { folder, lock, tower: listed, record }
+  } catch io.Error(e) {
+    fail Refusal { message: "{e}" }
+  }
+}
+
+fn read_listing(folder: io.Folder) -> Tower {
+  tower_file.parse(folder.read(listing_file)) catch tower_file.Invalid(e) {
+    fail Refusal { message: "{listing_file}: {e.message}" }
+  }
+}
+
+fn read_record(folder: io.Folder, listed: Tower) -> Record {
+  saved = folder.read(record_file) catch io.Error { reason: :missing, .. } { return Record {} }
+  var known = json.decode_saved<Record>(saved) catch e {
+    fail Refusal {
+      message: "{record_file} is damaged ({e}). Restore it, or delete it and label the drives again",
+    }
+  }
+
+  // A drive that's listed later under a retired name mustn't inherit the old one's copies.
+  known.drives.retain((name, _) => listed.drives.any(drive => drive.name == name))
+  known
+}
+
+pub fn Office.save_record(self) {
+  @folder.save(record_file, "{json.pretty(json.encode(@record))}\n")
+}
