@@ -3,11 +3,14 @@ import io
 import system
 import ./labeling
 import ./office
+import ./report
+import ./survey { Survey }
 
 // Spreads a tower's emergency documents across offline drives, so that each team still has a copy
 // after each listed loss. TOWER is the folder that holds tower.json and masters/.
 type Command =
   | label(tower: cli.File, name: Text, drive: cli.File, Labeling)  // give a drive its listed name
+  | scan(tower: cli.File, drives: List<cli.File>)  // read the attached drives, and list the gaps
 
 data Labeling {
   replace: Bool,  // go ahead even if the drive has a label, or another drive has the name
@@ -17,6 +20,7 @@ Command is cli.Cli
 
 table Outcome | exit_code: u8 {
   all_well    | 0
+  shortfall   | 1
   refused     | 2
   trouble     | 3
 }
@@ -29,7 +33,22 @@ fn run(command: Command) -> Outcome {
       io.write_stdout("Labeled \"{name}\".\n")
       :all_well
     }
+    :scan(tower, drives) => scan(tower.path(), drives.map(drive => drive.path()))
   }
+}
+
+fn scan(tower: Path, drives: [Path]) -> Outcome {
+  var found = survey.take_stock(office.open(tower), drives)
+  _ = found.save()
+  io.write_stdout("{report.drives(found)}\n{report.gaps(found.placement)}")
+  conclude(found)
+}
+
+fn conclude(found: Survey) -> Outcome {
+  for trouble in found.troubles { _ = complain(:trouble, trouble) }
+  if not found.troubles.is_empty() { return :trouble }
+  is_overfull = found.placement.stocks.any(stock => stock.room() < 0)
+  if is_overfull or not found.placement.gaps().is_empty() { :shortfall } else { :all_well }
 }
 
 fn complain(outcome: Outcome, message: Str) -> u8 {

@@ -1,5 +1,8 @@
 // These tests run the real main on a simulated machine.
-import server/scenarios { CommandResult, read_file, remove_file, run_command, write_file }
+import file_details
+import server/scenarios {
+  CommandResult, main_host, read_file, remove_file, run_command, write_file,
+}
 
 // The fire team can reach both drives, though not the upper one without the stairs. The medical
 // team can reach only the upper one.
@@ -93,5 +96,130 @@ test "a damaged record or listing stops the command" with scenarios {
       == refusal(`tower.json: scenario "flood": "B1" isn't a listed location, facility or drive`)
     remove_file("t/tower.json")
     expect run_command("label t lower a") == refusal(`"t/tower.json": no such file or folder`)
+  })
+}
+
+fn copy_by_hand() {
+  write_file("a/emergency-documents/plan.pdf", "plan 1")
+  write_file("b/emergency-documents/plan.pdf", "plan 1")
+  write_file("b/emergency-documents/contacts.csv", "contacts 1")
+}
+
+// Returns the rows of the gap table, with their cells separated by slashes.
+fn gaps_in(result: CommandResult) -> List<Text> {
+  (_, rows) = result.stdout.cut_text("WHY\n")
+  (rows else "").lines().map(
+    row => row.split_text("  ").map(cell => cell.trim()).filter(cell => cell != "").join(" / ")
+  )
+}
+
+test "a scan lists the drives and every gap" with scenarios {
+  with_labeled_drives(() => {
+    write_file("a/emergency-documents/plan.pdf", "plan 1")
+    write_file("b/emergency-documents/contacts.csv", "contacts 0")
+    write_file("b/emergency-documents/old.pdf", "old")
+    expect run_command("scan t a b") == CommandResult {
+      exit_code: 1,
+      stdout: """
+        DRIVE  LOCATION  STATE     USED            COPIES
+        lower  1F        attached  69 B of 1.0 kB  1 current
+        upper  12F       attached  76 B of 2.0 kB  0 current, 1 stale
+        upper holds old.pdf, which isn't listed and won't be kept current.
+
+        4 gaps:
+        DOCUMENT      TEAM     SCENARIO   WHY
+        plan.pdf      fire     flood      no copy
+        contacts.csv  medical  no loss    only a stale copy
+        contacts.csv  medical  no stairs  only a stale copy
+        contacts.csv  medical  flood      only a stale copy
+
+        """,
+    }
+  })
+}
+
+test "a detached drive counts once it's been read, and until the master changes" with scenarios {
+  with_labeled_drives(() => {
+    copy_by_hand()
+    expect gaps_in(run_command("scan t a")).size == 4
+    expect run_command("scan t b").exit_code == 0
+
+    remembered = run_command("scan t")
+    expect remembered.exit_code == 0 and remembered.stdout.count("last read") == 2
+    write_file("t/masters/contacts.csv", "contacts 2")
+    expect gaps_in(run_command("scan t")).size == 3
+  })
+}
+
+test "a copy that has decayed, gone or become unreadable stops counting" with scenarios {
+  with_labeled_drives(() => {
+    copy_by_hand()
+    expect run_command("scan t a b").exit_code == 0
+
+    path = "b/emergency-documents/plan.pdf"
+    (exit_code, why) = match each(0..3) {
+      0 => {
+        write_file(path, "plan !")
+        (1, "only a stale copy")
+      }
+      1 => {
+        remove_file(path)
+        (1, "no copy")
+      }
+      else => {
+        main_host().run_function(() => file_details.chmod("b/emergency-documents/plan.pdf", 0))
+        (3, "only a stale copy")
+      }
+    }
+
+    expect run_command("scan t b").exit_code == exit_code
+    expect gaps_in(run_command("scan t")) == ["plan.pdf / fire / flood / {why}"]
+  })
+}
+
+test "nothing counts on a drive that can't be read, or that has been replaced" with scenarios {
+  with_labeled_drives(() => {
+    copy_by_hand()
+    expect run_command("scan t a b").exit_code == 0
+    if each(true, false) {
+      main_host().edit_disk(disk => disk.denied = ["a/emergency-documents"])
+    } else {
+      expect run_command("label t lower c --replace").exit_code == 0
+    }
+
+    expect run_command("scan t a").exit_code == 3
+    expect gaps_in(run_command("scan t")) == ["plan.pdf / fire / no stairs / no copy"]
+  })
+}
+
+test "a path that isn't one of the drives is reported, and the rest are read" with scenarios {
+  with_labeled_drives(() => {
+    copy_by_hand()
+    result = run_command("scan t x c a b ./a")
+    expect result.exit_code == 3 and result.stdout.ends_with("No gaps.\n")
+    expect result.stderr.lines() == [
+      `placer: skipped "x": no such file or folder`,
+      `placer: skipped "c", which has no valid label for this tower. If it's a listed drive that was erased, label it again`,
+    ]
+  })
+}
+
+test "a cloned drive, or a master that's missing or empty, stops the command" with scenarios {
+  with_labeled_drives(() => {
+    write_file("c/placer-label.json", read_file("a/placer-label.json") else panic("it's labeled"))
+    expect run_command("scan t a c") == refusal(`"a" and "c" are both labeled "lower"`)
+    write_file("t/masters/plan.pdf", "")
+    expect run_command("scan t a") == refusal(`the master of "plan.pdf" is empty`)
+    remove_file("t/masters/plan.pdf")
+    expect run_command("scan t a") == refusal(`"t/masters/plan.pdf": no such file or folder`)
+  })
+}
+
+test "an overfull drive is reported" with scenarios {
+  with_labeled_drives(() => {
+    copy_by_hand()
+    write_file("a/photos/1.jpg", "x".repeat(1000))
+    result = run_command("scan t a b")
+    expect result.exit_code == 1 and result.stdout.contains("lower is 69 B over its capacity.\n")
   })
 }

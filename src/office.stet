@@ -1,11 +1,13 @@
 // The tower's own folder, which holds its listing, its masters and the record of its drives.
 import io
 import json
+import ./fingerprint { Fingerprint }
 import ./record { Record }
 import ./tower { Tower }
 import ./tower_file
 
 const listing_file = "tower.json"
+const masters_folder = "masters"
 const record_file = "record.json"
 
 // Something that the user has to put right. Nothing has been changed.
@@ -43,6 +45,22 @@ fn read_record(folder: io.Folder, listed: Tower) -> Record {
   // A drive that's listed later under a retired name mustn't inherit the old one's copies.
   known.drives.retain((name, _) => listed.drives.any(drive => drive.name == name))
   known
+}
+
+pub fn Office.open_master(self, file: Str) -> io.File { @folder.open("{masters_folder}/{file}") }
+
+// Reads each document's master, which decides what's current for the rest of the run.
+pub fn Office.read_masters(self) -> List<Fingerprint> {
+  @tower.documents.map(document => {
+    master = fingerprint.of(@open_master(document.file)) catch e { fail Refusal { message: "{e}" } }
+
+    // A failed save can leave an empty file, which would then replace every good copy.
+    if master.size == 0 {
+      fail Refusal { message: "the master of \"{document.file}\" is empty" }
+    }
+
+    master
+  })
 }
 
 pub fn Office.save_record(self) {

@@ -1,8 +1,20 @@
 // What's remembered about each drive between runs, since most are never attached at the same time.
 import json { Json }
 
+// A file that was found under a document's name. It has no hash if it couldn't be verified.
+pub data Seen { size: Size, sha256: Text? }
+
+// What a drive held when it was last read.
+pub data Reading {
+  at: Moment,
+  copies: Map<Text, Seen>,  // by file name
+  other_bytes: Size,
+  disk_bytes: Size?,  // what it held plus its free space, if the system said
+}
+
 pub data Entry {
   id: Text,  // matches the label on the drive itself
+  reading: Reading? = none,
 }
 
 pub data Record { drives: Map<Text, Entry> = Map() }  // by name
@@ -17,3 +29,5 @@ pub fn Record.owner(self, id: Str) -> Text? {
 
   none
 }
+
+pub fn Record.reading(self, drive: Str) -> Reading? { (try @drives.get(drive)).reading }

@@ -2,8 +2,13 @@
 // drive can't lead anywhere else.
 import io
 import json { Json }
+import unicode
+import ./fingerprint
+import ./record { Reading, Seen }
+import ./tower { Document }
 
-pub const label_file = "placer-label.json"
+const label_file = "placer-label.json"
+pub const copies_folder = "emergency-documents"
 
 // Operating systems keep these for themselves, and may not let anyone else look inside.
 const system_folders: List<Text> = [
@@ -45,4 +50,67 @@ pub fn bytes_used(root: io.Folder) -> Size {
   }
 
   total
+}
+
+fn copy_path(file: Str) -> Text { "{copies_folder}/{file}" }
+
+pub data Inspection { reading: Reading, unreadable: List<io.Error>, unlisted: List<Text> }
+
+// Reads every byte of every copy. A size or a date wouldn't show that one has decayed.
+pub fn inspect(root: io.Folder, documents: [Document]) -> Inspection {
+  var copies = Map<Text, Seen>(), unreadable = List<io.Error>(), verified = List<Text>()
+  for document in documents {
+    path = copy_path(document.file)
+    size = size_at(root, path) else continue
+    found = fingerprint.of(root.open(path)) catch e {
+      unreadable.push(e)
+      copies[document.file] = Seen { size, sha256: none }
+      continue
+    }
+
+    copies[document.file] = Seen { size: found.size, sha256: found.sha256 }
+    verified.push(path)
+  }
+
+  // After a kill, or a copy by hand, what was read may so far be only in the system's memory.
+  if not verified.is_empty() {
+    root.sync_all(verified + [copies_folder, ""]) catch io.Error {
+      reason: :read_only | :unsupported,
+      ..,
+    } {}
+  }
+
+  Inspection {
+    reading: measure(root, copies),
+    unreadable,
+    unlisted: unlisted_names(root, documents),
+  }
+}
+
+// Completes a reading with how full the drive is.
+fn measure(root: io.Folder, take copies: Map<Text, Seen>) -> Reading {
+  used = bytes_used(root)
+  other_bytes =
+    Size.of(used - copies.values().sum(seen => Int(seen.size))) else fail root.error("", :changed)
+  disk_bytes = match Disk.free_space(root.handle) {
+    :ok(free) => Size.of(used + free)
+    :failed(:unsupported) => none
+    :failed(reason) => fail root.error("", reason)
+  }
+
+  Reading { at: Clock.now(), copies, other_bytes, disk_bytes }
+}
+
+// Returns none if nothing is there. A folder's files are counted by themselves.
+fn size_at(root: io.Folder, path: Str) -> Size? {
+  stat = try root.stat(path)
+  if stat.kind == :folder { 0 } else { Size.of(stat.size) else fail root.error(path, :too_large) }
+}
+
+// Finds files that a team could take for current documents, though nothing keeps them so.
+fn unlisted_names(root: io.Folder, documents: [Document]) -> List<Text> {
+  if not root.exists(copies_folder) { return [] }
+  listed = Set.of(documents.map(document => unicode.name_key(document.file)))
+  root.list_names(copies_folder)
+    .filter(name => not name.starts_with(".") and not listed.has(unicode.name_key(name)))
 }

@@ -1,0 +1,134 @@
+// Reads the attached drives, and joins what it finds to what's remembered of the others.
+import io
+import ./fingerprint { Fingerprint }
+import ./office { Office, Refusal }
+import ./placement { Placement, Slot, Stock }
+import ./record { Reading, Seen }
+import ./tower { Document, Drive }
+import ./volume
+
+pub type Attached { pub readonly root: io.Folder, pub readonly unlisted: List<Text> }
+
+pub type Survey {
+  pub home: Office,
+  pub readonly masters: List<Fingerprint>,
+  pub readonly attached: Map<Text, Attached>,  // by the drive's name
+  pub placement: Placement,
+  pub troubles: List<Text>,  // what went wrong without ending the run
+}
+
+pub fn take_stock(take opened: Office, paths: [Path]) -> Survey {
+  var home = opened, attached = Map<Text, Attached>(), troubles = List<Text>()
+  masters = home.read_masters()
+  for name, root in take identify(home, paths, edit troubles) {
+    found = volume.inspect(root, home.tower.documents) catch e {
+      troubles.push("nothing on \"{name}\" counts, because it can't be read: {e}")
+      home.record.drives[name].reading = none
+      continue
+    }
+
+    for failure in found.unreadable {
+      troubles.push("a copy on \"{name}\" can't be read: {failure}")
+    }
+
+    home.record.drives[name].reading = found.reading
+    attached[name] = Attached { root, unlisted: found.unlisted }
+  }
+
+  placement = placement_of(home, masters, attached)
+  Survey { home, masters, attached, placement, troubles }
+}
+
+// Returns each of this tower's drives that's at one of the paths, by its name.
+fn identify(home: Office, paths: [Path], edit troubles: List<Text>) -> Map<Text, io.Folder> {
+  var roots = Map<Text, io.Folder>()
+  for path in paths {
+    {
+      root = io.Folder.open_to_edit(path)
+      label = volume.read_label(root)
+      some(name) = (if label is some(found) { home.record.owner(found.id) } else { none }) else {
+        troubles.push(
+          "skipped \"{root.name}\", which has no valid label for this tower. If it's a listed drive that was erased, label it again"
+        )
+        continue
+      }
+
+      // A clone would count as a second location, and there's no telling which is the real one.
+      if roots.get(name) is some(first) and not is_same_folder(first, root) {
+        fail Refusal { message: "\"{first.name}\" and \"{root.name}\" are both labeled \"{name}\"" }
+      }
+
+      roots[name] = root
+    } catch io.Error(e) {
+      troubles.push("skipped {e}")
+    }
+  }
+
+  roots
+}
+
+fn is_same_folder(first: io.Folder, second: io.Folder) -> Bool {
+  first.stat() is some(one) and second.stat() is some(other) and one.is_same_file(other)
+}
+
+fn placement_of(home: Office, masters: [Fingerprint], attached: Map<Text, Attached>) -> Placement {
+  stocks = home.tower.drives.map(
+    drive => stock_of(
+      drive,
+      home.record.reading(drive.name),
+      attached.has(drive.name),
+      home.tower.documents,
+      masters,
+    )
+  )
+  Placement(home.tower, masters.map(master => master.size), stocks)
+}
+
+// A drive that has never been read is taken to be empty.
+fn stock_of(
+  drive: Drive,
+  reading: Reading?,
+  is_attached: Bool,
+  documents: [Document],
+  masters: [Fingerprint],
+) -> Stock {
+  claim result.capacity <= drive.capacity
+
+  // Only a copy that was read, and had the master's hash, is ever current.
+  claim every at, slot in result.slots {
+    if slot is :current(_) {
+      at < documents.size
+        and at < masters.size
+        and reading is some(last)
+        and last.copies.get(documents[at].file) is some(seen)
+        and seen.sha256 == masters[at].sha256
+    }
+  }
+
+  last =
+    reading else return Stock(false, drive.capacity, 0, List.filled(documents.size, Slot.empty))
+  slots =
+    List.filled_by(documents.size, at => slot_of(last.copies.get(documents[at].file), masters[at]))
+
+  // The copies of a document that's no longer listed still take up room.
+  retired_bytes =
+    last.copies.values().sum(seen => Int(seen.size)) - slots.sum(slot => Int(slot.size()))
+  capacity = if last.disk_bytes is some(real) { min(real, drive.capacity) } else { drive.capacity }
+  Stock(is_attached, capacity, last.other_bytes + retired_bytes, slots)
+}
+
+fn slot_of(found: Seen?, master: Fingerprint) -> Slot {
+  seen = found else return :empty
+  is_current = seen.sha256 == master.sha256 and seen.size == master.size
+  if is_current { :current(seen.size) } else { :stale(seen.size) }
+}
+
+// Saves the record, and returns whether that worked. The gaps are worth reporting either way.
+pub fn Survey.save(edit self) -> Bool {
+  @home.save_record() catch e {
+    @troubles.push("the record wasn't saved: {e}")
+    return false
+  }
+
+  true
+}
