@@ -3,6 +3,7 @@ import io
 import system
 import ./labeling
 import ./office
+import ./planner
 import ./report
 import ./survey { Survey }
 
@@ -11,6 +12,7 @@ import ./survey { Survey }
 type Command =
   | label(tower: cli.File, name: Text, drive: cli.File, Labeling)  // give a drive its listed name
   | scan(tower: cli.File, drives: List<cli.File>)  // read the attached drives, and list the gaps
+  | preview(tower: cli.File, drives: List<cli.File>)  // scan, and show what an update would do
 
 data Labeling {
   replace: Bool,  // go ahead even if the drive has a label, or another drive has the name
@@ -34,6 +36,7 @@ fn run(command: Command) -> Outcome {
       :all_well
     }
     :scan(tower, drives) => scan(tower.path(), drives.map(drive => drive.path()))
+    :preview(tower, drives) => preview(tower.path(), drives.map(drive => drive.path()))
   }
 }
 
@@ -41,6 +44,15 @@ fn scan(tower: Path, drives: [Path]) -> Outcome {
   var found = survey.take_stock(office.open(tower), drives)
   _ = found.save()
   io.write_stdout("{report.drives(found)}\n{report.gaps(found.placement)}")
+  conclude(found)
+}
+
+fn preview(tower: Path, drives: [Path]) -> Outcome {
+  var found = survey.take_stock(office.open(tower), drives)
+  _ = found.save()
+  plan = planner.plan(found.placement)
+  io.write_stdout("{report.drives(found)}\n{report.steps(found.placement, plan)}\n")
+  io.write_stdout(report.gaps_after(found.placement, plan))
   conclude(found)
 }
 

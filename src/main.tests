@@ -223,3 +223,83 @@ test "an overfull drive is reported" with scenarios {
     expect result.exit_code == 1 and result.stdout.contains("lower is 69 B over its capacity.\n")
   })
 }
+
+fn files_on_drives() -> List<(Text, List<u8>)> {
+  files = main_host().edit_disk(disk => disk.files.map((path, contents) => (path, contents)))
+  files.filter(((path, _)) => not path.starts_with("t/")).sorted()
+}
+
+test "a preview shows the steps for now and for later, and changes no drive" with scenarios {
+  with_labeled_drives(() => {
+    before = files_on_drives()
+    expect run_command("preview t a") == CommandResult {
+      exit_code: 1,
+      stdout: """
+        DRIVE  LOCATION  STATE         USED            COPIES
+        lower  1F        attached      63 B of 1.0 kB  0 current
+        upper  12F       not verified
+
+        1 step for the attached drives:
+        STEP  DOCUMENT  DRIVE  EFFECT
+        copy  plan.pdf  lower  closes 2 gaps
+
+        2 steps for when more drives are attached:
+        STEP  DOCUMENT      DRIVE  EFFECT
+        copy  plan.pdf      upper  closes 1 gap
+        copy  contacts.csv  upper  closes 3 gaps
+
+        6 gaps now, and 4 after an update:
+        DOCUMENT      TEAM     SCENARIO   WHY
+        plan.pdf      fire     flood      no copy, waiting for upper
+        contacts.csv  medical  no loss    no copy, waiting for upper
+        contacts.csv  medical  no stairs  no copy, waiting for upper
+        contacts.csv  medical  flood      no copy, waiting for upper
+
+        """,
+    }
+
+    expect files_on_drives() == before
+  })
+}
+
+test "a preview says why a gap can't be closed" with scenarios {
+  with_labeled_drives(() => {
+    write_file("t/tower.json", listing.replace(`"loses": ["1F"]`, `"loses": ["12F"]`))
+    write_file("t/masters/plan.pdf", "x".repeat(1000))
+    expect gaps_in(run_command("preview t a b")) == [
+      "plan.pdf / fire / no stairs / no copy, and no room found",
+      "plan.pdf / fire / flood / no copy, and no room found",
+      "contacts.csv / medical / flood / no drive in reach",
+    ]
+  })
+}
+
+const large_plan = "p".repeat(600)
+const large_contacts = "c".repeat(1500)
+
+// Without the flood, the plan on the upper drive isn't needed, and the contacts don't fit beside
+// it.
+fn with_crowded_drive(scene: fn()) {
+  with_labeled_drives(() => {
+    write_file("t/tower.json", listing.replace(`, {"name": "flood", "loses": ["1F"]}`, ""))
+    write_file("t/masters/plan.pdf", large_plan)
+    write_file("t/masters/contacts.csv", large_contacts)
+    write_file("b/emergency-documents/plan.pdf", large_plan)
+    scene()
+  })
+}
+
+test "a preview names the drives that a removal relies on" with scenarios {
+  with_crowded_drive(() => {
+    expect run_command("preview t a b").stdout.ends_with("""
+      3 steps for the attached drives:
+      STEP    DOCUMENT      DRIVE  EFFECT
+      copy    plan.pdf      lower  closes 1 gap
+      remove  plan.pdf      upper  relies on lower
+      copy    contacts.csv  upper  closes 2 gaps
+
+      3 gaps now, and none after an update.
+
+      """)
+  })
+}

@@ -132,7 +132,7 @@ pub fn Placement.gaps_in(self, document: Size) -> List<Need> {
   @needs_for(document).filter(need => not @covers(need))
 }
 
-fn Placement.needs_for(self, document: Size) -> List<Need> {
+pub fn Placement.needs_for(self, document: Size) -> List<Need> {
   claim every need: Need {
     result.has(need) == (need.document == document and @is_listed(need))
   }
@@ -169,11 +169,11 @@ pub fn Placement.relying_on(self, document: Size, drive: Size) -> List<Need> {
 }
 
 pub fn Placement.has_stand_in(self, need: Need, drive: Size) -> Bool {
-  @reach(need).any(
-    other => other != drive
-      and @stocks[other].is_attached
-      and @slot(need.document, other) is :current(_)
-  )
+  @reach(need).any(other => @can_stand_in(other, need.document, drive))
+}
+
+pub fn Placement.can_stand_in(self, other: Size, document: Size, drive: Size) -> Bool {
+  other != drive and @stocks[other].is_attached and @slot(document, other) is :current(_)
 }
 
 // Whether there would be no more gaps without this copy. That isn't enough to allow its removal.

@@ -2,7 +2,8 @@
 import printf
 import time
 import unicode
-import ./placement { Need, Placement }
+import ./placement { Need, Placement, Step }
+import ./planner { Plan }
 import ./survey { Survey }
 
 pub fn drives(found: Survey) -> Text {
@@ -44,10 +45,80 @@ pub fn drives(found: Survey) -> Text {
 
 fn size(bytes: Int) -> Text { printf.format_size(bytes, :decimal) }
 
+pub fn steps(start: Placement, plan: Plan) -> Text {
+  var text = if plan.now.steps.is_empty() {
+    "Nothing to do on the attached drives.\n"
+  } else {
+    "{plan.now.steps.size.with_noun("step")} for the attached drives:\n{step_table(start, plan.now.steps)}"
+  }
+
+  if not plan.later.steps.is_empty() {
+    text.add("\n{plan.later.steps.size.with_noun("step")} for when more drives are attached:\n")
+    text.add(step_table(plan.now.outcome.with_every_drive_attached(), plan.later.steps))
+  }
+
+  text
+}
+
+fn step_table(start: Placement, planned: [Step]) -> Text {
+  var placement = copy start, rows: List<List<Text>> = [["STEP", "DOCUMENT", "DRIVE", "EFFECT"]]
+  for step in planned {
+    held = placement.slot(step.document, step.drive)
+    gaps_before = placement.gaps_in(step.document).size
+    stand_ins = if step.action == :remove { stand_ins_for(placement, step) } else { [] }
+    if not placement.apply(step) { panic("a plan holds only steps that are allowed") }
+
+    closed = gaps_before - placement.gaps_in(step.document).size
+    (verb, effect): (Text, Text) = match step.action {
+      :write if held is :empty and closed == 0 => ("copy", "stands in for a removed copy")
+      :write =>
+        (if held is :empty { "copy" } else { "replace" }, "closes {closed.with_noun("gap")}")
+      :remove if stand_ins.is_empty() => ("remove", "no team that needs it can reach it")
+      :remove => ("remove", "relies on {stand_ins.join(", ")}")
+    }
+
+    rows.push([
+      verb,
+      start.tower.documents[step.document].file,
+      start.tower.drives[step.drive].name,
+      effect,
+    ])
+  }
+
+  unicode.format_table(rows, [])
+}
+
+// Names drives that are enough to allow a removal, so that staff know which to attach together.
+fn stand_ins_for(placement: Placement, step: Step) -> List<Text> {
+  var drives = List<Size>()
+  for need in placement.needs_for(step.document) {
+    reach = placement.reach(need)
+    if not reach.has(step.drive) or drives.any(drive => reach.has(drive)) { continue }
+    drives.push(
+      reach.first_where(other => placement.can_stand_in(other, step.document, step.drive))
+        else panic("the removal is allowed")
+    )
+  }
+
+  drives.map(drive => placement.tower.drives[drive].name)
+}
+
 pub fn gaps(placement: Placement) -> Text {
   open = placement.gaps()
   if open.is_empty() { return "No gaps.\n" }
+  "{open.size.with_noun("gap")}:\n{gap_table(placement, open, gap => cause(placement, gap))}"
+}
 
+// Lists the gaps that would be left after the steps for the attached drives.
+pub fn gaps_after(start: Placement, plan: Plan) -> Text {
+  open = plan.now.outcome.gaps()
+  count = "{start.gaps().size.with_noun("gap")} now"
+  if open.is_empty() { return "{count}, and none after an update.\n" }
+  rows = gap_table(start, open, gap => obstacle(plan.now.outcome, plan.later.outcome, gap))
+  "{count}, and {open.size.with_commas()} after an update:\n{rows}"
+}
+
+fn gap_table(placement: Placement, open: [Need], why: fn(Need) -> Text) -> Text {
   listed = placement.tower
   var rows: List<List<Text>> = [["DOCUMENT", "TEAM", "SCENARIO", "WHY"]]
   for gap in open {
@@ -55,11 +126,21 @@ pub fn gaps(placement: Placement) -> Text {
       listed.documents[gap.document].file,
       listed.teams[gap.team],
       listed.scenarios[gap.scenario].name,
-      cause(placement, gap),
+      why(gap),
     ])
   }
 
-  "{open.size.with_noun("gap")}:\n{unicode.format_table(rows, [])}"
+  unicode.format_table(rows, [])
+}
+
+// Says what keeps a gap open. `finished` is the placement after all of the plan.
+fn obstacle(placement: Placement, finished: Placement, gap: Need) -> Text {
+  reach = placement.reach(gap)
+  if reach.is_empty() { return cause(placement, gap) }
+
+  drive = reach.first_where(drive => finished.slot(gap.document, drive) is :current(_))
+    else return "{cause(placement, gap)}, and no room found"
+  "{cause(placement, gap)}, waiting for {placement.tower.drives[drive].name}"
 }
 
 fn cause(placement: Placement, gap: Need) -> Text {
