@@ -35,6 +35,6 @@ pub fn label_drive(edit home: Office, name: Str, path: Path, is_replacing: Bool)
   // The record goes first, so that after a crash it can't credit this drive under its old name.
   if owner is some(old_name) { _ = home.record.drives.swap_remove(old_name) }
   home.record.drives[name] = Entry { id: label.id }
-  home.save_record()
+  home.save_record(home.record)
   volume.write_label(root, label)
 }

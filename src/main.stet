@@ -6,6 +6,7 @@ import ./office
 import ./planner
 import ./report
 import ./survey { Survey }
+import ./updating
 
 // Spreads a tower's emergency documents across offline drives, so that each team still has a copy
 // after each listed loss. TOWER is the folder that holds tower.json and masters/.
@@ -13,6 +14,7 @@ type Command =
   | label(tower: cli.File, name: Text, drive: cli.File, Labeling)  // give a drive its listed name
   | scan(tower: cli.File, drives: List<cli.File>)  // read the attached drives, and list the gaps
   | preview(tower: cli.File, drives: List<cli.File>)  // scan, and show what an update would do
+  | update(tower: cli.File, drives: List<cli.File>)  // preview, and then change the attached drives
 
 data Labeling {
   replace: Bool,  // go ahead even if the drive has a label, or another drive has the name
@@ -37,6 +39,7 @@ fn run(command: Command) -> Outcome {
     }
     :scan(tower, drives) => scan(tower.path(), drives.map(drive => drive.path()))
     :preview(tower, drives) => preview(tower.path(), drives.map(drive => drive.path()))
+    :update(tower, drives) => update(tower.path(), drives.map(drive => drive.path()))
   }
 }
 
@@ -53,6 +56,16 @@ fn preview(tower: Path, drives: [Path]) -> Outcome {
   plan = planner.plan(found.placement)
   io.write_stdout("{report.drives(found)}\n{report.steps(found.placement, plan)}\n")
   io.write_stdout(report.gaps_after(found.placement, plan))
+  conclude(found)
+}
+
+fn update(tower: Path, drives: [Path]) -> Outcome {
+  var found = survey.take_stock(office.open(tower), drives)
+  is_saved = found.save()
+  plan = planner.plan(found.placement)
+  io.write_stdout("{report.drives(found)}\n{report.steps(found.placement, plan)}\n")
+  done = if is_saved { updating.carry_out(edit found, plan.now.steps) } else { 0 }
+  io.write_stdout(report.result(found.placement, plan, done))
   conclude(found)
 }
 

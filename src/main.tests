@@ -303,3 +303,73 @@ test "a preview names the drives that a removal relies on" with scenarios {
       """)
   })
 }
+
+fn copies_on_drives() -> List<Text> {
+  copies = files_on_drives().filter(((path, _)) => path.contains("emergency-documents/"))
+  copies.map(
+    ((path, contents)) => "{path.replace("emergency-documents/", "")}: {contents.utf8_lossy()}"
+  )
+}
+
+test "drives can be updated one at a time, wherever they're mounted" with scenarios {
+  with_labeled_drives(() => {
+    first = run_command("update t a")
+    expect first.exit_code == 1 and first.stdout.contains("\nDid 1 of 1 step.\n4 gaps:\n")
+    expect gaps_in(first)[0] == "plan.pdf / fire / flood / no copy, waiting for upper"
+
+    main_host().run_function(() => io.rename("b", "d"))
+    second = run_command("update t d")
+    expect second.exit_code == 0 and second.stdout.ends_with("\nDid 2 of 2 steps.\nNo gaps.\n")
+    expect copies_on_drives()
+      == ["a/plan.pdf: plan 1", "d/contacts.csv: contacts 1", "d/plan.pdf: plan 1"]
+    expect run_command("scan t").exit_code == 0
+    expect run_command("update t a d").stdout
+      .ends_with("Nothing to do on the attached drives.\n\nNo gaps.\n")
+  })
+}
+
+test "an update replaces stale copies, and leaves other files alone" with scenarios {
+  with_labeled_drives(() => {
+    copy_by_hand()
+    write_file("a/emergency-documents/notes.txt", "mine")
+    write_file("c/emergency-documents/plan.pdf", "another tower's")
+    write_file("t/masters/plan.pdf", "plan 2")
+    expect run_command("update t a b c").exit_code == 3
+    expect copies_on_drives() == [
+      "a/notes.txt: mine",
+      "a/plan.pdf: plan 2",
+      "b/contacts.csv: contacts 1",
+      "b/plan.pdf: plan 2",
+      "c/plan.pdf: another tower's",
+    ]
+
+    expect read_file("a/mine") == "a" and read_file("t/masters/plan.pdf") == "plan 2"
+  })
+}
+
+test "a copy is moved to make room, but only while both drives are attached" with scenarios {
+  with_crowded_drive(() => {
+    expect run_command("update t a").exit_code == 1
+    expect run_command("update t b").exit_code == 1
+    expect copies_on_drives() == ["a/plan.pdf: {large_plan}", "b/plan.pdf: {large_plan}"]
+    expect run_command("update t a b").exit_code == 0
+    expect copies_on_drives() == ["a/plan.pdf: {large_plan}", "b/contacts.csv: {large_contacts}"]
+  })
+}
+
+test "if the new copy of a move can't be written, the old one stays" with scenarios {
+  with_crowded_drive(() => {
+    main_host().run_function(() => file_details.chmod("a", 0o555))
+    result = run_command("update t a b")
+    expect result.exit_code == 3 and result.stdout.contains("Did 0 of 3 steps.")
+    expect result.stderr.lines() == [
+      `placer: couldn't write "plan.pdf" on "lower": "a/emergency-documents": access is denied`,
+      `placer: skipped a step for "plan.pdf" on "upper", which an earlier failure ruled out`,
+      `placer: skipped a step for "contacts.csv" on "upper", which an earlier failure ruled out`,
+    ]
+
+    expect gaps_in(result)[0] == "plan.pdf / fire / no stairs / no copy, as the update failed"
+    expect copies_on_drives() == ["b/plan.pdf: {large_plan}"]
+    expect gaps_in(run_command("scan t")).size == 3
+  })
+}

@@ -63,6 +63,6 @@ pub fn Office.read_masters(self) -> List<Fingerprint> {
   })
 }
 
-pub fn Office.save_record(self) {
-  @folder.save(record_file, "{json.pretty(json.encode(@record))}\n")
+pub fn Office.save_record(self, saved: Record) {
+  @folder.save(record_file, "{json.pretty(json.encode(saved))}\n")
 }

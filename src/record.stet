@@ -31,3 +31,10 @@ pub fn Record.owner(self, id: Str) -> Text? {
 }
 
 pub fn Record.reading(self, drive: Str) -> Reading? { (try @drives.get(drive)).reading }
+
+// Stops vouching for a copy, though it still takes up room.
+pub fn Record.distrust(edit self, drive: Str, file: Str) {
+  edit entry = @drives.get(drive) else return
+  edit reading = entry.reading else return
+  if edit reading.copies.get(file) is some(seen) { seen.sha256 = none }
+}

@@ -118,6 +118,27 @@ pub fn gaps_after(start: Placement, plan: Plan) -> Text {
   "{count}, and {open.size.with_commas()} after an update:\n{rows}"
 }
 
+// Lists the gaps that are really left after an update, which did this many of its steps.
+pub fn result(placement: Placement, plan: Plan, done: Size) -> Text {
+  planned = plan.now.steps.size
+  progress: Text = if planned == 0 {
+    ""
+  } else {
+    "Did {done.with_commas()} of {planned.with_noun("step")}.\n"
+  }
+
+  open = placement.gaps()
+  if open.is_empty() { return "{progress}No gaps.\n" }
+
+  rows = gap_table(placement, open, gap => if plan.now.outcome.covers(gap) {
+    "{cause(placement, gap)}, as the update failed"
+  } else {
+    obstacle(placement, plan.later.outcome, gap)
+  })
+
+  "{progress}{open.size.with_noun("gap")}:\n{rows}"
+}
+
 fn gap_table(placement: Placement, open: [Need], why: fn(Need) -> Text) -> Text {
   listed = placement.tower
   var rows: List<List<Text>> = [["DOCUMENT", "TEAM", "SCENARIO", "WHY"]]

@@ -2,7 +2,7 @@
 import io
 import ./fingerprint { Fingerprint }
 import ./office { Office, Refusal }
-import ./placement { Placement, Slot, Stock }
+import ./placement { Placement, Slot, Step, Stock }
 import ./record { Reading, Seen }
 import ./tower { Document, Drive }
 import ./volume
@@ -10,10 +10,10 @@ import ./volume
 pub type Attached { pub readonly root: io.Folder, pub readonly unlisted: List<Text> }
 
 pub type Survey {
-  pub home: Office,
+  pub readonly home: Office,
   pub readonly masters: List<Fingerprint>,
   pub readonly attached: Map<Text, Attached>,  // by the drive's name
-  pub placement: Placement,
+  pub readonly placement: Placement,
   pub troubles: List<Text>,  // what went wrong without ending the run
 }
 
@@ -22,7 +22,7 @@ pub fn take_stock(take opened: Office, paths: [Path]) -> Survey {
   masters = home.read_masters()
   for name, root in take identify(home, paths, edit troubles) {
     found = volume.inspect(root, home.tower.documents) catch e {
-      troubles.push("nothing on \"{name}\" counts, because it can't be read: {e}")
+      troubles.push(given_up(name, e))
       home.record.drives[name].reading = none
       continue
     }
@@ -123,12 +123,52 @@ fn slot_of(found: Seen?, master: Fingerprint) -> Slot {
   if is_current { :current(seen.size) } else { :stale(seen.size) }
 }
 
-// Saves the record, and returns whether that worked. The gaps are worth reporting either way.
-pub fn Survey.save(edit self) -> Bool {
-  @home.save_record() catch e {
+// Saves the record, and returns whether that worked. It doesn't vouch for the copies that the
+// `pending` steps will change, so it stays true if the run is killed among them.
+pub fn Survey.save(edit self, pending: [Step] = []) -> Bool {
+  var saved = copy @home.record
+  for step in pending { saved.distrust(@drive_name(step), @file_name(step)) }
+  @home.save_record(saved) catch e {
     @troubles.push("the record wasn't saved: {e}")
     return false
   }
 
   true
+}
+
+pub fn Survey.drive_name(self, step: Step) -> Text { @home.tower.drives[step.drive].name }
+pub fn Survey.file_name(self, step: Step) -> Text { @home.tower.documents[step.document].file }
+
+pub fn Survey.note_done(edit self, step: Step) {
+  if not @placement.apply(step) { panic("a step is checked before it's taken") }
+  file = @file_name(step)
+  master = @masters[step.document]
+  edit reading =
+    @home.record.drives[@drive_name(step)].reading else panic("an attached drive has been read")
+  match step.action {
+    :write => reading.copies[file] = Seen { size: master.size, sha256: master.sha256 }
+    :remove => _ = reading.copies.swap_remove(file)
+  }
+}
+
+// Finds out what a failed step has left. If even that fails, the drive is given up.
+pub fn Survey.note_failed(edit self, step: Step) {
+  name = @drive_name(step)
+  before = @home.record.reading(name) else panic("an attached drive has been read")
+  after: Reading? = volume.inspect_after_failure(
+    @attached[name].root,
+    before,
+    @file_name(step),
+  ) catch e {
+    @troubles.push(given_up(name, e))
+    _ = @attached.swap_remove(name)
+    none
+  }
+
+  @home.record.drives[name].reading = after
+  @placement = placement_of(@home, @masters, @attached)
+}
+
+fn given_up(name: Str, failure: io.Error) -> Text {
+  "nothing on \"{name}\" counts, because it can't be read: {failure}"
 }

@@ -3,12 +3,15 @@
 import io
 import json { Json }
 import unicode
-import ./fingerprint
+import ./fingerprint { Fingerprint }
 import ./record { Reading, Seen }
 import ./tower { Document }
 
 const label_file = "placer-label.json"
-pub const copies_folder = "emergency-documents"
+const copies_folder = "emergency-documents"
+
+// A new copy has this name until it's verified. No document's name can begin with a dot.
+const draft_file = ".placer-draft"
 
 // Operating systems keep these for themselves, and may not let anyone else look inside.
 const system_folders: List<Text> = [
@@ -87,11 +90,13 @@ pub fn inspect(root: io.Folder, documents: [Document]) -> Inspection {
   }
 }
 
-// Completes a reading with how full the drive is.
+// Completes a reading with how full the drive is. A draft that a crash left behind doesn't count,
+// since it's removed before anything is written.
 fn measure(root: io.Folder, take copies: Map<Text, Seen>) -> Reading {
   used = bytes_used(root)
-  other_bytes =
-    Size.of(used - copies.values().sum(seen => Int(seen.size))) else fail root.error("", :changed)
+  own_bytes =
+    copies.values().sum(seen => Int(seen.size)) + (size_at(root, copy_path(draft_file)) else 0)
+  other_bytes = Size.of(used - own_bytes) else fail root.error("", :changed)
   disk_bytes = match Disk.free_space(root.handle) {
     :ok(free) => Size.of(used + free)
     :failed(:unsupported) => none
@@ -113,4 +118,43 @@ fn unlisted_names(root: io.Folder, documents: [Document]) -> List<Text> {
   listed = Set.of(documents.map(document => unicode.name_key(document.file)))
   root.list_names(copies_folder)
     .filter(name => not name.starts_with(".") and not listed.has(unicode.name_key(name)))
+}
+
+// Looks again after a step on this file has failed. Whatever now has its name isn't vouched for,
+// because after a failed sync a file can read back well and still not be on the drive.
+pub fn inspect_after_failure(root: io.Folder, before: Reading, file: Str) -> Reading {
+  var copies = copy before.copies
+  _ = copies.swap_remove(file)
+  if size_at(root, copy_path(file)) is some(size) { copies[file] = Seen { size, sha256: none } }
+  measure(root, copies)
+}
+
+pub data Mismatch {}
+
+// Copies the master to the drive. If it fails, any older copy is still there.
+pub fn write_copy(root: io.Folder, file: Str, master: io.File, expected: Fingerprint) {
+  // A draft takes the document's name only after it has been read back and has matched.
+  claim before io.Folder.rename(_, renamed, _, _, _) {
+    io.File.sync returned _
+      and (last io.Folder.open(_, opened) returned _ and opened == renamed)
+      and (last fingerprint.of returned found and found == expected)
+  }
+
+  if not root.exists(copies_folder) { root.make_folders(copies_folder) }
+  remove_draft(root)
+  draft_path = copy_path(draft_file)
+  draft = root.create_new(draft_path, replacing: none)
+
+  // The master may have grown since its room was found.
+  master.read_with(max_bytes: expected.size, f: chunk => draft.add(chunk))
+  draft.sync()
+  draft.close()
+  if fingerprint.of(root.open(draft_path)) != expected { fail Mismatch {} }
+  root.rename(draft_path, copy_path(file))
+}
+
+pub fn remove_copy(root: io.Folder, file: Str) { root.remove(copy_path(file)) }
+
+pub fn remove_draft(root: io.Folder) {
+  if root.exists(copy_path(draft_file)) { root.remove(copy_path(draft_file)) }
 }
