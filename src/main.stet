@@ -7,6 +7,24 @@ import ./planner
 import ./report
 import ./survey { Survey }
 import ./updating
+import ./volume
+
+// These are the only ways that any file is changed.
+claim never uses files except [
+  files.read,
+  io.Folder.open_to_edit,
+  io.Folder.lock,
+  io.Folder.sync_all,
+  office.Office.save_record,
+  volume.write_label,
+  volume.write_copy,
+  volume.remove_copy,
+  volume.remove_draft,
+]
+
+// Copies are written and removed only by the function that checks each step first.
+claim never uses volume.write_copy except [updating.take_step]
+claim never uses volume.remove_copy except [updating.take_step]
 
 // Spreads a tower's emergency documents across offline drives, so that each team still has a copy
 // after each listed loss. TOWER is the folder that holds tower.json and masters/.
@@ -44,6 +62,14 @@ fn run(command: Command) -> Outcome {
 }
 
 fn scan(tower: Path, drives: [Path]) -> Outcome {
+  claim never uses files except [
+    files.read,
+    io.Folder.open_to_edit,
+    io.Folder.lock,
+    io.Folder.sync_all,
+    office.Office.save_record,
+  ]
+
   var found = survey.take_stock(office.open(tower), drives)
   _ = found.save()
   io.write_stdout("{report.drives(found)}\n{report.gaps(found.placement)}")
@@ -51,6 +77,14 @@ fn scan(tower: Path, drives: [Path]) -> Outcome {
 }
 
 fn preview(tower: Path, drives: [Path]) -> Outcome {
+  claim never uses files except [
+    files.read,
+    io.Folder.open_to_edit,
+    io.Folder.lock,
+    io.Folder.sync_all,
+    office.Office.save_record,
+  ]
+
   var found = survey.take_stock(office.open(tower), drives)
   _ = found.save()
   plan = planner.plan(found.placement)
@@ -70,6 +104,11 @@ fn update(tower: Path, drives: [Path]) -> Outcome {
 }
 
 fn conclude(found: Survey) -> Outcome {
+  // The exit code is 0 only if every team has every document in every scenario.
+  claim if result == :all_well {
+    found.troubles.is_empty() and found.placement.gaps().is_empty()
+  }
+
   for trouble in found.troubles { _ = complain(:trouble, trouble) }
   if not found.troubles.is_empty() { return :trouble }
   is_overfull = found.placement.stocks.any(stock => stock.room() < 0)

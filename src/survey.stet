@@ -72,6 +72,26 @@ fn is_same_folder(first: io.Folder, second: io.Folder) -> Bool {
 }
 
 fn placement_of(home: Office, masters: [Fingerprint], attached: Map<Text, Attached>) -> Placement {
+  // Each drive is judged by its own reading and its own listed capacity.
+  claim result.stocks.size == home.tower.drives.size
+  claim every at, drive in home.tower.drives {
+    result.stocks[at].capacity <= drive.capacity
+      and (not result.stocks[at].is_attached or attached.has(drive.name))
+  }
+
+  claim every at, drive in home.tower.drives {
+    every document, slot in result.stocks[at].slots {
+      if slot is :current(_) {
+        document < home.tower.documents.size
+          and document < masters.size
+          and home.record.drives.get(drive.name) is some(entry)
+          and entry.reading is some(last)
+          and last.copies.get(home.tower.documents[document].file) is some(seen)
+          and seen.sha256 == masters[document].sha256
+      }
+    }
+  }
+
   stocks = home.tower.drives.map(
     drive => stock_of(
       drive,
