@@ -1,7 +1,8 @@
 // These tests run the real main on a simulated machine.
 import file_details
 import server/scenarios {
-  CommandResult, main_host, read_file, remove_file, run_command, write_file,
+  CommandResult, check_concurrent, main_host, power_loss, read_file, remove_file, run_command,
+  write_file,
 }
 
 // The fire team can reach both drives, though not the upper one without the stairs. The medical
@@ -371,5 +372,118 @@ test "if the new copy of a move can't be written, the old one stays" with scenar
     expect gaps_in(result)[0] == "plan.pdf / fire / no stairs / no copy, as the update failed"
     expect copies_on_drives() == ["b/plan.pdf: {large_plan}"]
     expect gaps_in(run_command("scan t")).size == 3
+  })
+}
+
+fn copy_on(drive: Str, file: Str) -> Text? { read_file("{drive}/emergency-documents/{file}") }
+
+fn bytes_on(drive: Str) -> Int {
+  files_on_drives()
+    .sum(((path, contents)) => if path.starts_with("{drive}/") { contents.size } else { 0 })
+}
+
+// The record alone, with no drive attached, never credits a copy that isn't there. This is for the
+// towers without the flood.
+fn expect_honest_record() {
+  gaps = gaps_in(run_command("scan t"))
+  plan = read_file("t/masters/plan.pdf")
+  for (is_met, need) in [
+    (
+      copy_on("a", "plan.pdf") == plan or copy_on("b", "plan.pdf") == plan,
+      "plan.pdf / fire / no loss",
+    ),
+    (copy_on("a", "plan.pdf") == plan, "plan.pdf / fire / no stairs"),
+    (
+      copy_on("b", "contacts.csv") == read_file("t/masters/contacts.csv"),
+      "contacts.csv / medical / no loss",
+    ),
+  ] {
+    expect is_met or gaps.any(gap => gap.starts_with(need))
+  }
+}
+
+test "whatever fails during a move and a replacement, no last copy is lost" with scenarios {
+  set_time_limit(120s)
+  with_crowded_drive(() => {
+    write_file("b/emergency-documents/contacts.csv", "contacts 0")
+    expect run_command("scan t a b").exit_code == 1
+    first = simulate(() => run_command("update t a b"))
+    power_loss()
+
+    expect copy_on("a", "plan.pdf") == large_plan or copy_on("b", "plan.pdf") == large_plan
+    expect copy_on("b", "contacts.csv") == "contacts 0"
+      or copy_on("b", "contacts.csv") == large_contacts
+    expect bytes_on("a") <= 1000 and bytes_on("b") <= 2000
+    expect_honest_record()
+    if first.exit_code == 0 { expect run_command("scan t").exit_code == 0 }
+
+    expect run_command("update t a b").exit_code == 0
+    power_loss()
+    expect copies_on_drives() == ["a/plan.pdf: {large_plan}", "b/contacts.csv: {large_contacts}"]
+  })
+}
+
+test "after a failed update, the next doesn't rely on a copy that was never synced" with scenarios {
+  set_time_limit(120s)
+  with_crowded_drive(() => {
+    _ = simulate(except: [:power_loss], () => run_command("update t a"))
+    expect run_command("update t a b").exit_code == 0
+    power_loss()
+    expect copies_on_drives() == ["a/plan.pdf: {large_plan}", "b/contacts.csv: {large_contacts}"]
+  })
+}
+
+test "whatever fails while a drive is renamed, its copies aren't credited to its old name"
+    with scenarios {
+  set_time_limit(120s)
+  with_labeled_drives(() => {
+    copy_by_hand()
+    expect run_command("scan t a b").exit_code == 0
+    _ = simulate(() => run_command("label t upper a --replace"))
+    power_loss()
+
+    expect run_command("label t upper a --replace").exit_code == 0
+    expect gaps_in(run_command("scan t a")).has("plan.pdf / fire / no stairs / no copy")
+  })
+}
+
+// Each drive is too full for the contacts, and each one's plan is spare as long as the other stays.
+fn with_two_spare_copies(scene: fn()) {
+  with_crowded_drive(() => {
+    text = read_file("t/tower.json") else panic("the listing was written")
+    write_file(
+      "t/tower.json",
+      text
+        .replace(`, "via": ["stairs"]`, "")
+        .replace("1 kB", "2 kB")
+        .replace(`[{"team": "fire"}]`, `[{"team": "fire"}, {"team": "medical"}]`),
+    )
+    write_file("a/emergency-documents/plan.pdf", large_plan)
+    scene()
+  })
+}
+
+table Concurrent | arguments: Str {
+  update_both    | "update t a b"
+  update_one     | "update t b"
+  scan           | "scan t a b"
+  label          | "label t lower c --replace"
+}
+
+test "two commands at once act as if one ran after the other" (second: Concurrent) with scenarios {
+  set_time_limit(120s)
+  with_two_spare_copies(() => check_concurrent("update t a b", second.arguments, reads: [
+    "scan t", "scan t a b",
+  ]))
+}
+
+test "a disk that's smaller than its listed capacity isn't overfilled" with scenarios {
+  with_labeled_drives(() => {
+    write_file("t/tower.json", listing.replace("2 kB", "2 GB"))
+    write_file("t/masters/contacts.csv", "c".repeat(50_000))
+    main_host().edit_disk(disk => disk.free_bytes = 40_000)
+    result = run_command("update t a b")
+    expect result.exit_code == 1
+    expect gaps_in(result)[0] == "contacts.csv / medical / no loss / no copy, and no room found"
   })
 }

@@ -140,7 +140,7 @@ pub fn write_copy(root: io.Folder, file: Str, master: io.File, expected: Fingerp
       and (last fingerprint.of returned found and found == expected)
   }
 
-  if not root.exists(copies_folder) { root.make_folders(copies_folder) }
+  root.make_folders(copies_folder)  // Even if it's there, a failed run may not have synced it.
   remove_draft(root)
   draft_path = copy_path(draft_file)
   draft = root.create_new(draft_path, replacing: none)
