@@ -165,11 +165,12 @@ pub fn Placement.needs_for(self, document: Size) -> List<Need> {
 // Returns the needs that would be at risk without this copy, whether it's current or stale. Only a
 // copy on an attached drive can stand in for it, as any other may have been lost since it was read.
 pub fn Placement.relying_on(self, document: Size, drive: Size) -> List<Need> {
-  @needs_for(document).filter(need => @reach(need).has(drive) and not @has_stand_in(need, drive))
+  @needs_for(document).filter(need => @relies_on(need, drive))
 }
 
-pub fn Placement.has_stand_in(self, need: Need, drive: Size) -> Bool {
-  @reach(need).any(other => @can_stand_in(other, need.document, drive))
+pub fn Placement.relies_on(self, need: Need, drive: Size) -> Bool {
+  @reach(need).has(drive)
+    and not @reach(need).any(other => @can_stand_in(other, need.document, drive))
 }
 
 pub fn Placement.can_stand_in(self, other: Size, document: Size, drive: Size) -> Bool {
@@ -212,7 +213,8 @@ pub fn Placement.allows(self, step: Step) -> Bool {
   slot = @slot(step.document, step.drive)
   @stocks[step.drive].is_attached and match step.action {
     :write => slot is not :current(_) and @sizes[step.document] <= @stocks[step.drive].room()
-    :remove => slot is not :empty and @relying_on(step.document, step.drive).is_empty()
+    :remove =>
+      slot is not :empty and not @needs_for(step.document).any(need => @relies_on(need, step.drive))
   }
 }
 

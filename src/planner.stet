@@ -236,8 +236,8 @@ fn removal_order(stock: Stock) -> List<Size> {
 // Gives everyone who relies on this copy another one and then removes it, or else changes nothing.
 fn Draft.move_copy(edit self, document: Size, drive: Size, edit failures: Failures) {
   var trial = copy self
-  for need in @outcome.relying_on(document, drive) {
-    if trial.outcome.has_stand_in(need, drive) { continue }
+  for need in @outcome.needs_for(document) {
+    if not trial.outcome.relies_on(need, drive) { continue }
     if not trial.place(need, :remove_spares, drive, edit failures) { return }
   }
 

@@ -1,0 +1,102 @@
+#!/usr/bin/env python3
+"""Runs $PROGRAM on a large, crowded tower through several revisions of its documents.
+
+After each update, it works out from the files alone what each team can reach, and compares.
+An argument sets the number of documents. With 200, the whole run takes a minute or two."""
+import json
+import os
+import random
+import re
+import subprocess
+import sys
+import time
+from pathlib import Path
+
+DOCUMENT_COUNT = int(sys.argv[1]) if len(sys.argv) > 1 else 30
+rng = random.Random(1)
+
+teams = [f"team {n}" for n in range(20)]
+floors = [f"{n}F" for n in range(1, 26)]
+stairs = [f"stairs {n}" for n in range(4)]
+circuits = [f"circuit {n}" for n in range(6)]
+documents = [{"file": f"{n}.pdf", "teams": rng.sample(teams, rng.randint(1, 20))}
+             for n in range(DOCUMENT_COUNT)]
+capacities = {f"d{n}": rng.randint(200, 1500) * DOCUMENT_COUNT for n in range(50)}
+drives = [{"name": name, "location": rng.choice(floors), "capacity": f"{capacity} B",
+           "needs": [rng.choice(circuits)],
+           "reached_by": [{"team": team, "via": [rng.choice(stairs)]} for team in rng.sample(teams, 4)]}
+          for name, capacity in capacities.items()]
+scenarios = [{"name": f"loss {n}", "loses": rng.sample(stairs + circuits + floors[:5], 2)}
+             for n in range(30)]
+
+reach = {}
+for scenario in [{"name": "no loss", "loses": []}] + scenarios:
+    lost = set(scenario["loses"])
+    for team in teams:
+        reach[team, scenario["name"]] = {
+            drive["name"] for drive in drives
+            if not lost & {drive["location"], *drive["needs"]}
+            and any(route["team"] == team and not lost & set(route["via"]) for route in drive["reached_by"])}
+
+
+def run(*arguments):
+    began = time.monotonic()
+    done = subprocess.run([os.environ["PROGRAM"], *arguments], capture_output=True, text=True)
+    assert done.stderr == "", done.stderr
+    if arguments[0] != "label":
+        print(f"{arguments[0]} with {len(arguments) - 2} drives: {time.monotonic() - began:.1f} s")
+    return done
+
+
+def revise(document):
+    Path("tower/masters", document["file"]).write_bytes(rng.randbytes(rng.randint(100, 8000)))
+
+
+def unmet_needs(current_only):
+    unmet = set()
+    for document in documents:
+        file = document["file"]
+        master = Path("tower/masters", file).read_bytes()
+        copies = {name: Path(name, "emergency-documents", file) for name in capacities}
+        holders = {name for name, copy in copies.items()
+                   if copy.exists() and (not current_only or copy.read_bytes() == master)}
+        unmet |= {(file, team, scenario) for (team, scenario), within in reach.items()
+                  if team in document["teams"] and not within & holders}
+    return unmet
+
+
+def reported_gaps(done):
+    rows = done.stdout.partition("WHY\n")[2].splitlines()
+    return {tuple(re.split("  +", row)[:3]) for row in rows}
+
+
+def check_update(attached):
+    gaps, without_any = unmet_needs(True), unmet_needs(False)
+    assert reported_gaps(run("scan", "tower", *attached)) == gaps
+    previewed = reported_gaps(run("preview", "tower", *attached))
+    done = run("update", "tower", *attached)
+
+    left = unmet_needs(True)
+    print(f"{len(gaps)} gaps before, {len(left)} after")
+    assert left < gaps and unmet_needs(False) <= without_any
+    assert reported_gaps(done) == previewed == left
+    assert done.returncode == (1 if left else 0)
+    for name, capacity in capacities.items():
+        assert sum(file.stat().st_size for file in Path(name).rglob("*") if file.is_file()) <= capacity
+
+
+Path("tower/masters").mkdir(parents=True)
+Path("tower/tower.json").write_text(json.dumps({
+    "teams": teams, "locations": floors, "facilities": stairs + circuits,
+    "documents": documents, "drives": drives, "scenarios": scenarios}))
+for document in documents:
+    revise(document)
+for name in capacities:
+    Path(name).mkdir()
+    assert run("label", "tower", name, name).returncode == 0
+
+check_update(rng.sample(list(capacities), 20))
+check_update(list(capacities))
+for document in rng.sample(documents, DOCUMENT_COUNT // 3):
+    revise(document)
+check_update(list(capacities))
