@@ -487,3 +487,19 @@ test "a disk that's smaller than its listed capacity isn't overfilled" with scen
     expect gaps_in(result)[0] == "contacts.csv / medical / no loss / no copy, and no room found"
   })
 }
+
+test "a drive that's too full to replace a last copy is reported ahead of time" with scenarios {
+  with_crowded_drive(() => {
+    expect run_command("update t a b").exit_code == 0
+    result = run_command("scan t")
+    expect result.exit_code == 0
+    expect result.stdout.contains(
+      "lower has no room for a new version of plan.pdf beside the old one.\n"
+    )
+
+    write_file("t/masters/plan.pdf", "q".repeat(600))
+    expect gaps_in(run_command("update t a b"))[0]
+      == "plan.pdf / fire / no loss / only a stale copy, and no room found"
+    expect copy_on("a", "plan.pdf") == large_plan
+  })
+}

@@ -29,6 +29,9 @@ pub fn drives(found: Survey) -> Text {
 
     if stock.room() < 0 {
       warnings.add("{drive.name} is {size(-stock.room())} over its capacity.\n")
+    } else if hard_to_replace(found.placement, at) is some(document) {
+      file = found.placement.tower.documents[document].file
+      warnings.add("{drive.name} has no room for a new version of {file} beside the old one.\n")
     }
 
     if found.attached.get(drive.name) is some(attached) {
@@ -41,6 +44,18 @@ pub fn drives(found: Survey) -> Text {
   }
 
   unicode.format_table(rows, []) + warnings
+}
+
+// Finds a copy that an update could neither write beside nor remove, if its master changed.
+fn hard_to_replace(placement: Placement, drive: Size) -> Size? {
+  stock = placement.stocks[drive]
+  for document, slot in stock.slots {
+    if slot.size() > stock.room() and not placement.is_redundant(document, drive) {
+      return document
+    }
+  }
+
+  none
 }
 
 fn size(bytes: Int) -> Text { printf.format_size(bytes, :decimal) }
