@@ -34,3 +34,36 @@ expect_text out usage
 
 expect_exit 0 label tower lobby lobby
 expect_text lobby/placer-label.json '"lobby"'
+
+# A large document is copied exactly.
+copy=lobby/emergency-documents/避難図.pdf
+head -c 200000000 /dev/urandom > tower/masters/避難図.pdf
+expect_exit 1 scan tower lobby
+expect_text out '避難図.pdf  消防班  no loss'
+expect_exit 0 update tower lobby
+cmp tower/masters/避難図.pdf "$copy"
+
+# Damage is found even if it keeps the size and the date.
+touch -r "$copy" date
+printf 'damaged!' | dd of="$copy" bs=1 seek=123456789 conv=notrunc 2> /dev/null
+touch -r date "$copy"
+expect_exit 1 scan tower lobby
+expect_text out 'only a stale copy'
+
+# A link on a drive is no copy, and nothing is written through one.
+echo 'version 2' > tower/masters/避難図.pdf
+echo 'version 2' > elsewhere
+ln -sf ../../elsewhere "$copy"
+expect_exit 3 scan tower lobby
+expect_text out 'only a stale copy'
+echo 'version 3' > tower/masters/避難図.pdf
+expect_exit 3 update tower lobby
+expect_text elsewhere 'version 2'
+expect_exit 0 scan tower lobby
+
+mkdir outside
+rm -r lobby/emergency-documents
+ln -s ../outside lobby/emergency-documents
+expect_exit 3 update tower lobby
+expect_text out '1 gap:'
+rmdir outside
