@@ -84,7 +84,17 @@ pub fn can_reach(team: Str, drive: Drive, scenario: Scenario) -> Bool {
     }
   }
 
-  claim if scenario.loses.is_empty() { result == drive.routes.any(route => route.team == team) }
+  // A drive that the loss leaves alone stays in reach, so that its copies stay protected.
+  claim every route in drive.routes {
+    spec is_untouched = every lost in scenario.loses {
+      lost != drive.name
+        and lost != drive.location
+        and not drive.needs.has(lost)
+        and not route.via.has(lost)
+    }
+
+    if route.team == team and is_untouched { result }
+  }
 
   not scenario.loses.has(drive.name)
     and not scenario.loses.has(drive.location)
