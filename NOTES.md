@@ -18,3 +18,26 @@
 3. Nothing is written that would put a drive over its capacity, even for a moment.
 4. Every gap that remains is reported, by document, team and scenario.
 5. Looking changes no drive, and an update touches nothing but its own copies on our own drives.
+
+## Other rules
+- Capacity covers every file on the drive. If the disk has less room than is listed, that applies.
+  Only an operating system's own unreadable folders, such as `lost+found`, are left out.
+- A stale copy is replaced even if that closes no gap, and even if someone edited it on the drive.
+- A replacement needs room for both versions. Without that, the old one goes first if nobody relies
+  on it, and otherwise it stays and the gap is reported. The report warns of such a drive in advance.
+- A current copy is removed only to make room for a needed one, or to bring a drive within capacity.
+- Files that aren't listed documents are never removed, including copies of a retired document.
+  Those in `emergency-documents/` are reported, unless they're hidden.
+- When room is short, plans are ranked by their gaps with no loss, then all gaps, then steps.
+- A gap that an attached drive can close is closed now, even if an absent drive would suit it better.
+  The steps for later suppose that a drive that was never read is empty.
+- `update` doesn't ask before it acts. After a failed step, it takes the others that are still safe.
+- `preview` exits by the gaps as they are now, and not as they would be after an update.
+- What's current is decided by the masters as they were at the start of the run. A master that's
+  missing, empty or a symbolic link stops the run. No link on a drive is followed either.
+- Nothing counts on a labeled drive that can't be read, until it can be again. A path with no valid
+  label is skipped, and changes nothing in the record. Two folders with one label stop the run.
+- A drive that's renamed, or taken off the list, is forgotten and has to be labeled again.
+- Names can't differ only in case. A document's file name has to be valid on FAT, and can't begin
+  with a dot. If a drive and a place share a name, a scenario that names it loses both.
+- A second run on the same tower waits for the first.

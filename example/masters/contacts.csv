@@ -1,0 +1,3 @@
+name,extension
+Control room,100
+First aid room,112
