@@ -1,5 +1,4 @@
 // Small towers for tests, and a slow model of the spec's rules that calls none of the real ones.
-import arrays
 import ./placement { Need, Placement, Slot, Step, Stock }
 import ./tower { Document, Drive, Route, Scenario, Tower }
 
@@ -27,9 +26,8 @@ const team_names: List<Text> = ["fire", "medical"]
 
 // Every document is needed by both teams, except that one of size 0 is needed by neither.
 pub fn of_sizes(sizes: [Int; 3], take drives: List<SketchedDrive>) -> Sketch {
-  documents =
-    arrays.map(sizes, size => SketchedDocument { size: max(size, 1), teams: [size > 0; 2] })
-  Sketch { documents, drives }
+  documents = sizes.map(size => SketchedDocument { size: max(size, 1), teams: [size > 0; 2] })
+  Sketch { documents: [documents[0], documents[1], documents[2]], drives }
 }
 
 pub fn Sketch.placement(self) -> Placement {
