@@ -3,6 +3,7 @@ import io
 import system
 import ./labeling
 import ./office
+import ./placement { Need }
 import ./planner
 import ./report
 import ./survey { Survey }
@@ -48,6 +49,15 @@ table Outcome | exit_code: u8 {
 }
 
 fn run(command: Command) -> Outcome {
+  // A command that's refused has changed nothing.
+  claim if fails office.Refusal(_) {
+    office.Office.save_record never called
+      and volume.write_label never called
+      and volume.write_copy never called
+      and volume.remove_copy never called
+      and volume.remove_draft never called
+  }
+
   match command {
     :label(tower, name, drive, options) => {
       var home = office.open(tower.path())
@@ -104,10 +114,16 @@ fn update(tower: Path, drives: [Path]) -> Outcome {
 }
 
 fn conclude(found: Survey) -> Outcome {
-  // The exit code is 0 only if every team has every document in every scenario.
-  claim if result == :all_well {
-    found.troubles.is_empty() and found.placement.gaps().is_empty()
+  spec is_covered = every need: Need {
+    if found.placement.is_listed(need) { found.placement.has_current_copy(need) }
   }
+
+  spec is_within_capacity = every stock in found.placement.stocks { stock.used <= stock.capacity }
+
+  // The exit code is 0 exactly when all is well, and a failure outranks a shortfall.
+  claim (result.exit_code == 0) == (found.troubles.is_empty() and is_covered and is_within_capacity)
+  claim (result.exit_code == 3) == (not found.troubles.is_empty())
+  claim result.exit_code is 0 | 1 | 3
 
   for trouble in found.troubles { _ = complain(:trouble, trouble) }
   if not found.troubles.is_empty() { return :trouble }

@@ -75,13 +75,13 @@ pub fn Placement.slot(self, document: Size, drive: Size) -> Slot { @stocks[drive
 
 pub fn Placement.reach(self, need: Need) -> [Size] { @tower.reach[need.team][need.scenario] }
 
-spec fn Placement.is_listed(self, need: Need) -> Bool {
+pub spec fn Placement.is_listed(self, need: Need) -> Bool {
   need.document < @tower.documents.size
     and @tower.documents[need.document].teams.has(need.team)
     and need.scenario < @tower.scenarios.size
 }
 
-spec fn Placement.has_current_copy(self, need: Need) -> Bool {
+pub spec fn Placement.has_current_copy(self, need: Need) -> Bool {
   need.document < @sizes.size
     and need.team < @tower.teams.size
     and need.scenario < @tower.scenarios.size
