@@ -6,12 +6,39 @@ import ./record { Entry }
 import ./volume { Label }
 
 pub fn label_drive(edit home: Office, name: Str, path: Path, is_replacing: Bool) {
+  claim if succeeds { Office.save_record returned _ }
+
+  // Labeling credits no drive with a copy, and brings back none that was forgotten.
+  claim before Office.save_record(_, saved) {
+    every known, entry in saved.drives {
+      (old home.record).drives.get(known) == entry or (known == name and entry.reading is none)
+    }
+  }
+
+  // By the time that a drive has a new label, the record knows it as one that was never read.
+  claim before volume.write_label(_, written) {
+    last Office.save_record(_, saved) returned _
+      and saved.drives.get(name) == Entry { id: written.id, reading: none }
+  }
+
+  // The label fits beside all that's on the drive.
+  claim before volume.write_label(labeled, written) {
+    last volume.bytes_used(measured) returned used
+      and measured.handle == labeled.handle
+      and any listed in (old home.tower).drives {
+        listed.name == name and used + written.contents().size <= listed.capacity
+      }
+  }
+
   drive = home.tower.drives.first_where(drive => drive.name == name)
     else fail Refusal { message: "\"{name}\" isn't a listed drive" }
   root = io.Folder.open_to_edit(path) catch e { fail Refusal { message: "{e}" } }
   found = volume.read_label(root)
   owner = if found is some(label) { home.record.owner(label.id) } else { none }
-  if owner == name { return }
+  if owner == name {
+    home.save_record(home.record)  // It may have just dropped a drive that's no longer listed.
+    return
+  }
 
   if not is_replacing and found is some(label) {
     fail Refusal {

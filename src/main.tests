@@ -193,6 +193,22 @@ test "nothing counts on a drive that can't be read, or that has been replaced" w
   })
 }
 
+test "a drive that's off the list is forgotten by the next command" with scenarios {
+  with_labeled_drives(() => {
+    copy_by_hand()
+    expect run_command("scan t a b").exit_code == 0
+
+    write_file("t/tower.json", listing.replace("lower", "lobby"))
+    next = each("scan t", "preview t", "update t", "label t lobby c", "label t upper b")
+    expect run_command(next).stderr == ""
+
+    // A new drive of that name has no copies, and the old one's label is no longer valid.
+    write_file("t/tower.json", listing)
+    expect gaps_in(run_command("scan t")) == ["plan.pdf / fire / no stairs / no copy"]
+    expect run_command("scan t a").stderr.contains("no valid label")
+  })
+}
+
 test "a path that isn't one of the drives is reported, and the rest are read" with scenarios {
   with_labeled_drives(() => {
     copy_by_hand()

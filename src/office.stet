@@ -17,6 +17,13 @@ pub type Office { folder: io.Folder, lock: io.Lock, pub readonly tower: Tower, p
 
 // Waits for any other run to end. Two at once could each remove the copy that the other relies on.
 pub fn open(path: Path) -> Office {
+  // A drive that's been taken off the list is forgotten.
+  claim if succeeds {
+    every name, _ in result.record.drives {
+      any drive in result.tower.drives { drive.name == name }
+    }
+  }
+
   {
     folder = io.Folder.open_to_edit(path)
     lock = folder.lock()
@@ -35,6 +42,15 @@ fn read_listing(folder: io.Folder) -> Tower {
 }
 
 fn read_record(folder: io.Folder, listed: Tower) -> Record {
+  // A drive that's still listed is remembered just as it was saved.
+  claim if succeeds {
+    every json.decode_saved<Record> returned decoded {
+      every drive in listed.drives {
+        result.drives.get(drive.name) == decoded.drives.get(drive.name)
+      }
+    }
+  }
+
   saved = folder.read(record_file) catch io.Error { reason: :missing, .. } { return Record {} }
   var known = json.decode_saved<Record>(saved) catch e {
     fail Refusal {
