@@ -493,6 +493,18 @@ test "two commands at once act as if one ran after the other" (second: Concurren
   ]))
 }
 
+test "a retired document's copy stays, and takes up room even on a detached drive" with scenarios {
+  with_crowded_drive(() => {
+    expect run_command("scan t a b").stdout.contains("663 B of 2.0 kB")
+    write_file("t/tower.json", listing.replace(`{"file": "plan.pdf", "teams": ["fire"]},`, ""))
+
+    result = run_command(each("update t", "update t a b"))
+    expect result.stdout.contains("663 B of 2.0 kB")
+    expect gaps_in(result)[0] == "contacts.csv / medical / no loss / no copy, and no room found"
+    expect copies_on_drives() == ["b/plan.pdf: {large_plan}"]
+  })
+}
+
 test "a disk that's smaller than its listed capacity isn't overfilled" with scenarios {
   with_labeled_drives(() => {
     write_file("t/tower.json", listing.replace("2 kB", "2 GB"))

@@ -71,7 +71,64 @@ fn is_same_folder(first: io.Folder, second: io.Folder) -> Bool {
   first.stat() is some(one) and second.stat() is some(other) and one.is_same_file(other)
 }
 
+// Whether the placement says of every drive just what its own reading does.
+spec fn describes(
+  placement: Placement,
+  home: Office,
+  masters: [Fingerprint],
+  attached: Map<Text, Attached>,
+) -> Bool {
+  placement.tower == Frozen.of(home.tower)
+    and placement.sizes.size == masters.size
+    and (every at, master in masters { placement.sizes[at] == master.size })
+    and every at, drive in home.tower.drives {
+      is_stock_for(
+        placement.stocks[at],
+        drive,
+        home.record.drives.get(drive.name)?.reading,
+        attached.has(drive.name),
+        home.tower.documents,
+        masters,
+      )
+    }
+}
+
+// Every byte of the reading takes up room, whether or not it belongs to a listed document.
+spec fn is_stock_for(
+  stock: Stock,
+  drive: Drive,
+  reading: Reading?,
+  is_attached: Bool,
+  documents: [Document],
+  masters: [Fingerprint],
+) -> Bool {
+  stock.slots.size == documents.size and masters.size == documents.size and match reading {
+    none => not stock.is_attached
+      and stock.capacity == drive.capacity
+      and stock.used == 0
+      and every slot in stock.slots { slot is :empty }
+    some(last) => stock.is_attached == is_attached
+      and stock.capacity == min(drive.capacity, last.disk_bytes else drive.capacity)
+      and stock.used == last.other_bytes + last.copies.values().sum(seen => seen.size)
+      and every at, slot in stock.slots {
+        is_slot_for(slot, last.copies.get(documents[at].file), masters[at])
+      }
+  }
+}
+
+// A copy that was seen is never taken for no copy, even if it couldn't be read.
+spec fn is_slot_for(slot: Slot, found: Seen?, master: Fingerprint) -> Bool {
+  verified = Seen { size: master.size, sha256: master.sha256 }
+  match slot {
+    :empty => found is none
+    :stale(size) => found is some(seen) and seen != verified and size == seen.size
+    :current(size) => found == verified and size == master.size
+  }
+}
+
 fn placement_of(home: Office, masters: [Fingerprint], attached: Map<Text, Attached>) -> Placement {
+  require masters.size == home.tower.documents.size
+
   // Each drive is judged by its own reading and its own listed capacity.
   claim result.stocks.size == home.tower.drives.size
   claim every at, drive in home.tower.drives {
@@ -91,6 +148,8 @@ fn placement_of(home: Office, masters: [Fingerprint], attached: Map<Text, Attach
       }
     }
   }
+
+  claim describes(result, home, masters, attached)
 
   stocks = home.tower.drives.map(
     drive => stock_of(
@@ -112,6 +171,8 @@ fn stock_of(
   documents: [Document],
   masters: [Fingerprint],
 ) -> Stock {
+  require masters.size == documents.size
+  claim is_stock_for(result, drive, reading, is_attached, documents, masters)
   claim result.capacity <= drive.capacity
 
   // Only a copy that was read, and had the master's hash, is ever current.
