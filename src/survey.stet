@@ -16,6 +16,8 @@ pub type Survey {
   pub readonly placement: Placement,
   pub troubles: List<Text>,  // what went wrong without ending the run
 }
+  // The placement that steps are checked against never drifts from the record that's saved.
+  claim describes(@placement, @home, @masters, @attached)
 
 pub fn take_stock(take opened: Office, paths: [Path]) -> Survey {
   var home = opened, attached = Map<Text, Attached>(), troubles = List<Text>()
@@ -221,11 +223,11 @@ pub fn Survey.drive_name(self, step: Step) -> Text { @home.tower.drives[step.dri
 pub fn Survey.file_name(self, step: Step) -> Text { @home.tower.documents[step.document].file }
 
 pub fn Survey.note_done(edit self, step: Step) {
-  if not @placement.apply(step) { panic("a step is checked before it's taken") }
+  name = @drive_name(step)
   file = @file_name(step)
   master = @masters[step.document]
-  edit reading =
-    @home.record.drives[@drive_name(step)].reading else panic("an attached drive has been read")
+  if not @placement.apply(step) { panic("a step is checked before it's taken") }
+  edit reading = @home.record.drives[name].reading else panic("an attached drive has been read")
   match step.action {
     :write => reading.copies[file] = Seen { size: master.size, sha256: master.sha256 }
     :remove => _ = reading.copies.swap_remove(file)

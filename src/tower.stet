@@ -28,6 +28,7 @@ pub type Tower {
   claim every document in @documents {
     every team in document.teams { team < @teams.size }
   }
+  claim has_distinct_names(@documents, @drives)
   claim @reach.size == @teams.size
   claim every row in @reach { row.size == @scenarios.size }
   claim every row in @reach {
@@ -45,12 +46,23 @@ pub type Tower {
     }
   }
 
+// Files and readings are found by name, so two with one name would count the same copy twice.
+fn has_distinct_names(documents: [Document], drives: [Drive]) -> Bool {
+  (every at, document in documents {
+    every earlier in 0..at { documents[earlier].file != document.file }
+  })
+    and every at, drive in drives {
+      every earlier in 0..at { drives[earlier].name != drive.name }
+    }
+}
+
 pub fn Tower.new(
   take teams: List<Text>,
   take documents: List<Document>,
   take drives: List<Drive>,
   take scenarios: List<Scenario>,
 ) -> Tower {
+  require has_distinct_names(documents, drives)
   require every document in documents {
     every team in document.teams { team < teams.size }
   }
