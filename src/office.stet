@@ -63,7 +63,17 @@ fn read_record(folder: io.Folder, listed: Tower) -> Record {
   known
 }
 
-pub fn Office.open_master(self, file: Str) -> io.File { @folder.open("{masters_folder}/{file}") }
+pub fn Office.open_master(self, file: Str) -> io.File {
+  claim if succeeds {
+    any io.Folder.open(folder, path) returned opened {
+      folder.handle == @folder.handle
+        and path == "{masters_folder}/{file}"
+        and opened.handle == result.handle
+    }
+  }
+
+  @folder.open("{masters_folder}/{file}")
+}
 
 // Reads each document's master, which decides what's current for the rest of the run.
 pub fn Office.read_masters(self) -> List<Fingerprint> {

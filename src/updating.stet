@@ -1,5 +1,6 @@
 // Takes the planned steps on the attached drives.
 import io
+import ./office
 import ./placement { Placement, Step }
 import ./survey { Survey }
 import ./volume
@@ -25,8 +26,37 @@ pub fn carry_out(edit found: Survey, steps: [Step]) -> Size {
 }
 
 fn take_step(edit found: Survey, step: Step) -> Bool {
+  spec start = old found
+  spec drive = start.home.tower.drives[step.drive]
+  spec document = start.home.tower.documents[step.document]
+
   // A drive is changed only by a step that the rules allow as things stand.
   claim before change_drive(_, taken) { taken == step and (old found.placement).allows(step) }
+
+  // What's done is the step that was checked: once, on its drive, to its file and from its master.
+  claim volume.write_copy.calls.size + volume.remove_copy.calls.size <= 1
+  claim before volume.write_copy(root, file, master, expected) {
+    step.action == :write
+      and start.placement.allows(step)
+      and root.handle == start.attached[drive.name].root.handle
+      and file == document.file
+      and expected == start.masters[step.document]
+      and expected.size == start.placement.sizes[step.document]
+      and any office.Office.open_master(_, name) returned opened {
+        name == document.file and opened.handle == master.handle
+      }
+  }
+
+  claim before volume.remove_copy(root, file) {
+    step.action == :remove
+      and start.placement.allows(step)
+      and root.handle == start.attached[drive.name].root.handle
+      and file == document.file
+  }
+
+  // An allowed step is always tried, and counts as done only if it worked.
+  claim if start.placement.allows(step) { change_drive called }
+  claim result == (volume.write_copy returned _ or volume.remove_copy returned _)
 
   subject = "\"{found.file_name(step)}\" on \"{found.drive_name(step)}\""
 

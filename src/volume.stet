@@ -140,6 +140,57 @@ pub fn write_copy(root: io.Folder, file: Str, master: io.File, expected: Fingerp
       and (last fingerprint.of returned found and found == expected)
   }
 
+  // It's the draft that is synced and hashed, and nothing is added to it after that.
+  claim before io.File.sync(synced) {
+    any io.Folder.create_new returned created { created.handle == synced.handle }
+  }
+
+  claim before fingerprint.of(hashed) {
+    any io.Folder.open(folder, path) returned opened {
+      folder.handle == root.handle
+        and path == copy_path(draft_file)
+        and opened.handle == hashed.handle
+    }
+  }
+
+  claim before io.File.add(_, _) { io.File.sync never called and fingerprint.of never called }
+
+  // An earlier draft isn't counted as taking up room, so it has to go first.
+  claim before io.Folder.create_new(folder, path, _, _, _) {
+    folder.handle == root.handle and path == copy_path(draft_file) and remove_draft returned _
+  }
+
+  // No more of the master is copied than there was room for.
+  claim before io.File.read_with(source, _, limit, _) {
+    io.File.sync called or (source.handle == master.handle and limit == expected.size)
+  }
+
+  // Only the draft and this document's copy are touched, and the copy only by a durable rename.
+  claim before io.Folder.remove(folder, path, _) {
+    folder.handle == root.handle and path == copy_path(draft_file)
+  }
+
+  claim before io.Folder.rename(folder, from, to, is_durable, into) {
+    folder.handle == root.handle
+      and into is none
+      and from == copy_path(draft_file)
+      and to == copy_path(file)
+      and is_durable
+  }
+
+  claim never uses files except [
+    files.read,
+    io.Folder.make_folders,
+    io.Folder.remove,
+    io.Folder.create_new,
+    io.File.add,
+    io.File.sync,
+    io.File.close,
+    io.Folder.rename,
+  ]
+
+  claim if succeeds { io.Folder.rename returned _ }
+
   root.make_folders(copies_folder)  // Even if it's there, a failed run may not have synced it.
   remove_draft(root)
   draft_path = copy_path(draft_file)
@@ -153,8 +204,22 @@ pub fn write_copy(root: io.Folder, file: Str, master: io.File, expected: Fingerp
   root.rename(draft_path, copy_path(file))
 }
 
-pub fn remove_copy(root: io.Folder, file: Str) { root.remove(copy_path(file)) }
+pub fn remove_copy(root: io.Folder, file: Str) {
+  claim never uses files except [io.Folder.remove]
+  claim before io.Folder.remove(folder, path, is_durable) {
+    folder.handle == root.handle and path == copy_path(file) and is_durable
+  }
+
+  claim if succeeds { io.Folder.remove returned _ }
+
+  root.remove(copy_path(file))
+}
 
 pub fn remove_draft(root: io.Folder) {
+  claim never uses files except [files.read, io.Folder.remove]
+  claim before io.Folder.remove(folder, path, _) {
+    folder.handle == root.handle and path == copy_path(draft_file)
+  }
+
   if root.exists(copy_path(draft_file)) { root.remove(copy_path(draft_file)) }
 }
