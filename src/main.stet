@@ -26,6 +26,12 @@ claim never uses files except [
 // Copies are written and removed only by the function that checks each step first.
 claim never uses volume.write_copy except [updating.take_step]
 claim never uses volume.remove_copy except [updating.take_step]
+claim never uses survey.Survey.note_done except [updating.take_step]
+claim never uses updating.take_step except [updating.carry_out]
+
+// The record and the labels are written only by functions that claim what goes into them.
+claim never uses office.Office.save_record except [survey.Survey.save, labeling.label_drive]
+claim never uses volume.write_label except [labeling.label_drive]
 
 // Spreads a tower's emergency documents across offline drives, so that each team still has a copy
 // after each listed loss. TOWER is the folder that holds tower.json and masters/.

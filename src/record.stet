@@ -32,8 +32,29 @@ pub fn Record.owner(self, id: Str) -> Text? {
 
 pub fn Record.reading(self, drive: Str) -> Reading? { (try @drives.get(drive)).reading }
 
+pub spec fn Record.seen(self, drive: Str, file: Str) -> Seen? {
+  last = try @drives.get(drive)?.reading
+  last.copies.get(file)
+}
+
+// Whether the record says that this copy was read, and what it held.
+pub spec fn Record.vouches_for(self, drive: Str, file: Str) -> Bool {
+  @seen(drive, file) is some(seen) and seen.sha256 is not none
+}
+
+// Whether everything that this record vouches for is just as the other has it.
+pub spec fn Record.adds_nothing_to(self, other: Record) -> Bool {
+  every drive: Text {
+    every file: Text {
+      if @vouches_for(drive, file) { @seen(drive, file) == other.seen(drive, file) }
+    }
+  }
+}
+
 // Stops vouching for a copy, though it still takes up room.
 pub fn Record.distrust(edit self, drive: Str, file: Str) {
+  claim not @vouches_for(drive, file) and @adds_nothing_to(old self)
+
   edit entry = @drives.get(drive) else return
   edit reading = entry.reading else return
   if edit reading.copies.get(file) is some(seen) { seen.sha256 = none }

@@ -209,6 +209,24 @@ fn slot_of(found: Seen?, master: Fingerprint) -> Slot {
 // Saves the record, and returns whether that worked. It doesn't vouch for the copies that the
 // `pending` steps will change, so it stays true if the run is killed among them.
 pub fn Survey.save(edit self, pending: [Step] = []) -> Bool {
+  spec start = old self
+  claim before Office.save_record(_, written) {
+    written.adds_nothing_to(start.home.record)
+      and (every step in pending {
+        not written.vouches_for(start.drive_name(step), start.file_name(step))
+      })
+      and if pending.is_empty() { identical(written, start.home.record) }
+  }
+
+  claim if result {
+    last Office.save_record(_, written) returned _
+      and every step in pending { not written.vouches_for(@drive_name(step), @file_name(step)) }
+  }
+
+  claim Office.save_record called
+  claim result == (Office.save_record returned _)
+  claim result or not @troubles.is_empty()
+
   var saved = copy @home.record
   for step in pending { saved.distrust(@drive_name(step), @file_name(step)) }
   @home.save_record(saved) catch e {
@@ -223,6 +241,23 @@ pub fn Survey.drive_name(self, step: Step) -> Text { @home.tower.drives[step.dri
 pub fn Survey.file_name(self, step: Step) -> Text { @home.tower.documents[step.document].file }
 
 pub fn Survey.note_done(edit self, step: Step) {
+  spec start = old self
+  spec verified = start.masters[step.document]
+
+  // The record gains or loses this one copy, and no other.
+  claim every drive: Text {
+    every held: Text {
+      @home.record.seen(drive, held)
+        == if drive != start.drive_name(step) or held != start.file_name(step) {
+          start.home.record.seen(drive, held)
+        } else if step.action == :write {
+          Seen { size: verified.size, sha256: verified.sha256 }
+        } else {
+          none
+        }
+    }
+  }
+
   name = @drive_name(step)
   file = @file_name(step)
   master = @masters[step.document]
@@ -236,6 +271,10 @@ pub fn Survey.note_done(edit self, step: Step) {
 
 // Finds out what a failed step has left. If even that fails, the drive is given up.
 pub fn Survey.note_failed(edit self, step: Step) {
+  spec start = old self
+  claim not @home.record.vouches_for(start.drive_name(step), start.file_name(step))
+  claim @home.record.adds_nothing_to(start.home.record)
+
   name = @drive_name(step)
   before = @home.record.reading(name) else panic("an attached drive has been read")
   after: Reading? = volume.inspect_after_failure(

@@ -2,14 +2,58 @@
 import io
 import ./office
 import ./placement { Placement, Step }
+import ./record { Record, Seen }
 import ./survey { Survey }
 import ./volume
 
+// A drive may have been given up since the start, but no name has come to mean another.
+spec fn has_same_drives(found: Survey, start: Survey) -> Bool {
+  found.home.tower == start.home.tower and every name, drive in found.attached {
+    start.attached.has(name) and drive.root.handle == start.attached[name].root.handle
+  }
+}
+
+// Whether each copy that's vouched for either was so at the start, or has been written since.
+spec fn is_accounted_for(known: Record, start: Survey) -> Bool {
+  every drive: Text {
+    every file: Text {
+      not known.vouches_for(drive, file)
+        or known.seen(drive, file) == start.home.record.seen(drive, file)
+        or any volume.write_copy(root, written, _, verified) returned _ {
+          start.attached.has(drive)
+            and root.handle == start.attached[drive].root.handle
+            and written == file
+            and known.seen(drive, file) == Seen { size: verified.size, sha256: verified.sha256 }
+        }
+    }
+  }
+}
+
 // Returns how many steps were done. After a failure it goes on with those that are still safe.
 pub fn carry_out(edit found: Survey, steps: [Step]) -> Size {
+  spec start = old found
+
+  // While a copy is being changed, the saved record doesn't vouch for it, in case the run is
+  // killed.
+  claim before change_drive(now, taken) {
+    last office.Office.save_record(_, saved) returned _
+      and not saved.vouches_for(now.drive_name(taken), now.file_name(taken))
+  }
+
+  // A saved record vouches for nothing new but the copies that were written and verified here.
+  claim before office.Office.save_record(_, saved) { is_accounted_for(saved, start) }
+  claim after take_step returned _ { office.Office.save_record called }
+
   var done: Size = 0
   if not steps.is_empty() and found.save(pending: steps) {
     for step in steps {
+      invariant last office.Office.save_record(_, saved) returned _ and every pending in steps {
+        not saved.vouches_for(start.drive_name(pending), start.file_name(pending))
+      }
+
+      invariant has_same_drives(found, start)
+      invariant is_accounted_for(found.home.record, start)
+
       if take_step(edit found, step) { done += 1 }
     }
 
@@ -57,6 +101,19 @@ fn take_step(edit found: Survey, step: Step) -> Bool {
   // An allowed step is always tried, and counts as done only if it worked.
   claim if start.placement.allows(step) { change_drive called }
   claim result == (volume.write_copy returned _ or volume.remove_copy returned _)
+  claim result or not found.troubles.is_empty()
+
+  // The record follows what really happened.
+  claim before Survey.note_done(_, noted) {
+    noted == step and (volume.write_copy returned _ or volume.remove_copy returned _)
+  }
+
+  claim result == (Survey.note_done called)
+  claim has_same_drives(found, start)
+  claim is_accounted_for(found.home.record, start)
+  claim if start.placement.allows(step) and not result {
+    not found.home.record.vouches_for(drive.name, document.file)
+  }
 
   subject = "\"{found.file_name(step)}\" on \"{found.drive_name(step)}\""
 

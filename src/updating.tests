@@ -1,0 +1,61 @@
+// These tests change something between the scan and the steps, which a whole command can't.
+import system { FakeDisk }
+import ./labeling
+
+with Fs, Disk, FileInfo, FileControl = FakeDisk.new()
+
+const listing = `
+  {
+    "teams": ["fire"],
+    "locations": ["1F"],
+    "documents": [{"file": "plan", "teams": ["fire"]}],
+    "drives": [
+      {"name": "a", "location": "1F", "capacity": "1 kB", "reached_by": [{"team": "fire"}]},
+      {"name": "b", "location": "1F", "capacity": "1 kB", "reached_by": [{"team": "fire"}]}
+    ],
+    "scenarios": []
+  }
+  `
+
+const move_to_b: List<Step> = [
+  Step { action: :write, document: 0, drive: 1 },
+  Step { action: :remove, document: 0, drive: 0 },
+]
+
+fn survey_with_plan_on_a() -> Survey {
+  io.make_folders("t/masters")
+  io.make_folders("a/emergency-documents")
+  io.make_folders("b")
+  io.save("t/tower.json", listing)
+  io.save("t/masters/plan", "plan 1")
+  io.save("a/emergency-documents/plan", "plan 1")
+
+  var home = office.open("t")
+  labeling.label_drive(edit home, "a", "a", false)
+  labeling.label_drive(edit home, "b", "b", false)
+  survey.take_stock(home, ["a", "b"])
+}
+
+test "if the master changes during a move, the old copy stays and no new one counts" {
+  var found = survey_with_plan_on_a()
+  io.save("t/masters/plan", "plan 2")
+
+  expect carry_out(edit found, move_to_b) == 0
+  expect found.troubles == [
+    `couldn't write "plan" on "b": the new copy didn't match. Either the master has just changed, or the drive is faulty`,
+    `skipped a step for "plan" on "a", which an earlier failure ruled out`,
+  ]
+
+  expect io.read_text("a/emergency-documents/plan") == "plan 1"
+  expect io.list_names("b/emergency-documents").is_empty()
+  expect found.placement.stocks.map(stock => stock.slots[0]) == [:current(6), :empty]
+}
+
+test "if a drive stops answering during a move, it's given up and the old copy stays" {
+  var found = survey_with_plan_on_a()
+  Fs.denied = ["b/emergency-documents"]
+
+  expect carry_out(edit found, move_to_b) == 0
+  expect io.read_text("a/emergency-documents/plan") == "plan 1"
+  expect found.attached.keys() == ["a"] and found.home.record.reading("b") is none
+}
