@@ -63,20 +63,33 @@ fn read_record(folder: io.Folder, listed: Tower) -> Record {
   known
 }
 
+fn master_path(file: Str) -> Text { "{masters_folder}/{file}" }
+
 pub fn Office.open_master(self, file: Str) -> io.File {
   claim if succeeds {
     any io.Folder.open(folder, path) returned opened {
       folder.handle == @folder.handle
-        and path == "{masters_folder}/{file}"
+        and path == master_path(file)
         and opened.handle == result.handle
     }
   }
 
-  @folder.open("{masters_folder}/{file}")
+  @folder.open(master_path(file))
 }
 
 // Reads each document's master, which decides what's current for the rest of the run.
 pub fn Office.read_masters(self) -> List<Fingerprint> {
+  claim if succeeds {
+    result.size == @tower.documents.size and every at, master in result {
+      fingerprint.was_found(
+        @folder,
+        master_path(@tower.documents[at].file),
+        master.size,
+        master.sha256,
+      ) and master.size > 0
+    }
+  }
+
   @tower.documents.map(document => {
     master = fingerprint.of(@open_master(document.file)) catch e { fail Refusal { message: "{e}" } }
 

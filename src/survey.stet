@@ -19,10 +19,55 @@ pub type Survey {
   // The placement that steps are checked against never drifts from the record that's saved.
   claim describes(@placement, @home, @masters, @attached)
 
+spec fn has_label(root: io.Folder, name: Str, home: Office) -> Bool {
+  any volume.read_label(labeled) returned label {
+    labeled.handle == root.handle
+      and label is some(found)
+      and home.record.drives.get(name)?.id == found.id
+  }
+}
+
+spec fn is_fresh(reading: Reading?, root: io.Folder) -> Bool {
+  any volume.inspect(inspected, _) returned found {
+    inspected.handle == root.handle and reading is some(kept) and identical(kept, found.reading)
+  }
+}
+
 pub fn take_stock(take opened: Office, paths: [Path]) -> Survey {
+  claim if succeeds {
+    result.home.tower == opened.tower
+      and last Office.read_masters returned found
+      and result.masters == found
+  }
+
+  // An attached drive has the label that the record has for its name, and was read in this run.
+  claim if succeeds {
+    every name, drive in result.attached {
+      has_label(drive.root, name, opened) and is_fresh(result.home.record.reading(name), drive.root)
+    }
+  }
+
+  // Any other drive is credited with what was remembered of it, or with nothing.
+  claim if succeeds {
+    every name, entry in result.home.record.drives {
+      result.attached.has(name) or entry.reading is none or opened.record.drives.get(name) == entry
+    }
+  }
+
   var home = opened, attached = Map<Text, Attached>(), troubles = List<Text>()
   masters = home.read_masters()
-  for name, root in take identify(home, paths, edit troubles) {
+  var roots = identify(home, paths, edit troubles)
+  for name in roots.keys() {
+    invariant every unread, root in roots {
+      has_label(root, unread, old opened) and not attached.has(unread)
+    }
+
+    invariant every done, drive in attached { has_label(drive.root, done, old opened) }
+    invariant every done, drive in attached {
+      is_fresh(home.record.drives.get(done)?.reading, drive.root)
+    }
+
+    root = roots.swap_remove(name) else panic("each drive is read once")
     found = volume.inspect(root, home.tower.documents) catch e {
       troubles.push(given_up(name, e))
       home.record.drives[name].reading = none
@@ -43,6 +88,10 @@ pub fn take_stock(take opened: Office, paths: [Path]) -> Survey {
 
 // Returns each of this tower's drives that's at one of the paths, by its name.
 fn identify(home: Office, paths: [Path], edit troubles: List<Text>) -> Map<Text, io.Folder> {
+  claim if succeeds {
+    every name, root in result { has_label(root, name, home) }
+  }
+
   var roots = Map<Text, io.Folder>()
   for path in paths {
     {

@@ -59,10 +59,33 @@ fn copy_path(file: Str) -> Text { "{copies_folder}/{file}" }
 
 pub data Inspection { reading: Reading, unreadable: List<io.Error>, unlisted: List<Text> }
 
+// Whether each hash is that of the file that has the document's name on this drive.
+spec fn has_true_hashes(copies: Map<Text, Seen>, root: io.Folder) -> Bool {
+  every file, seen in copies {
+    if seen.sha256 is some(hash) {
+      fingerprint.was_found(root, copy_path(file), seen.size, hash)
+    }
+  }
+}
+
 // Reads every byte of every copy. A size or a date wouldn't show that one has decayed.
 pub fn inspect(root: io.Folder, documents: [Document]) -> Inspection {
+  claim if succeeds { has_true_hashes(result.reading.copies, root) }
+
+  // A document is left out only if nothing has its name.
+  claim if succeeds {
+    every document in documents {
+      result.reading.copies.has(document.file)
+        or size_at(path: copy_path(document.file)) returned none
+    }
+  }
+
+  claim if succeeds { counts_every_byte(result.reading, root) }
+
   var copies = Map<Text, Seen>(), unreadable = List<io.Error>(), verified = List<Text>()
   for document in documents {
+    invariant has_true_hashes(copies, root)
+
     path = copy_path(document.file)
     size = size_at(root, path) else continue
     found = fingerprint.of(root.open(path)) catch e {
@@ -87,6 +110,16 @@ pub fn inspect(root: io.Folder, documents: [Document]) -> Inspection {
     reading: measure(root, copies),
     unreadable,
     unlisted: unlisted_names(root, documents),
+  }
+}
+
+// Whether the reading's bytes add up to what the drive was found to hold, apart from a draft.
+spec fn counts_every_byte(reading: Reading, root: io.Folder) -> Bool {
+  counted = reading.other_bytes + reading.copies.values().sum(seen => seen.size)
+  any bytes_used(measured) returned used {
+    measured.handle == root.handle and any size_at(_, path) returned draft {
+      path == copy_path(draft_file) and counted + (draft else 0) == used
+    }
   }
 }
 
@@ -123,6 +156,8 @@ fn unlisted_names(root: io.Folder, documents: [Document]) -> List<Text> {
 // Looks again after a step on this file has failed. Whatever now has its name isn't vouched for,
 // because after a failed sync a file can read back well and still not be on the drive.
 pub fn inspect_after_failure(root: io.Folder, before: Reading, file: Str) -> Reading {
+  claim if succeeds { counts_every_byte(result, root) }
+
   var copies = copy before.copies
   _ = copies.swap_remove(file)
   if size_at(root, copy_path(file)) is some(size) { copies[file] = Seen { size, sha256: none } }
