@@ -1,0 +1,162 @@
+// Draws whole histories through the real commands, and checks what they print against the files.
+import server/scenarios { CommandResult, run_command }
+import ./main
+import ./world { Files, World, bytes_in, copy_path, files_now, master }
+
+// Returns the cells of each row that follows the header with this ending.
+fn rows_after(header: Str, result: CommandResult) -> List<List<Text>> {
+  (rows, _) = (result.stdout.cut_text("{header}\n").1 else "").cut_text("\n\n")
+  rows.lines()
+    .map(row => row.split_text("  ").map(cell => "{cell.trim()}").filter(cell => cell != ""))
+}
+
+fn printed_gaps(result: CommandResult) -> List<world.Need> {
+  rows_after("WHY", result).map(row => world.Need { file: row[0], team: row[1], scenario: row[2] })
+}
+
+fn changed_paths(before: Files, after: Files) -> List<Text> {
+  Set.of(before.keys() + after.keys()).keys().filter(path => before.get(path) != after.get(path))
+}
+
+fn label(edit tower: World, name: Str, folder: Str) {
+  before = files_now()
+  result = run_command("label t {name} {folder} --replace")
+  changed = changed_paths(before, files_now())
+  is_repeat = tower.labeled.get(name) == folder
+  label_size = `{"drive":"","id":""}`.size + name.size + 36 + 1  // with a UUID and a newline
+  if not is_repeat and bytes_in(before, folder) + label_size > tower.drives[name].capacity {
+    expect result.exit_code == 2 and changed.is_empty()
+    return
+  }
+
+  expect result.exit_code == 0
+  expect changed == if is_repeat { [] } else { ["{folder}/placer-label.json"] }
+  tower.keep_drives(
+    tower.drives.keys()
+      .filter(other => is_repeat or (other != name and tower.labeled.get(other) != folder))
+  )
+  tower.labeled[name] = folder
+}
+
+fn is_overfull(tower: World) -> Bool {
+  tower.remembered.any((name, memory) => memory.bytes > tower.drives[name].capacity)
+}
+
+// Runs a scan, a preview or an update, and checks all that they have in common.
+fn run(edit tower: World, command: Str, attached: [Text]) -> CommandResult {
+  tower.keep_drives(tower.drives.keys())
+  tower.remember(files_now(), attached)
+  result = run_command("{command} t {attached.join(" ")}")
+
+  // The drives are listed as they were found.
+  rows = rows_after("COPIES", result)
+  expect result.stdout.contains("over its capacity") == is_overfull(tower)
+  for name, memory in tower.remembered {
+    row = rows.first_where(cells => cells[0] == name) else panic("each drive has a row")
+    expect (row[2] == "attached") == attached.has(tower.labeled[name])
+    expect row[3] == "{memory.bytes} B of {tower.drives[name].capacity} B"
+  }
+
+  // The exit code goes by how they were left.
+  tower.remember(files_now(), attached)
+  skipped = attached.count(folder => not tower.labeled.values().has(folder))
+  is_short = is_overfull(tower) or not tower.gaps().is_empty()
+  expect result.stderr.lines().size == skipped
+  expect result.exit_code == if skipped > 0 { 3 } else if is_short { 1 } else { 0 }
+  result
+}
+
+// These rules are about the real files, so they hold even where the record is out of date.
+fn expect_no_harm(tower: World, attached: [Text], before: Files, after: Files) {
+  for need in tower.needs() {
+    (had, has) = (tower.copies_in_reach(before, need), tower.copies_in_reach(after, need))
+    current = master(need.file)
+    expect had.is_empty() or not has.is_empty()
+    expect has.has(current) or not had.has(current)
+  }
+
+  var own_copies = Files()
+  for name, folder in tower.labeled {
+    if not attached.has(folder) { continue }
+    expect bytes_in(after, folder) <= max(tower.drives[name].capacity, bytes_in(before, folder))
+    for file, _ in tower.documents { own_copies[copy_path(folder, file)] = master(file) }
+  }
+
+  for path in changed_paths(before, after) {
+    expect own_copies.has(path) and (not after.has(path) or after[path] == own_copies[path])
+  }
+}
+
+fn scan(edit tower: World, attached: [Text]) {
+  before = files_now()
+  result = run(edit tower, "scan", attached)
+  expect printed_gaps(result) == tower.gaps()
+  expect files_now() == before
+}
+
+fn preview(edit tower: World, attached: [Text]) -> List<world.Need> {
+  before = files_now()
+  result = run(edit tower, "preview", attached)
+  expect result.stdout.contains("\n{tower.gaps().size.with_noun("gap")} now")
+  expect files_now() == before
+  printed_gaps(result)
+}
+
+fn update(edit tower: World, attached: [Text]) {
+  before = files_now()
+  result = run(edit tower, "update", attached)
+  after = files_now()
+  expect printed_gaps(result) == tower.gaps()
+  expect_no_harm(tower, attached, before, after)
+
+  // No gap is left that one more copy would close.
+  for gap in tower.gaps() {
+    for name, folder in tower.labeled {
+      if attached.has(folder) and tower.reaches(gap, name) {
+        expect bytes_in(after, folder) + master(gap.file).size > tower.drives[name].capacity
+      }
+    }
+  }
+}
+
+fn live_through(seed: Int, rounds: Int) -> World {
+  var tower = World(seed)
+  for at, name in world.drive_names { label(edit tower, name, world.folders[at]) }
+  for _ in 0..rounds {
+    for _ in 0..tower.rng.below(5) { tower.change() }
+    for name in tower.drives.keys() {
+      if tower.one_in(if tower.labeled.has(name) { 20 } else { 2 }) {
+        folder = tower.pick(world.folders)
+        label(edit tower, name, folder)
+      }
+    }
+
+    // A folder with no label is seldom given, since its exit code hides the others.
+    known = tower.labeled.values()
+    var attached = world.folders.filter(folder => if known.has(folder) {
+      not tower.one_in(3)
+    } else {
+      tower.one_in(10)
+    })
+
+    tower.rng.shuffle(edit attached)
+    match tower.rng.below(5) {
+      0 => scan(edit tower, attached)
+      1 => _ = preview(edit tower, attached)
+      2 => {
+        promised = preview(edit tower, attached)
+        update(edit tower, attached)
+        expect promised == tower.gaps()
+      }
+      else => update(edit tower, attached)
+    }
+  }
+
+  tower
+}
+
+test "through any history, the reports match the files and no update does harm" (seed: u32)
+    with scenarios {
+  set_time_limit(120s)
+  scenarios.run(main.main, autostart: false, () => _ = live_through(seed, 20))
+}

@@ -1,0 +1,199 @@
+// A tower that changes between commands, on the simulated machine. It works out the gaps from the
+// files themselves, and calls none of the program's code.
+import random { Rng }
+import server/scenarios { main_host, read_file, remove_file, write_file }
+
+pub const folders: List<Text> = ["a", "b", "c", "d"]
+pub const drive_names: List<Text> = ["red", "blue", "green"]
+const file_names: List<Text> = ["plan.pdf", "contacts.csv", "valves.txt"]
+const teams: List<Text> = ["fire", "medical"]
+
+// Each scenario but the first is named for the one thing that it loses.
+const scenario_names: List<Text> = ["no loss", "stairs", "circuit", "1F", "red"]
+
+pub type Files = Map<Text, Text>  // contents, by path
+
+pub fn files_now() -> Files {
+  all = main_host().edit_disk(disk => disk.files.map((path, bytes) => (path, bytes.utf8_lossy())))
+  Map.of_pairs(all.filter(((path, _)) => not path.starts_with("t/")))
+}
+
+pub fn copy_path(folder: Str, file: Str) -> Text { "{folder}/emergency-documents/{file}" }
+pub fn master(file: Str) -> Text { read_file("t/masters/{file}") else panic("it was written") }
+
+pub fn bytes_in(files: Files, folder: Str) -> Int {
+  files.map((path, text) => if path.starts_with("{folder}/") { text.size } else { 0 }).sum()
+}
+
+type Access = closed | direct | by_stairs
+
+pub data Drive { capacity: Int, location: Text, needs_circuit: Bool, access: Map<Text, Access> }
+pub data Need { file: Text, team: Text, scenario: Text }
+
+// What a drive held at the end of the last command that it was attached for.
+pub data Memory { copies: Map<Text, Text>, bytes: Int }
+
+pub data World {
+  rng: Rng,
+  documents: Map<Text, List<Text>> = Map(),  // the teams for each listed file
+  drives: Map<Text, Drive> = Map(),
+  labeled: Map<Text, Text> = Map(),  // the folder that has each drive's label
+  remembered: Map<Text, Memory> = Map(),
+}
+
+pub fn World.new(seed: Int) -> World {
+  var world = World { rng: random.new(seed) }
+  for folder in folders { write_file("{folder}/mine", "") }
+  for name in drive_names { world.list_drive(name) }
+  for file in file_names {
+    world.list_document(file)
+    world.revise(file)
+  }
+
+  write_file("t/tower.json", world.listing())
+  world
+}
+
+pub fn World.pick(edit self, names: [Text]) -> Text { names[@rng.below(names.size)] }
+pub fn World.one_in(edit self, odds: Int) -> Bool { @rng.below(odds) == 0 }
+
+// There are few versions, so that one may have the size of another, or come back.
+pub fn World.revise(edit self, file: Str) {
+  write_file("t/masters/{file}", @pick(["x", "y"]).repeat(50 * (1 + @rng.below(3))))
+}
+
+fn World.list_document(edit self, file: Str) {
+  needing: List<Text> = if @one_in(3) { teams } else { [@pick(teams)] }
+  @documents[file] = needing
+}
+
+// A label takes 60 to 62 bytes, so copies often just fit, or miss by a byte.
+fn World.list_drive(edit self, name: Str) {
+  drive = Drive {
+    capacity: 61 + 50 * (2 + @rng.below(7)),
+    location: @pick(["1F", "12F", "12F"]),
+    needs_circuit: @one_in(4),
+    access: Map.of(
+      teams,
+      team => (team, if @one_in(2) { Access.direct } else { Access.all[@rng.below(3)] }),
+    ),
+  }
+
+  @drives[name] = drive
+}
+
+// Does one thing that staff, or decay, might do between commands.
+pub fn World.change(edit self) {
+  (file, name, folder) = (@pick(file_names), @pick(drive_names), @pick(folders))
+  path = copy_path(folder, file)
+  match @rng.below(9) {
+    0 | 1 => @revise(file)
+    2 => if read_file(path) is some(text) { write_file(path, "!{text[1..]}") }
+    3 => if read_file(path) is not none { remove_file(path) }
+    4 => write_file(path, master(file))
+    5 => write_file("{folder}/photos/1.jpg", "p".repeat(50 * @rng.below(4)))
+    6 if @documents.size > 1 and @one_in(3) => _ = @documents.swap_remove(file)
+    6 => @list_document(file)
+    7 if @one_in(2) => _ = @drives.swap_remove(name)
+    else => @list_drive(name)
+  }
+
+  write_file("t/tower.json", @listing())
+}
+
+fn quoted(names: [Text]) -> Text { "[{names.map(name => "'{name}'").join(", ")}]" }
+
+fn World.listing(self) -> Text {
+  documents = @documents.map((file, needing) => "\{'file': '{file}', 'teams': {quoted(needing)}}")
+  drives = @drives.map((name, drive) => drive.listing(name))
+  losses = scenario_names[1..].map(lost => {
+    // A scenario can't name a drive that's off the list.
+    is_listed = @drives.has(lost) or not drive_names.has(lost)
+    loses: List<Text> = if is_listed { [lost] } else { [] }
+    "\{'name': '{lost}', 'loses': {quoted(loses)}}"
+  })
+
+  text = """
+    \{'teams': {quoted(teams)}, 'locations': ['1F', '12F'], 'facilities': ['stairs', 'circuit'],
+     'documents': [{documents.join(", ")}], 'drives': [{drives.join(", ")}],
+     'scenarios': [{losses.join(", ")}]}
+    """
+  text.replace("'", `"`)
+}
+
+fn Drive.listing(self, name: Str) -> Text {
+  var routes = List<Text>()
+  for team, access in @access {
+    match access {
+      :closed => {}
+      :direct => routes.push("\{'team': '{team}'}")
+      :by_stairs => routes.push("\{'team': '{team}', 'via': ['stairs']}")
+    }
+  }
+
+  needs = if @needs_circuit { "['circuit']" } else { "[]" }
+  """
+    \{'name': '{name}', 'location': '{@location}', 'capacity': '{@capacity} B', 'needs': {needs},
+     'reached_by': [{routes.join(", ")}]}
+    """
+}
+
+pub fn World.needs(self) -> List<Need> {
+  var needs = List<Need>()
+  for file, needing in @documents {
+    for team in needing {
+      for scenario in scenario_names { needs.push(Need { file, team, scenario }) }
+    }
+  }
+
+  needs
+}
+
+pub fn World.reaches(self, need: Need, name: Str) -> Bool {
+  drive = @drives.get(name) else return false
+  lost = need.scenario
+  if lost == name or lost == drive.location or (lost == "circuit" and drive.needs_circuit) {
+    return false
+  }
+
+  drive.access[need.team] == :direct or (drive.access[need.team] == :by_stairs and lost != "stairs")
+}
+
+// Returns what the team would really find, whatever the record says.
+pub fn World.copies_in_reach(self, files: Files, need: Need) -> List<Text> {
+  var copies = List<Text>()
+  for name, folder in @labeled {
+    if @reaches(need, name) and files.get(copy_path(folder, need.file)) is some(text) {
+      copies.push(text)
+    }
+  }
+
+  copies
+}
+
+// Returns the gaps that have to be reported, going by each drive as it was last seen.
+pub fn World.gaps(self) -> List<Need> {
+  masters = Map.of(file_names, file => (file, master(file)))
+  @needs().filter(
+    need => not @remembered.any(
+      (name, memory) => @reaches(need, name) and memory.copies.get(need.file) == masters[need.file]
+    )
+  )
+}
+
+pub fn World.keep_drives(edit self, kept: [Text]) {
+  @labeled.retain((name, _) => kept.has(name))
+  @remembered.retain((name, _) => kept.has(name))
+}
+
+pub fn World.remember(edit self, files: Files, attached: [Text]) {
+  for name, folder in @labeled {
+    if not attached.has(folder) { continue }
+    var copies = Map<Text, Text>()
+    for file, _ in @documents {
+      if files.get(copy_path(folder, file)) is some(text) { copies[file] = text }
+    }
+
+    @remembered[name] = Memory { copies, bytes: bytes_in(files, folder) }
+  }
+}
