@@ -1,5 +1,5 @@
 // Draws whole histories through the real commands, and checks what they print against the files.
-import server/scenarios { CommandResult, run_command }
+import server/scenarios { CommandResult, power_loss, run_command }
 import ./main
 import ./world { Files, World, bytes_in, copy_path, files_now, master }
 
@@ -66,6 +66,8 @@ fn run(edit tower: World, command: Str, attached: [Text]) -> CommandResult {
   result
 }
 
+fn is_draft(path: Text) -> Bool { path.ends_with("/emergency-documents/.placer-draft") }
+
 // These rules are about the real files, so they hold even where the record is out of date.
 fn expect_no_harm(tower: World, attached: [Text], before: Files, after: Files) {
   for need in tower.needs() {
@@ -82,7 +84,8 @@ fn expect_no_harm(tower: World, attached: [Text], before: Files, after: Files) {
     for file, _ in tower.documents { own_copies[copy_path(folder, file)] = master(file) }
   }
 
-  for path in changed_paths(before, after) {
+  // A run that's cut short may leave its draft, which was counted above.
+  for path in changed_paths(before, after).filter(changed => not is_draft(changed)) {
     expect own_copies.has(path) and (not after.has(path) or after[path] == own_copies[path])
   }
 }
@@ -108,6 +111,7 @@ fn update(edit tower: World, attached: [Text]) {
   after = files_now()
   expect printed_gaps(result) == tower.gaps()
   expect_no_harm(tower, attached, before, after)
+  expect not after.keys().any(is_draft)
 
   // No gap is left that one more copy would close.
   for gap in tower.gaps() {
@@ -119,17 +123,22 @@ fn update(edit tower: World, attached: [Text]) {
   }
 }
 
+// A new drive is soon labeled, and now and then an old one is replaced.
+fn label_some(edit tower: World) {
+  for name in tower.drives.keys() {
+    if tower.one_in(if tower.labeled.has(name) { 20 } else { 2 }) {
+      folder = tower.pick(world.folders)
+      label(edit tower, name, folder)
+    }
+  }
+}
+
 fn live_through(seed: Int, rounds: Int) -> World {
   var tower = World(seed)
   for at, name in world.drive_names { label(edit tower, name, world.folders[at]) }
   for _ in 0..rounds {
     for _ in 0..tower.rng.below(5) { tower.change() }
-    for name in tower.drives.keys() {
-      if tower.one_in(if tower.labeled.has(name) { 20 } else { 2 }) {
-        folder = tower.pick(world.folders)
-        label(edit tower, name, folder)
-      }
-    }
+    label_some(edit tower)
 
     // A folder with no label is seldom given, since its exit code hides the others.
     known = tower.labeled.values()
@@ -159,4 +168,50 @@ test "through any history, the reports match the files and no update does harm" 
     with scenarios {
   set_time_limit(120s)
   scenarios.run(main.main, autostart: false, () => _ = live_through(seed, 20))
+}
+
+// Goes on with the history until an update would both remove a copy and write one.
+fn await_removal(edit tower: World) -> List<Text> {
+  for _ in 0..500 {
+    for _ in 0..12 { tower.change() }
+    label_some(edit tower)
+    tower.keep_drives(tower.drives.keys())
+    attached = tower.labeled.values()
+    (now, _) = run(edit tower, "preview", attached).stdout.cut_text("when more drives")
+    if now.contains("\nremove ") and now.contains("\ncopy ") { return attached }
+    update(edit tower, attached)
+  }
+
+  panic("this history never needs a removal")
+}
+
+fn expect_every_real_gap(tower: World, result: CommandResult) {
+  (files, printed) = (files_now(), printed_gaps(result))
+  for need in tower.needs() {
+    expect printed.has(need) or tower.copies_in_reach(files, need).has(master(need.file))
+  }
+}
+
+test "whatever fails in an update late in a history, it does no harm and hides no gap" (seed: u32)
+    with scenarios {
+  set_time_limit(120s)
+  scenarios.run(main.main, autostart: false, () => {
+    var tower = live_through(seed, 1)
+    attached = await_removal(edit tower)
+    before = files_now()
+    result = simulate(() => run_command("update t {attached.join(" ")}"))
+    if result.stdout.contains("\nDid ") { expect_every_real_gap(tower, result) }
+    expect_no_harm(tower, attached, before, files_now())
+
+    power_loss()
+    expect_no_harm(tower, attached, before, files_now())
+    expect_every_real_gap(tower, run_command("scan t"))
+
+    // The next update clears up, and reports exactly what's left.
+    next = run_command("update t {attached.join(" ")}")
+    tower.remember(files_now(), attached)
+    expect next.stderr == "" and printed_gaps(next) == tower.gaps()
+    expect_no_harm(tower, attached, before, files_now())
+    expect not files_now().keys().any(is_draft)
+  })
 }
