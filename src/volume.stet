@@ -40,14 +40,26 @@ pub fn read_label(root: io.Folder) -> Label? {
 
 pub fn write_label(root: io.Folder, label: Label) { root.save(label_file, label.contents()) }
 
+spec fn size_of_files(entries: [io.Entry]) -> Int {
+  entries.sum(entry => if entry.stat.kind == :folder { 0 } else { entry.stat.size })
+}
+
 // Adds up the sizes of all of the drive's files, whoever put them there.
 pub fn bytes_used(root: io.Folder) -> Size {
+  claim if succeeds {
+    any io.Folder.walk(walked, path, _, _) returned found {
+      walked.handle == root.handle and path == "" and result == size_of_files(found)
+    }
+  }
+
   entries = root.walk(enter: _ => true, on_failure: (name, failure) => {
     if not (failure.reason == :denied and system_folders.has(name)) { fail failure }
   })
 
   var total: Size = 0
-  for entry in entries {
+  for at, entry in entries {
+    invariant total == size_of_files(entries[..at])
+
     if entry.stat.kind == :folder { continue }
     total = Size.of(i128(total) + entry.stat.size) else fail root.error(entry.name, :too_large)
   }
@@ -157,6 +169,9 @@ fn unlisted_names(root: io.Folder, documents: [Document]) -> List<Text> {
 // because after a failed sync a file can read back well and still not be on the drive.
 pub fn inspect_after_failure(root: io.Folder, before: Reading, file: Str) -> Reading {
   claim if succeeds { counts_every_byte(result, root) }
+  claim if succeeds {
+    result.copies.has(file) or size_at(path: copy_path(file)) returned none
+  }
 
   var copies = copy before.copies
   _ = copies.swap_remove(file)

@@ -27,3 +27,63 @@ test "only the system's own folders may be unreadable" {
   file_details.chmod("drive/private", 0)
   expect bytes_used(root) fails io.Error { reason: :denied, .. }
 }
+
+const plan_only: List<Document> = [Document { file: "plan", teams: [0] }]
+
+fn drive_with(files: [(Str, Str)]) -> io.Folder {
+  for (path, contents) in files { Fs.write_file("drive/{path}", contents) }
+  io.Folder.open_to_edit("drive")
+}
+
+test "hidden and nested files take up room, and only a leftover draft doesn't" {
+  root = drive_with([
+    (".Trashes/501/photo", "1"),
+    ("emergency-documents/._plan", "12"),
+    ("emergency-documents/old", "1234"),
+    ("emergency-documents/plan", "12345678"),
+    ("emergency-documents/.placer-draft", "1234567890123456"),
+  ])
+
+  found = inspect(root, plan_only)
+  expect found.reading.other_bytes == 7 and found.reading.copies["plan"].size == 8
+  expect found.unlisted == ["old"]
+}
+
+test "a folder with a document's name is no verified copy, and its files count once" {
+  found = inspect(drive_with([("emergency-documents/plan/page", "123")]), plan_only)
+  expect found.reading.copies["plan"] == Seen { size: 0, sha256: none }
+  expect found.reading.other_bytes == 3 and found.unreadable.size == 1
+}
+
+test "a disk's size is what it holds plus its free space, if the system says" {
+  root = drive_with([("photo", "123")])
+  Disk.free_space.answer_next(:ok(100))
+  expect inspect(root, plan_only).reading.disk_bytes == 103
+  Disk.free_space.answer_next(:failed(:unsupported))
+  expect inspect(root, plan_only).reading.disk_bytes is none
+}
+
+test "a copy that was just made by hand survives a power cut once it has been verified" {
+  io.make_folders("drive/emergency-documents")
+  io.save("drive/emergency-documents/plan", "version 1", durable: false)
+  _ = inspect(io.Folder.open_to_edit("drive"), plan_only)
+  Disk.restart(each(0..10))
+  expect io.read_text("drive/emergency-documents/plan") == "version 1"
+}
+
+test "a write-protected drive can still be verified, but not one that fails to sync" {
+  root = drive_with([("emergency-documents/plan", "version 1")])
+  Disk.sync_yielding.answer_next(:failed(each(:read_only, :unsupported)))
+  expect inspect(root, plan_only).reading.copies["plan"].sha256 is not none
+  Disk.sync_yielding.answer_next(:failed(:full))
+  expect inspect(root, plan_only) fails io.Error { reason: :full, .. }
+}
+
+test "what a failed step leaves under a document's name is kept as an unverified copy" {
+  root = drive_with([("emergency-documents/plan", "version 1")])
+  before = inspect(root, plan_only).reading
+  expect inspect_after_failure(root, before, "plan").copies["plan"]
+    == Seen { size: 9, sha256: none }
+  remove_copy(root, "plan")
+  expect inspect_after_failure(root, before, "plan").copies.is_empty()
+}
