@@ -30,7 +30,43 @@ data ListedDrive is Json {
   reached_by: List<ListedRoute>,
 }
 
+// Whether the tower has all that the listing says. Anything that's left out could hide a gap.
+spec fn is_as_listed(built: Tower, listing: Listing) -> Bool {
+  built.teams == listing.teams
+    and built.documents.size == listing.documents.size
+    and built.drives.size == listing.drives.size
+    and built.scenarios.size == listing.scenarios.size + 1
+    and built.scenarios[tower.no_loss].loses.is_empty()
+    and (every at, listed in listing.documents {
+      is_document_for(built.documents[at], listed, listing.teams)
+    })
+    and (every at, listed in listing.drives { is_drive_for(built.drives[at], listed) })
+    and every at, listed in listing.scenarios {
+      built.scenarios[at + 1].name == listed.name and built.scenarios[at + 1].loses == listed.loses
+    }
+}
+
+spec fn is_document_for(document: Document, listed: ListedDocument, teams: [Text]) -> Bool {
+  document.file == listed.file
+    and every team, name in teams { document.teams.has(team) == listed.teams.has(name) }
+}
+
+spec fn is_drive_for(drive: Drive, listed: ListedDrive) -> Bool {
+  drive.name == listed.name
+    and drive.location == listed.location
+    and parse_capacity(listed.capacity) == drive.capacity
+    and drive.needs == listed.needs
+    and drive.routes.size == listed.reached_by.size
+    and every at, route in listed.reached_by {
+      drive.routes[at].team == route.team and drive.routes[at].via == route.via
+    }
+}
+
 pub fn parse(contents: [u8]) -> Tower {
+  claim if succeeds {
+    any json.decode_strict<Listing> returned decoded { is_as_listed(result, decoded) }
+  }
+
   // Some Windows editors begin a file with a byte-order mark.
   unmarked = contents.strip_prefix("\u{feff}") else contents
   listing = json.decode_strict<Listing>(unmarked) catch e { fail Invalid { message: "{e}" } }
@@ -56,6 +92,8 @@ pub fn parse(contents: [u8]) -> Tower {
 }
 
 fn Listing.document(self, listed: ListedDocument) -> Document {
+  claim if succeeds { is_document_for(result, listed, @teams) }
+
   subject = "document \"{listed.file}\""
   if not is_portable(listed.file) {
     fail Invalid { message: "{subject}: not every drive can hold a file of that name" }
@@ -76,6 +114,8 @@ fn Listing.document(self, listed: ListedDocument) -> Document {
 }
 
 fn Listing.drive(self, listed: ListedDrive) -> Drive {
+  claim if succeeds { is_drive_for(result, listed) }
+
   subject = "drive \"{listed.name}\""
   places = @locations + @facilities
   check_listed(subject, [listed.location], "location", @locations)
