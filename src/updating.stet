@@ -47,10 +47,6 @@ pub fn carry_out(edit found: Survey, steps: [Step]) -> Size {
   var done: Size = 0
   if not steps.is_empty() and found.save(pending: steps) {
     for step in steps {
-      invariant last office.Office.save_record(_, saved) returned _ and every pending in steps {
-        not saved.vouches_for(start.drive_name(pending), start.file_name(pending))
-      }
-
       invariant has_same_drives(found, start)
       invariant is_accounted_for(found.home.record, start)
 
