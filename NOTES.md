@@ -10,6 +10,9 @@
   better than none, so it stays until a current one is within reach.
 - **Whose last copy is protected?** That of each team that's listed for the document. A team that
   merely can reach the drive doesn't keep a copy there.
+- **What if a drive is taken off the list, and its name is listed again before any command has run?**
+  It's taken for the same drive, since nothing shows otherwise. A refused command doesn't count, as
+  it changes nothing. Labeling the new drive, which needs `--replace`, ends the old one's credit.
 
 ## Rules that must always hold
 1. We're only told that we have a document if a drive that we can reach holds a copy that was read
@@ -21,7 +24,8 @@
 
 ## Other rules
 - Capacity covers every file on the drive. If the disk has less room than is listed, that applies.
-  Only an operating system's own unreadable folders, such as `lost+found`, are left out.
+  Only an operating system's own unreadable folders, such as `lost+found`, are left out, and a draft
+  that a killed update left behind, which the next removes before it writes to that drive.
 - A stale copy is replaced even if that closes no gap, and even if someone edited it on the drive.
 - A replacement needs room for both versions. Without that, the old one goes first if nobody relies
   on it, and otherwise it stays and the gap is reported. The report warns of such a drive in advance.
@@ -37,7 +41,8 @@
   missing, empty or a symbolic link stops the run. No link on a drive is followed either.
 - Nothing counts on a labeled drive that can't be read, until it can be again. A path with no valid
   label is skipped, and changes nothing in the record. Two folders with one label stop the run.
-- A drive that's renamed, or taken off the list, is forgotten and has to be labeled again.
+- A drive that's renamed, or taken off the list, is forgotten by the next command that isn't refused,
+  and has to be labeled again.
 - Names can't differ only in case. A document's file name has to be valid on FAT, and can't begin
   with a dot. If a drive and a place share a name, a scenario that names it loses both.
 - A second run on the same tower waits for the first.

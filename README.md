@@ -56,20 +56,32 @@ there. List a team twice if it has two ways to the drive. A scenario named "no l
 ## What's proved, and what isn't
 
 Proved, for the tower as it was listed and the drives as they were read:
-- A team counts as reaching a drive exactly when the scenario spares the drive, its location, what
-  it needs, and one of that team's routes.
-- A copy counts as current only if its drive's last reading has the master's SHA-256 for it.
-- The list of gaps has every document, team and scenario with no current copy in reach, and no others.
-- A new copy takes its name only after it has been read back and has matched the master's hash.
-- `scan` and `preview` write no file but the record, and only ever flush a drive.
 
-Checked before every step, by a check that's proved to run and to mean this:
+| What's proved | Where the proof stops, and tests take over |
+|-|-|
+| Every document, team, drive, route and loss in `tower.json` is taken as listed | Decoding the JSON, reading a size such as `"16 GB"`, and refusing a misspelled name |
+| A team counts as reaching a drive exactly when the scenario spares the drive, its location, what it needs, and one of that team's routes | |
+| A drive counts as attached only if it has the label that's recorded for its name, and was read in this run | Reading the label, noticing a clone, and reading every drive that was given |
+| Each hash in a new reading is that of the file with the document's name on that drive, and each master's is that of its file | Spelling the file's path, working out its SHA-256, and flushing the copy |
+| A copy counts as current exactly when its drive's last reading has the master's size and hash for it. Any other copy in that reading counts as stale, and never as missing | Telling whether a file is there |
+| A drive's used bytes are all of its reading's, a retired document's included. A new reading adds up every file that was found, apart from a leftover draft | Finding all of the files, and the disk's free space |
+| The list of gaps has every document, team and scenario with no current copy in reach, and no others | Printing it |
+| A step changes only the drive and the file that it was checked for, and copies no more of that document's master than there was room for | |
+| A new copy takes its name only after it has been flushed, read back and found to match the master's hash | |
+| An update's steps add no copy to the record but those that they wrote and verified. The saved record doesn't vouch for a copy while it's being changed, and a step that fails leaves its copy unverified | Writing `record.json`, and reading it back |
+| A drive that's off the list is dropped as the record is read. A new label starts with no copies, and fits within the listed capacity | That `scan`, `preview` and `update` then save the record |
+| Their outcome is 3 if any trouble was noted. Otherwise it's 0 if there's no gap and no drive is over its capacity, and 1 if there is. A failed step is always noted | Noting other trouble, and exiting with that code |
+| A refused command writes no record, label or copy. `scan` and `preview` write no file but the record, and only ever flush a drive | |
+
+Checked at run time before every step, by a check that's proved to run and to mean this:
 - No team loses its last reachable copy of a document that it needs, current or stale, in any scenario.
 - A new copy fits within the drive's capacity, beside the old one and everything else there.
 
+That no two drives or documents share a name is also checked at run time, and the proofs rely on it.
+
 Only tested:
-- Reading `tower.json`, hashing and measuring the drives, keeping the record, applying a step to the
-  right file, and printing the report.
+- The commands as a whole. Random histories revise masters, damage copies, edit the listing, relabel
+  drives and attach different ones. The gaps, used bytes and exit codes are checked against the files.
 - Surviving kills, power cuts, failing disks and two runs at once, in simulation.
 - The choice of steps. It's a search, so "no room found" doesn't prove that no arrangement exists. It
   matches an exhaustive search on 500 small towers. With 200 documents, 20 teams, 30 scenarios and 50
