@@ -25,7 +25,7 @@
 ## Other rules
 - Capacity covers every file on the drive. If the disk has less room than is listed, that applies.
   Only an operating system's own unreadable folders, such as `lost+found`, are left out, and a draft
-  that a killed update left behind, which the next removes before it writes to that drive.
+  that a killed update left behind, which the next update removes before it writes to that drive.
 - A stale copy is replaced even if that closes no gap, and even if someone edited it on the drive.
 - A replacement needs room for both versions. Without that, the old one goes first if nobody relies
   on it, and otherwise it stays and the gap is reported. The report warns of such a drive in advance.

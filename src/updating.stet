@@ -33,8 +33,12 @@ spec fn is_accounted_for(known: Record, start: Survey) -> Bool {
 pub fn carry_out(edit found: Survey, steps: [Step]) -> Size {
   spec start = old found
 
-  // While a copy is being changed, the saved record doesn't vouch for it, in case the run is
-  // killed.
+  // No step is left undone in silence.
+  claim result == steps.size or not found.troubles.is_empty()
+
+  // In case the run is killed, the saved record doesn't vouch for a copy that's being changed.
+  claim never uses volume.write_copy except [change_drive]
+  claim never uses volume.remove_copy except [change_drive]
   claim before change_drive(now, taken) {
     last office.Office.save_record(_, saved) returned _
       and not saved.vouches_for(now.drive_name(taken), now.file_name(taken))
