@@ -52,6 +52,8 @@ pub fn carry_out(edit found: Survey, steps: [Step]) -> Size {
   if not steps.is_empty() and found.save(pending: steps) {
     for step in steps {
       invariant has_same_drives(found, start)
+
+      // This is what keeps the final save true.
       invariant is_accounted_for(found.home.record, start)
 
       if take_step(edit found, step) { done += 1 }
