@@ -531,3 +531,27 @@ test "a drive that's too full to replace a last copy is reported ahead of time" 
     expect copy_on("a", "plan.pdf") == large_plan
   })
 }
+
+test "a drive inside another is refused, since a copy on one would fill both" with scenarios {
+  with_blank_drives(() => {
+    write_file("a/inner/mine", "")
+    write_file("t/masters/plan.pdf", large_plan)
+    expect run_command("label t lower a").exit_code == 0
+    expect run_command("label t upper a/inner").exit_code == 0
+
+    result = run_command("update t a a/inner")
+    expect bytes_on("a") <= 1000
+    expect result == refusal(`"a/inner" is inside "a", so they can't be two drives`)
+  })
+}
+
+test "a drive that holds the tower's folder is refused, since the record would fill it"
+    with scenarios {
+  with_labeled_drives(() => {
+    main_host().run_function(() => io.rename("t", "b/t"))
+    before = files_on_drives()
+    result = run_command(each("scan b/t b", "update b/t b", "label b/t upper b"))
+    expect result == refusal(`the tower's folder can't be kept on the drive "b"`)
+    expect files_on_drives() == before
+  })
+}
