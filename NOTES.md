@@ -41,6 +41,7 @@
   missing, empty or a symbolic link stops the run. No link on a drive is followed either.
 - Nothing counts on a labeled drive that can't be read, until it can be again. A path with no valid
   label is skipped, and changes nothing in the record. Two folders with one label stop the run.
+- A drive that holds the tower's folder, or another drive that was given, stops the run.
 - A drive that's renamed, or taken off the list, is forgotten by the next command that isn't refused,
   and has to be labeled again.
 - Names can't differ only in case. A document's file name has to be valid on FAT, and can't begin

@@ -33,6 +33,7 @@ pub fn label_drive(edit home: Office, name: Str, path: Path, is_replacing: Bool)
   drive = home.tower.drives.first_where(drive => drive.name == name)
     else fail Refusal { message: "\"{name}\" isn't a listed drive" }
   root = io.Folder.open_to_edit(path) catch e { fail Refusal { message: "{e}" } }
+  home.refuse_if_on(path)
   found = volume.read_label(root)
   owner = if found is some(label) { home.record.owner(label.id) } else { none }
   if owner == name {

@@ -13,7 +13,13 @@ const record_file = "record.json"
 // Something that the user has to put right. Nothing has been changed.
 pub data Refusal { message: Text }
 
-pub type Office { folder: io.Folder, lock: io.Lock, pub readonly tower: Tower, pub record: Record }
+pub type Office {
+  path: Path,
+  folder: io.Folder,
+  lock: io.Lock,
+  pub readonly tower: Tower,
+  pub record: Record,
+}
 
 // Waits for any other run to end. Two at once could each remove the copy that the other relies on.
 pub fn open(path: Path) -> Office {
@@ -29,7 +35,7 @@ pub fn open(path: Path) -> Office {
     lock = folder.lock()
     listed = read_listing(folder)
     record = read_record(folder, listed)
-    Office { folder, lock, tower: listed, record }
+    Office { path, folder, lock, tower: listed, record }
   } catch io.Error(e) {
     fail Refusal { message: "{e}" }
   }
@@ -61,6 +67,13 @@ fn read_record(folder: io.Folder, listed: Tower) -> Record {
   // A drive that's listed later under a retired name mustn't inherit the old one's copies.
   known.drives.retain((name, _) => listed.drives.any(drive => drive.name == name))
   known
+}
+
+// Saving the record would change such a drive, and take room on it that no step had checked.
+pub fn Office.refuse_if_on(self, drive: Path) {
+  if io.is_within(@path, drive) {
+    fail Refusal { message: "the tower's folder can't be kept on the drive \"{drive}\"" }
+  }
 }
 
 fn master_path(file: Str) -> Text { "{masters_folder}/{file}" }

@@ -92,7 +92,7 @@ fn identify(home: Office, paths: [Path], edit troubles: List<Text>) -> Map<Text,
     every name, root in result { has_label(root, name, home) }
   }
 
-  var roots = Map<Text, io.Folder>()
+  var roots = Map<Text, io.Folder>(), places = Map<Text, Path>()
   for path in paths {
     {
       root = io.Folder.open_to_edit(path)
@@ -109,13 +109,28 @@ fn identify(home: Office, paths: [Path], edit troubles: List<Text>) -> Map<Text,
         fail Refusal { message: "\"{first.name}\" and \"{root.name}\" are both labeled \"{name}\"" }
       }
 
+      home.refuse_if_on(path)
+      for other, place in places {
+        if other == name { continue }
+        refuse_if_inside(path, place)
+        refuse_if_inside(place, path)
+      }
+
       roots[name] = root
+      places[name] = path
     } catch io.Error(e) {
       troubles.push("skipped {e}")
     }
   }
 
   roots
+}
+
+// A copy on the inner drive would take up room on both, and be lost with either.
+fn refuse_if_inside(inner: Path, outer: Path) {
+  if io.is_within(inner, outer) {
+    fail Refusal { message: "\"{inner}\" is inside \"{outer}\", so they can't be two drives" }
+  }
 }
 
 fn is_same_folder(first: io.Folder, second: io.Folder) -> Bool {
