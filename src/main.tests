@@ -555,3 +555,15 @@ test "a drive that holds the tower's folder is refused, since the record would f
     expect files_on_drives() == before
   })
 }
+
+test "a successor that was given the old drive's label still starts afresh" with scenarios {
+  with_labeled_drives(() => {
+    copy_by_hand()
+    expect run_command("scan t a b").exit_code == 0
+    write_file("c/placer-label.json", read_file("a/placer-label.json") else panic("it's labeled"))
+
+    expect run_command("label t lower c --replace").exit_code == 0
+    expect gaps_in(run_command("scan t")) == ["plan.pdf / fire / no stairs / no copy"]
+    expect run_command("scan t a c").stderr.starts_with(`placer: skipped "a", which has no valid`)
+  })
+}
