@@ -8,6 +8,9 @@ import ./volume { Label }
 pub fn label_drive(edit home: Office, name: Str, path: Path, is_replacing: Bool) {
   claim if succeeds { Office.save_record returned _ }
 
+  // A replacement inherits nothing, whatever label it came with.
+  claim if succeeds and is_replacing { volume.write_label returned _ }
+
   // Labeling credits no drive with a copy, and brings back none that was forgotten.
   claim before Office.save_record(_, saved) {
     every known, entry in saved.drives {
