@@ -28,7 +28,8 @@ The update ends with what's left, which `placer update tower usb3` then closes:
 
 A drive is known by its label, so it can be mounted anywhere. Its copies are plain files in
 `emergency-documents/`. A *stale* copy is one that's outdated, damaged or unreadable. If a drive is
-lost or erased, label its successor with `--replace`, or take it off the list.
+lost or erased, label its successor with `--replace`, or take it off the list. After `--replace`,
+nothing on a drive counts until it's read again.
 
 | Exit code | Meaning |
 |-|-|

@@ -20,9 +20,9 @@ fn changed_paths(before: Files, after: Files) -> List<Text> {
 
 fn label(edit tower: World, name: Str, folder: Str) {
   before = files_now()
-  result = run_command("label t {name} {folder} --replace")
+  is_repeat = tower.labeled.get(name) == folder and tower.one_in(2)
+  result = run_command("label t {name} {folder} {if is_repeat { "" } else { "--replace" }}")
   changed = changed_paths(before, files_now())
-  is_repeat = tower.labeled.get(name) == folder
   label_size = `{"drive":"","id":""}`.size + name.size + 36 + 1  // with a UUID and a newline
   if not is_repeat and bytes_in(before, folder) + label_size > tower.drives[name].capacity {
     expect result.exit_code == 2 and changed.is_empty()

@@ -39,7 +39,7 @@ pub fn label_drive(edit home: Office, name: Str, path: Path, is_replacing: Bool)
   home.refuse_if_on(path)
   found = volume.read_label(root)
   owner = if found is some(label) { home.record.owner(label.id) } else { none }
-  if owner == name {
+  if owner == name and not is_replacing {
     home.save_record(home.record)  // It may have just dropped a drive that's no longer listed.
     return
   }

@@ -42,7 +42,7 @@ type Command =
   | update(tower: cli.File, drives: List<cli.File>)  // preview, and then change the attached drives
 
 data Labeling {
-  replace: Bool,  // go ahead even if the drive has a label, or another drive has the name
+  replace: Bool,  // label it afresh, even if it has a label or another drive has the name
 }
 
 Command is cli.Cli
