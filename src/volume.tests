@@ -87,3 +87,8 @@ test "what a failed step leaves under a document's name is kept as an unverified
   remove_copy(root, "plan")
   expect inspect_after_failure(root, before, "plan").copies.is_empty()
 }
+
+test "an old copy is reported even if its name differs only in case" {
+  root = drive_with([("emergency-documents/Plan", "old"), ("emergency-documents/plan", "new")])
+  expect inspect(root, plan_only).unlisted == ["Plan"]
+}
