@@ -92,3 +92,17 @@ test "an old copy is reported even if its name differs only in case" {
   root = drive_with([("emergency-documents/Plan", "old"), ("emergency-documents/plan", "new")])
   expect inspect(root, plan_only).unlisted == ["Plan"]
 }
+
+test "each visible file is either checked as a copy or reported, and never both" {
+  Fs.ignores_case = each(false, true)
+  spellings = ["ガスa", "ガスA", "カ\u{3099}スa", " ガスa", "ガスａ"]
+  root = drive_with([("mine", "")])
+  for name in spellings {
+    if each(false, true) { Fs.write_file("drive/emergency-documents/{name}", "1") }
+  }
+
+  // Each file has one byte.
+  found = inspect(root, [Document { file: spellings[0], teams: [0] }])
+  expect found.reading.copies.size + found.unlisted.size == bytes_used(root)
+  expect not found.unlisted.has(spellings[0])
+}
