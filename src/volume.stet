@@ -160,9 +160,19 @@ fn size_at(root: io.Folder, path: Str) -> Size? {
 // Finds files that a team could take for current documents, though nothing keeps them so.
 fn unlisted_names(root: io.Folder, documents: [Document]) -> List<Text> {
   if not root.exists(copies_folder) { return [] }
-  listed = Set.of(documents.map(document => unicode.name_key(document.file)))
-  root.list_names(copies_folder)
-    .filter(name => not name.starts_with(".") and not listed.has(unicode.name_key(name)))
+  listed = Map.of(documents, document => (unicode.name_key(document.file), document.file))
+  root.list_names(copies_folder).filter(name => {
+    is_listed = listed.get(unicode.name_key(name)) is some(file) and is_same_copy(root, name, file)
+    not is_listed and not name.starts_with(".")
+  })
+}
+
+// Only the drive knows whether two spellings name one file.
+fn is_same_copy(root: io.Folder, first: Str, second: Str) -> Bool {
+  if first == second { return true }
+  root.stat(copy_path(first)) is some(one)
+    and root.stat(copy_path(second)) is some(other)
+    and one.is_same_file(other)
 }
 
 // Looks again after a step on this file has failed. Whatever now has its name isn't vouched for,
