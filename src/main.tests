@@ -567,3 +567,22 @@ test "a successor that was given the old drive's label still starts afresh" with
     expect run_command("scan t a c").stderr.starts_with(`placer: skipped "a", which has no valid`)
   })
 }
+
+const lower_is_tight = "lower has no room for a new version of plan.pdf beside the old one.\n"
+
+test "the update that fills a drive warns of it, before the master changes" with scenarios {
+  with_crowded_drive(() => {
+    expect run_command("update t a b").stdout.contains(lower_is_tight)
+  })
+}
+
+test "two full drives are warned of, though each has the other's copy" with scenarios {
+  with_two_spare_copies(() => {
+    for drive in ["a", "b"] { write_file("{drive}/photo", "x".repeat(1000)) }
+    expect run_command("scan t a b").stdout.contains(lower_is_tight)
+
+    write_file("t/masters/plan.pdf", "q".repeat(600))
+    expect gaps_in(run_command("update t a b"))[0]
+      == "plan.pdf / fire / no loss / only a stale copy, and no room found"
+  })
+}
