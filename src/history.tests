@@ -42,6 +42,26 @@ fn is_overfull(tower: World) -> Bool {
   tower.remembered.any((name, memory) => memory.bytes > tower.drives[name].capacity)
 }
 
+// If none of a team's current copies has room for a new version beside it, the staff are told.
+fn expect_warnings(tower: World, result: CommandResult) {
+  masters = Map.of(tower.documents.keys(), file => (file, master(file)))
+  for need in tower.needs() {
+    var holders = List<Text>(), has_room = false
+    for name, memory in tower.remembered {
+      if tower.reaches(need, name) and memory.copies.get(need.file) == masters[need.file] {
+        holders.push(name)
+        if memory.bytes + masters[need.file].size <= tower.drives[name].capacity { has_room = true }
+      }
+    }
+
+    expect has_room
+      or holders.all(
+        name => result.stdout.contains("\n{name} has no room")
+          or result.stdout.contains("\n{name} is ")
+      )
+  }
+}
+
 // Runs a scan, a preview or an update, and checks all that they have in common.
 fn run(edit tower: World, command: Str, attached: [Text]) -> CommandResult {
   tower.keep_drives(tower.drives.keys())
@@ -57,8 +77,9 @@ fn run(edit tower: World, command: Str, attached: [Text]) -> CommandResult {
     expect row[3] == "{memory.bytes} B of {tower.drives[name].capacity} B"
   }
 
-  // The exit code goes by how they were left.
+  // The warnings and the exit code go by how they were left.
   tower.remember(files_now(), attached)
+  expect_warnings(tower, result)
   skipped = attached.count(folder => not tower.labeled.values().has(folder))
   is_short = is_overfull(tower) or not tower.gaps().is_empty()
   expect result.stderr.lines().size == skipped
