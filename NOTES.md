@@ -28,7 +28,8 @@
   that a killed update left behind, which the next update removes before it writes to that drive.
 - A stale copy is replaced even if that closes no gap, and even if someone edited it on the drive.
 - A replacement needs room for both versions. Without that, the old one goes first if nobody relies
-  on it, and otherwise it stays and the gap is reported. The report warns of such a drive in advance.
+  on it, and otherwise it stays and the gap is reported. The report warns of such a drive in advance,
+  from the update that fills it on, supposing that the next version is no larger.
 - A current copy is removed only to make room for a needed one, or to bring a drive within capacity.
 - Files that aren't listed documents are never removed, including copies of a retired document.
   Those in `emergency-documents/` are reported, unless they're hidden.

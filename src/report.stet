@@ -27,13 +27,7 @@ pub fn drives(found: Survey) -> Text {
       if stale == 0 { "{current} current" } else { "{current} current, {stale} stale" },
     ])
 
-    if stock.room() < 0 {
-      warnings.add("{drive.name} is {size(-stock.room())} over its capacity.\n")
-    } else if hard_to_replace(found.placement, at) is some(document) {
-      file = found.placement.tower.documents[document].file
-      warnings.add("{drive.name} has no room for a new version of {file} beside the old one.\n")
-    }
-
+    warnings.add(room_warning(found.placement, at))
     if found.attached.get(drive.name) is some(attached) {
       for name in attached.unlisted {
         warnings.add(
@@ -46,16 +40,31 @@ pub fn drives(found: Survey) -> Text {
   unicode.format_table(rows, []) + warnings
 }
 
-// Finds a copy that an update could neither write beside nor remove, if its master changed.
-fn hard_to_replace(placement: Placement, drive: Size) -> Size? {
-  stock = placement.stocks[drive]
-  for document, slot in stock.slots {
-    if slot.size() > stock.room() and not placement.is_redundant(document, drive) {
-      return document
+// Returns a line if the drive is too full, and otherwise nothing.
+fn room_warning(placement: Placement, drive: Size) -> Text {
+  name = placement.tower.drives[drive].name
+  room = placement.stocks[drive].room()
+  if room < 0 { return "{name} is {size(-room)} over its capacity.\n" }
+  for at, document in placement.tower.documents {
+    if is_hard_to_replace(placement, at, drive) {
+      return "{name} has no room for a new version of {document.file} beside the old one.\n"
     }
   }
 
-  none
+  ""
+}
+
+// Whether a team that uses this copy has no current one with room for the next version beside it.
+fn is_hard_to_replace(placement: Placement, document: Size, drive: Size) -> Bool {
+  :current(bytes) = placement.slot(document, drive) else return false
+  bytes > placement.stocks[drive].room() and placement.needs_for(document).any(need => {
+    reach = placement.reach(need)
+    reach.has(drive)
+      and not reach.any(
+        other => placement.slot(document, other) is :current(_)
+          and bytes <= placement.stocks[other].room()
+      )
+  })
 }
 
 fn size(bytes: Int) -> Text { printf.format_size(bytes, :decimal) }
@@ -133,13 +142,13 @@ pub fn gaps_after(start: Placement, plan: Plan) -> Text {
   "{count}, and {open.size.with_commas()} after an update:\n{rows}"
 }
 
-// Lists the gaps that are really left after an update, which did this many of its steps.
+// Lists the full drives and the gaps that are really left after an update did this many steps.
 pub fn result(placement: Placement, plan: Plan, done: Size) -> Text {
   planned = plan.now.steps.size
-  progress: Text = if planned == 0 {
-    ""
-  } else {
-    "Did {done.with_commas()} of {planned.with_noun("step")}.\n"
+  var progress = ""
+  if planned > 0 {
+    progress.add("Did {done.with_commas()} of {planned.with_noun("step")}.\n")
+    for drive in 0..placement.stocks.size { progress.add(room_warning(placement, drive)) }
   }
 
   open = placement.gaps()
