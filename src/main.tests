@@ -586,3 +586,10 @@ test "two full drives are warned of, though each has the other's copy" with scen
       == "plan.pdf / fire / no loss / only a stale copy, and no room found"
   })
 }
+
+test "a gap isn't said to wait for a drive that's already attached" with scenarios {
+  with_crowded_drive(() => {
+    expect gaps_in(run_command(each("preview t b", "update t b")))
+      .has("contacts.csv / medical / no loss / no copy, until other drives make room on upper")
+  })
+}
