@@ -77,6 +77,12 @@ fn run(edit tower: World, command: Str, attached: [Text]) -> CommandResult {
     expect row[3] == "{memory.bytes} B of {tower.drives[name].capacity} B"
   }
 
+  // Staff are only sent to fetch a drive that isn't there.
+  for row in rows_after("WHY", result) {
+    (_, some(name)) = row[3].cut_text("waiting for ") else continue
+    expect not (tower.labeled.get(name) is some(folder) and attached.has(folder))
+  }
+
   // The warnings and the exit code go by how they were left.
   tower.remember(files_now(), attached)
   expect_warnings(tower, result)
