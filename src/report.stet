@@ -185,7 +185,12 @@ fn obstacle(placement: Placement, finished: Placement, gap: Need) -> Text {
 
   drive = reach.first_where(drive => finished.slot(gap.document, drive) is :current(_))
     else return "{cause(placement, gap)}, and no room found"
-  "{cause(placement, gap)}, waiting for {placement.tower.drives[drive].name}"
+  name = placement.tower.drives[drive].name
+  if placement.stocks[drive].is_attached {
+    "{cause(placement, gap)}, until other drives make room on {name}"
+  } else {
+    "{cause(placement, gap)}, waiting for {name}"
+  }
 }
 
 fn cause(placement: Placement, gap: Need) -> Text {
