@@ -67,3 +67,19 @@ ln -s ../outside lobby/emergency-documents
 expect_exit 3 update tower lobby
 expect_text out '1 gap:'
 rmdir outside
+
+# A drive's trouble is still told if the report can't be printed.
+for command in scan preview update; do
+  code=0
+  "$PROGRAM" "$command" tower lobby > /dev/full 2> err || code=$?
+  [ "$code" = 3 ]
+  expect_text err 'standard output'
+  expect_text err 'nothing on "lobby" counts'
+done
+
+# Steps that couldn't be shown aren't taken.
+rm lobby/emergency-documents
+code=0
+"$PROGRAM" update tower lobby > /dev/full 2> err || code=$?
+[ "$code" = 3 ]
+[ ! -e lobby/emergency-documents ]
