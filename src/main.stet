@@ -64,6 +64,12 @@ fn run(command: Command) -> Outcome {
       and volume.remove_draft never called
   }
 
+  // Once the drives have been read, nothing keeps the run from its conclusion, which stands.
+  claim after survey.take_stock returned _ { conclude called }
+  claim if succeeds and command is not :label(_, _, _, _) {
+    last conclude returned concluded and result == concluded
+  }
+
   match command {
     :label(tower, name, drive, options) => {
       var home = office.open(tower.path())
