@@ -94,7 +94,7 @@ fn scan(tower: Path, drives: [Path]) -> Outcome {
 
   var found = survey.take_stock(office.open(tower), drives)
   _ = found.save()
-  io.write_stdout("{report.drives(found)}\n{report.gaps(found.placement)}")
+  _ = show(edit found, "{report.drives(found)}\n{report.gaps(found.placement)}")
   conclude(found)
 }
 
@@ -110,8 +110,9 @@ fn preview(tower: Path, drives: [Path]) -> Outcome {
   var found = survey.take_stock(office.open(tower), drives)
   _ = found.save()
   plan = planner.plan(found.placement)
-  io.write_stdout("{report.drives(found)}\n{report.steps(found.placement, plan)}\n")
-  io.write_stdout(report.gaps_after(found.placement, plan))
+  steps = report.steps(found.placement, plan)
+  gaps = report.gaps_after(found.placement, plan)
+  _ = show(edit found, "{report.drives(found)}\n{steps}\n{gaps}")
   conclude(found)
 }
 
@@ -119,10 +120,25 @@ fn update(tower: Path, drives: [Path]) -> Outcome {
   var found = survey.take_stock(office.open(tower), drives)
   is_saved = found.save()
   plan = planner.plan(found.placement)
-  io.write_stdout("{report.drives(found)}\n{report.steps(found.placement, plan)}\n")
-  done = if is_saved { updating.carry_out(edit found, plan.now.steps) } else { 0 }
-  io.write_stdout(report.result(found.placement, plan, done))
+  if show(edit found, "{report.drives(found)}\n{report.steps(found.placement, plan)}\n") {
+    done = if is_saved { updating.carry_out(edit found, plan.now.steps) } else { 0 }
+    _ = show(edit found, report.result(found.placement, plan, done))
+  }
+
   conclude(found)
+}
+
+// Prints the text, and returns whether that worked.
+fn show(edit found: Survey, text: Str) -> Bool {
+  claim result == (io.write_stdout returned _)
+  claim result or not found.troubles.is_empty()
+
+  io.write_stdout(text) catch e {
+    found.troubles.push("{e}")
+    return false
+  }
+
+  true
 }
 
 fn conclude(found: Survey) -> Outcome {
