@@ -593,3 +593,16 @@ test "a gap isn't said to wait for a drive that's already attached" with scenari
       .has("contacts.csv / medical / no loss / no copy, until other drives make room on upper")
   })
 }
+
+test "a record whose sizes add up to more than any drive is refused" with scenarios {
+  with_labeled_drives(() => {
+    copy_by_hand()
+    expect run_command("scan t a b").exit_code == 0
+    saved = read_file("t/record.json") else panic("it was saved")
+    damaged = saved.replace(`"other_bytes": 63`, "\"other_bytes\": {(1 << 56) - 1}")
+    write_file("t/record.json", damaged.replace("plan.pdf", "retired.pdf"))
+
+    result = run_command("scan t")
+    expect result.exit_code == 2 and result.stderr.starts_with("placer: record.json is damaged")
+  })
+}
