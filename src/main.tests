@@ -606,3 +606,21 @@ test "a record whose sizes add up to more than any drive is refused" with scenar
     expect result.exit_code == 2 and result.stderr.starts_with("placer: record.json is damaged")
   })
 }
+
+test "whatever sizes the record has, it's used or refused, and never panics" with scenarios {
+  sizes = [-1, 0, 1 << 48, 1 << 56, Int.max_value()]
+  (size, other_bytes, count) = (each(sizes), each(sizes), each(1, 2, 200))
+  copies = List.filled_by(count, at => "\"{at}.pdf\": \{\"size\": {size}, \"sha256\": null}")
+  with_blank_drives(() => {
+    write_file(
+      "t/record.json",
+      """
+        \{"drives": \{"lower": \{"id": "1", "reading": \{"at": "2027-01-01T00:00:00Z",
+          "copies": \{{copies.join(", ")}}, "other_bytes": {other_bytes}, "disk_bytes": null}}}}
+        """,
+    )
+
+    is_possible = size >= 0 and other_bytes >= 0 and i128(size) * count + other_bytes <= (1 << 56)
+    expect run_command("preview t").exit_code == if is_possible { 1 } else { 2 }
+  })
+}
