@@ -58,15 +58,20 @@ fn read_record(folder: io.Folder, listed: Tower) -> Record {
   }
 
   saved = folder.read(record_file) catch io.Error { reason: :missing, .. } { return Record {} }
-  var known = json.decode_saved<Record>(saved) catch e {
-    fail Refusal {
-      message: "{record_file} is damaged ({e}). Restore it, or delete it and label the drives again",
-    }
+  var known = json.decode_saved<Record>(saved) catch e { fail damaged_record("{e}") }
+  if known.drives.any((_, entry) => entry.reading is some(last) and not last.is_possible()) {
+    fail damaged_record("a drive's sizes add up to too much")
   }
 
   // A drive that's listed later under a retired name mustn't inherit the old one's copies.
   known.drives.retain((name, _) => listed.drives.any(drive => drive.name == name))
   known
+}
+
+fn damaged_record(why: Str) -> Refusal {
+  Refusal {
+    message: "{record_file} is damaged ({why}). Restore it, or delete it and label the drives again",
+  }
 }
 
 // Saving the record would change such a drive, and take room on it that no step had checked.

@@ -12,6 +12,11 @@ pub data Reading {
   disk_bytes: Size?,  // what it held plus its free space, if the system said
 }
 
+// A drive whose files add up to more than a Size is never recorded.
+pub fn Reading.is_possible(self) -> Bool {
+  Size.of(@copies.values().sum(seen => i128(seen.size)) + @other_bytes) is not none
+}
+
 pub data Entry {
   id: Text,  // matches the label on the drive itself
   reading: Reading? = none,
