@@ -121,5 +121,12 @@ pub fn Office.read_masters(self) -> List<Fingerprint> {
 }
 
 pub fn Office.save_record(self, saved: Record) {
+  claim never uses files except [io.Folder.save]
+  claim before io.Folder.save(folder, path, _, _, is_durable) {
+    folder.handle == @folder.handle and path == record_file and is_durable
+  }
+
+  claim if succeeds { io.Folder.save returned _ }
+
   @folder.save(record_file, "{json.pretty(json.encode(saved))}\n")
 }

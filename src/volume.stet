@@ -38,7 +38,16 @@ pub fn read_label(root: io.Folder) -> Label? {
   json.try_decode<Label>(try saved.utf8())
 }
 
-pub fn write_label(root: io.Folder, label: Label) { root.save(label_file, label.contents()) }
+pub fn write_label(root: io.Folder, label: Label) {
+  claim never uses files except [io.Folder.save]
+  claim before io.Folder.save(folder, path, _, _, is_durable) {
+    folder.handle == root.handle and path == label_file and is_durable
+  }
+
+  claim if succeeds { io.Folder.save returned _ }
+
+  root.save(label_file, label.contents())
+}
 
 spec fn size_of_files(entries: [io.Entry]) -> Int {
   entries.sum(entry => if entry.stat.kind == :folder { 0 } else { entry.stat.size })
@@ -279,6 +288,13 @@ pub fn remove_draft(root: io.Folder) {
   claim never uses files except [files.read, io.Folder.remove]
   claim before io.Folder.remove(folder, path, _) {
     folder.handle == root.handle and path == copy_path(draft_file)
+  }
+
+  // A draft isn't counted as taking up room, so it can't be left there in silence.
+  claim if succeeds {
+    io.Folder.remove returned _ or any io.Folder.exists(folder, path) returned is_there {
+      folder.handle == root.handle and path == copy_path(draft_file) and not is_there
+    }
   }
 
   if root.exists(copy_path(draft_file)) { root.remove(copy_path(draft_file)) }
