@@ -70,6 +70,9 @@ fn run(command: Command) -> Outcome {
     last conclude returned concluded and result == concluded
   }
 
+  // A run that notes no trouble has saved the record.
+  claim if succeeds and result != :trouble { office.Office.save_record returned _ }
+
   match command {
     :label(tower, name, drive, options) => {
       var home = office.open(tower.path())
@@ -117,6 +120,14 @@ fn preview(tower: Path, drives: [Path]) -> Outcome {
 }
 
 fn update(tower: Path, drives: [Path]) -> Outcome {
+  // Unless there's trouble, every step that was planned has been done.
+  claim if succeeds and result != :trouble {
+    last planner.plan returned planned
+      and last updating.carry_out(_, steps) returned count
+      and steps == planned.now.steps
+      and count == steps.size
+  }
+
   var found = survey.take_stock(office.open(tower), drives)
   is_saved = found.save()
   plan = planner.plan(found.placement)
@@ -134,7 +145,7 @@ fn show(edit found: Survey, text: Str) -> Bool {
   claim result or not found.troubles.is_empty()
 
   io.write_stdout(text) catch e {
-    found.troubles.push("{e}")
+    found.note_trouble("{e}")
     return false
   }
 

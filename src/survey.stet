@@ -14,7 +14,7 @@ pub type Survey {
   pub readonly masters: List<Fingerprint>,
   pub readonly attached: Map<Text, Attached>,  // by the drive's name
   pub readonly placement: Placement,
-  pub troubles: List<Text>,  // what went wrong without ending the run
+  pub readonly troubles: List<Text>,  // what went wrong without ending the run
 }
   // The placement that steps are checked against never drifts from the record that's saved.
   claim describes(@placement, @home, @masters, @attached)
@@ -303,6 +303,8 @@ pub fn Survey.save(edit self, pending: [Step] = []) -> Bool {
 
 pub fn Survey.drive_name(self, step: Step) -> Text { @home.tower.drives[step.drive].name }
 pub fn Survey.file_name(self, step: Step) -> Text { @home.tower.documents[step.document].file }
+
+pub fn Survey.note_trouble(edit self, take trouble: Text) { @troubles.push(trouble) }
 
 pub fn Survey.note_done(edit self, step: Step) {
   spec start = old self

@@ -64,7 +64,7 @@ pub fn carry_out(edit found: Survey, steps: [Step]) -> Size {
 
   for name in found.attached.keys() {
     volume.remove_draft(found.attached[name].root) catch e {
-      found.troubles.push("an unfinished copy is still on \"{name}\": {e}")
+      found.note_trouble("an unfinished copy is still on \"{name}\": {e}")
     }
   }
 
@@ -121,7 +121,7 @@ fn take_step(edit found: Survey, step: Step) -> Bool {
 
   // The plan supposed that every earlier step would work.
   if not found.placement.allows(step) {
-    found.troubles.push("skipped a step for {subject}, which an earlier failure ruled out")
+    found.note_trouble("skipped a step for {subject}, which an earlier failure ruled out")
     return false
   }
 
@@ -132,7 +132,7 @@ fn take_step(edit found: Survey, step: Step) -> Bool {
         "the new copy didn't match. Either the master has just changed, or the drive is faulty"
     }
 
-    found.troubles.push("couldn't {step.action.name} {subject}: {why}")
+    found.note_trouble("couldn't {step.action.name} {subject}: {why}")
     found.note_failed(step)
     return false
   }
