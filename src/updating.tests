@@ -59,3 +59,16 @@ test "if a drive stops answering during a move, it's given up and the old copy s
   expect io.read_text("a/emergency-documents/plan") == "plan 1"
   expect found.attached.keys() == ["a"] and found.home.record.reading("b") is none
 }
+
+test "a copy stays if the one that was to stand in for it has gone since the scan" {
+  var found = survey_with_plan_on_a()
+  expect carry_out(edit found, move_to_b[..1]) == 1
+  io.remove("b/emergency-documents/plan")
+
+  done = carry_out(edit found, move_to_b[1..])
+  expect io.exists("a/emergency-documents/plan") and done == 0
+  expect found.troubles == [
+    `"plan" on "b" has changed or can't be read, though it was verified earlier in this run`,
+    `skipped a step for "plan" on "a", which an earlier failure ruled out`,
+  ]
+}
