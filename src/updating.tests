@@ -72,3 +72,29 @@ test "a copy stays if the one that was to stand in for it has gone since the sca
     `skipped a step for "plan" on "a", which an earlier failure ruled out`,
   ]
 }
+
+type Mishap = nothing | rewritten | deleted | damaged | cut_short | erased | unreadable
+
+test "whatever befalls the other copy during a run, one is removed only if that one is good" {
+  was_there = each(false, true)
+  if was_there { Fs.write_file("b/emergency-documents/plan", "plan 1") }
+  var found = survey_with_plan_on_a()
+  if not was_there { expect carry_out(edit found, move_to_b[..1]) == 1 }
+
+  mishap = each(Mishap.all)
+  match mishap {
+    :nothing => {}
+    :rewritten => io.save("b/emergency-documents/plan", "plan 1")
+    :deleted => io.remove("b/emergency-documents/plan")
+    :damaged => io.save("b/emergency-documents/plan", "plan !")
+    :cut_short => io.save("b/emergency-documents/plan", "")
+    :erased => io.remove_tree("b")
+    :unreadable => Fs.denied = ["b/emergency-documents"]
+  }
+
+  is_good = mishap is :nothing | :rewritten
+  _ = carry_out(edit found, move_to_b[1..])
+  expect io.exists("a/emergency-documents/plan") == (not is_good)
+  expect (found.placement.slot(0, 1) is :current(_)) == is_good
+  expect found.troubles.is_empty() == is_good
+}
