@@ -335,7 +335,8 @@ pub fn Survey.note_done(edit self, step: Step) {
   }
 }
 
-// Finds out what a failed step has left. If even that fails, the drive is given up.
+// Finds out what's left of a copy that failed a step or a check. If it can't, the drive is given
+// up.
 pub fn Survey.note_failed(edit self, step: Step) {
   spec start = old self
   claim not @home.record.vouches_for(start.drive_name(step), start.file_name(step))

@@ -56,6 +56,7 @@ pub fn carry_out(edit found: Survey, steps: [Step]) -> Size {
       // This is what keeps the final save true.
       invariant is_accounted_for(found.home.record, start)
 
+      if step.action == :remove { recheck_stand_ins(edit found, step) }
       if take_step(edit found, step) { done += 1 }
     }
 
@@ -69,6 +70,31 @@ pub fn carry_out(edit found: Survey, steps: [Step]) -> Size {
   }
 
   done
+}
+
+// The scan may be minutes old, so the copies that could allow this removal are read again.
+fn recheck_stand_ins(edit found: Survey, removal: Step) {
+  spec start = old found
+  claim has_same_drives(found, start)
+  claim found.home.record.adds_nothing_to(start.home.record)
+
+  file = found.file_name(removal)
+  for drive in 0..found.placement.stocks.size {
+    invariant has_same_drives(found, start)
+    invariant found.home.record.adds_nothing_to(start.home.record)
+
+    if not found.placement.can_stand_in(drive, removal.document, removal.drive) { continue }
+    there = Step { ..removal, drive }
+    name = found.drive_name(there)
+    if volume.has_copy(found.attached[name].root, file, found.masters[removal.document]) {
+      continue
+    }
+
+    found.note_trouble(
+      "\"{file}\" on \"{name}\" has changed or can't be read, though it was verified earlier in this run"
+    )
+    found.note_failed(there)
+  }
 }
 
 fn take_step(edit found: Survey, step: Step) -> Bool {

@@ -198,6 +198,16 @@ pub fn inspect_after_failure(root: io.Folder, before: Reading, file: Str) -> Rea
   measure(root, copies)
 }
 
+// Whether the copy can be read now, and matches.
+pub fn has_copy(root: io.Folder, file: Str, expected: Fingerprint) -> Bool {
+  claim if result {
+    fingerprint.was_found(root, copy_path(file), expected.size, expected.sha256)
+  }
+
+  found = fingerprint.of(root.open(copy_path(file))) catch _ { return false }
+  found == expected
+}
+
 pub data Mismatch {}
 
 // Copies the master to the drive. If it fails, any older copy is still there.
