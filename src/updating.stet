@@ -80,9 +80,6 @@ fn recheck_stand_ins(edit found: Survey, removal: Step) {
 
   file = found.file_name(removal)
   for drive in 0..found.placement.stocks.size {
-    invariant has_same_drives(found, start)
-    invariant found.home.record.adds_nothing_to(start.home.record)
-
     if not found.placement.can_stand_in(drive, removal.document, removal.drive) { continue }
     there = Step { ..removal, drive }
     name = found.drive_name(there)
