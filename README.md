@@ -34,9 +34,9 @@ nothing on a drive counts until it's read again.
 | Exit code | Meaning |
 |-|-|
 | 0 | There are no gaps |
-| 1 | There's a gap, or a drive was found over its capacity |
+| 1 | There's a gap, or a drive is over its capacity |
 | 2 | The command or the tower's files need correcting, and nothing was changed |
-| 3 | A drive, a step or the record failed, or a path was skipped. Standard error says which |
+| 3 | A drive, a step, the record or the output failed, or a path was skipped. Standard error says which |
 
 ## The tower's folder
 
@@ -62,15 +62,16 @@ Proved, for the tower as it was listed and the drives as they were read:
 |-|-|
 | Every document, team, drive, route and loss in `tower.json` is taken as listed | Decoding the JSON, reading a size such as `"16 GB"`, and refusing a misspelled name |
 | A team counts as reaching a drive exactly when the scenario spares the drive, its location, what it needs, and one of that team's routes | |
-| A drive counts as attached only if it has the label that's recorded for its name, and was read in this run | Reading the label, noticing a clone, and reading every drive that was given |
+| A drive counts as attached only if it has the label that's recorded for its name, and was read in this run | Reading the label, noticing a clone or a folder inside another, and reading every drive that was given |
 | Each hash in a new reading is that of the file with the document's name on that drive, and each master's is that of its file | Spelling the file's path, working out its SHA-256, and flushing the copy |
 | A copy counts as current exactly when its drive's last reading has the master's size and hash for it. Any other copy in that reading counts as stale, and never as missing | Telling whether a file is there |
 | A drive's used bytes are all of its reading's, a retired document's included. A new reading adds up every file that was found, apart from a leftover draft | Finding all of the files, and the disk's free space |
 | The list of gaps has every document, team and scenario with no current copy in reach, and no others | Printing it |
-| A step changes only the drive and the file that it was checked for, and copies no more of that document's master than there was room for | |
+| A step changes only the drive and the file that it was checked for, apart from its draft, and copies no more of that document's master than there was room for | |
 | A new copy takes its name only after it has been flushed, read back and found to match the master's hash | |
 | An update's steps add no copy to the record but those that they wrote and verified. The saved record doesn't vouch for a copy while it's being changed, and a step that fails leaves its copy unverified | Writing `record.json`, and reading it back |
-| A drive that's off the list is dropped as the record is read. A new label starts with no copies, and fits within the listed capacity | That `scan`, `preview` and `update` then save the record |
+| A drive that's off the list is dropped as the record is read. A new label starts with no copies, and fits within the listed capacity | |
+| `label --replace` always writes a new label, and every command saves the record, unless it's refused or reports trouble | |
 | The outcome of a scan, preview or update is 3 if any trouble was noted. Otherwise it's 0 if there's no gap and no drive is over its capacity, and 1 if there is. A planned step that isn't done is always noted as trouble | Noting other trouble, and exiting with that code |
 | A refused command writes no record, label or copy. `scan` and `preview` write no file but the record, and only ever flush a drive | |
 
@@ -83,12 +84,17 @@ That no two drives or documents share a name is also checked at run time, and th
 Only tested:
 - The commands as a whole. Random histories revise masters, damage copies, edit the listing, relabel
   drives and attach different ones. The gaps, used bytes and exit codes are checked against the files.
+- That the copies which a removal relies on are read again just before it.
+- The warnings of full drives and unlisted files, and the reason that's given for each gap.
 - Surviving kills, power cuts, failing disks and two runs at once, in simulation.
 - The choice of steps. It's a search, so "no room found" doesn't prove that no arrangement exists. It
-  matches an exhaustive search on 500 small towers. With 200 documents, 20 teams, 30 scenarios and 50
-  crowded drives, it takes up to about half a minute.
+  matches an exhaustive search on 500 small towers with empty drives, but can miss a way to rearrange
+  full ones. With 200 documents, 20 teams, 30 scenarios and 50 crowded drives, it takes up to about
+  half a minute.
 
 Beyond its reach:
 - A read-back may come from the computer's cache. To test the drive itself, plug it in again and scan.
 - On FAT and exFAT, a power cut in the instant that a copy is replaced can lose both versions.
 - It can't know if a drive has failed since it was last read, or isn't kept where it's listed.
+- A `record.json` from a backup may count copies that have gone since. Scan every drive after restoring one.
+- It doesn't notice that two folders are on one device, or that someone is filling a drive during a run.
