@@ -71,7 +71,7 @@ Proved, for the tower as it was listed and the drives as they were read:
 | A new copy takes its name only after it has been flushed, read back and found to match the master's hash | |
 | An update's steps add no copy to the record but those that they wrote and verified. The saved record doesn't vouch for a copy while it's being changed, and a step that fails leaves its copy unverified | Writing `record.json`, and reading it back |
 | A drive that's off the list is dropped as the record is read. A new label starts with no copies, and fits within the listed capacity | |
-| `label --replace` always writes a new label, and every command saves the record, unless it's refused or reports trouble | |
+| `label --replace` always writes a new label, and every command saves the record, unless it's refused or reports trouble | Passing on the command line's options |
 | The outcome of a scan, preview or update is 3 if any trouble was noted. Otherwise it's 0 if there's no gap and no drive is over its capacity, and 1 if there is. A planned step that isn't done is always noted as trouble | Noting other trouble, and exiting with that code |
 | A refused command writes no record, label or copy. `scan` and `preview` write no file but the record, and only ever flush a drive | |
 
