@@ -1,44 +1,33 @@
 # Notes
 
 ## Open questions about the spec
-- **Does a copy on a drive that isn't attached count?** Yes, if it matched today's master when the
-  drive was last read. Otherwise no tower could be covered without every drive on one desk. The
-  report gives the date of that reading, and a reading doesn't expire.
-- **May a removal rely on such a copy?** No. The drive may have failed since, so only copies that
-  were read in this run can stand in for one that's removed.
-- **Is an outdated copy a "last reachable copy"?** Yes. It isn't coverage, but an old floor plan is
-  better than none, so it stays until a current one is within reach. Another stale copy won't do,
-  since it may be damaged, so two full drives can keep each other from being updated.
-- **Whose last copy is protected?** That of each team that's listed for the document. A team that
-  merely can reach the drive doesn't keep a copy there.
-- **What if a drive is taken off the list, and its name is listed again before any command has run?**
-  It's taken for the same drive, since nothing shows otherwise. A refused command doesn't count, as
-  it changes nothing. Labeling the new drive, which needs `--replace`, ends the old one's credit.
-- **What if a drive's label is erased or can't be read?** That run skips the path and exits with 3,
-  but can't tell which drive it was. So the drive's copies count until its name is labeled again.
-  The alternative is to have readings expire, which would also limit the harm of an old `record.json`.
-- **Does a killed update's draft count against capacity?** No, since the next update removes it before
-  it writes. So a drive that's over its capacity only by a draft isn't reported. If it counted, a
-  preview would show less room than the update has.
-- **May others change the drives or the masters during a run?** We suppose not, except that a removal
-  reads the copies that it relies on again. Files that are added meanwhile can put a drive over its
-  listed capacity, and a master that's saved meanwhile may go unnoticed, until the next run. The
-  alternative is to measure the drive before each copy and read the masters twice, which is slower.
-- **Must each drive be a device of its own?** Any folder will do. So two folders on one device count
-  as two drives, and so do nested ones that are never given together, where a copy on the inner one
-  can overfill the outer. The alternative is to accept only the top of a mounted device.
-- **Will the drives be read on Windows?** Names that are special there, such as `aux.pdf` or the short
-  name `FLOORP~1.PDF`, are accepted. They should be refused if so.
+- **Should a reading that was dated far ahead stay expired?** It counts again once the clock is within
+  24 hours of its date, as the ticket's rule says, though it's then older than it looks. The
+  alternative is to mark it in the record until the drive is read again.
 
 ## Rules that must always hold
 1. We're only told that we have a document if a drive that we can reach holds a copy that was read
-   and found to match the current master.
+   and found to match the current master, in a reading that hasn't expired.
 2. No step takes away our last reachable copy in any listed scenario, even if it fails halfway.
+   Nor does expiry ever cost us that copy.
 3. Nothing is written that would put a drive over its capacity, even for a moment.
 4. Every gap that remains is reported, by document, team and scenario.
 5. Looking changes no drive, and an update touches nothing but its own copies on our own drives.
 
 ## Other rules
+- A detached drive's reading has expired if, at the start of the run, it's more than `max_age_days`
+  (1 to 36500, or else 365) times 24 hours old, or is dated more than 24 hours ahead. A run that waits
+  for another starts when its turn comes.
+- Every copy in an expired reading is stale, for the warnings of full drives too. Its bytes still
+  count, so an expired drive that was over its capacity still makes the exit code 1.
+- Expiry takes nothing out of the record, and only reading a drive gives it a new date.
+- If an expired drive within a gap's reach held today's master, the gap's whole reason is that the
+  first such drive in the listing "is due for a check", even if a step for that gap failed.
+- Only a copy that was read in this run can stand in for one that's removed.
+- A last copy is protected even if it's stale, but only for the teams that are listed for it. Another
+  stale copy can't stand in for it, so two full drives can keep each other from being updated.
+- A drive whose label is erased or unreadable is skipped, and counts by its last reading until that
+  expires or its name is labeled again.
 - Capacity covers every file on the drive. If the disk has less room than is listed, that applies.
   Only an operating system's own unreadable folders, such as `lost+found`, are left out, and a draft
   that a killed update left behind, which the next update removes before it writes to that drive.
@@ -62,7 +51,12 @@
 - If a new label can't be written, the name's old drive is still forgotten, and a retry needs `--replace`.
 - A drive that holds the tower's folder, or another drive that was given, stops the run.
 - A drive that's renamed, or taken off the list, is forgotten by the next command that isn't refused,
-  and has to be labeled again.
-- Names can't differ only in case. A document's file name has to be valid on FAT, and can't begin
-  with a dot. If a drive and a place share a name, a scenario that names it loses both.
+  and has to be labeled again. If its name is listed again before then, it's the same drive.
+- Any folder may be a drive, and changes that others make during a run may go unnoticed until the next.
+- Names can't differ only in case. If a drive and a place share a name, a scenario that names it
+  loses both.
+- A document's file name has to be valid on FAT, and can't begin with a dot. Its part before the
+  first dot, ignoring case and trailing spaces, can't be CON, PRN, AUX, NUL, COM0 to COM9 or LPT0 to
+  LPT9. Nor can it have the form of a short name: at most eight characters (not bytes) that end in
+  `~` and digits, and then nothing, or one dot and one to three characters.
 - A second run on the same tower waits for the first.
