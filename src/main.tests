@@ -100,6 +100,16 @@ test "a damaged record or listing stops the command" with scenarios {
   })
 }
 
+test "a document whose name is special on Windows stops the command" with scenarios {
+  with_labeled_drives(() => {
+    file = each("Aux.v2.pdf", "FLOORP~1.PDF")
+    write_file("t/tower.json", listing.replace("plan.pdf", file))
+    write_file("t/masters/{file}", "plan 1")
+    expect run_command(each("scan t", "update t a b"))
+      == refusal("tower.json: document \"{file}\": not every drive can hold a file of that name")
+  })
+}
+
 fn copy_by_hand() {
   write_file("a/emergency-documents/plan.pdf", "plan 1")
   write_file("b/emergency-documents/plan.pdf", "plan 1")

@@ -163,4 +163,27 @@ fn is_portable(file: Str) -> Bool {
     and not file.starts_with(".")
     and not file.ends_with(".")
     and not file.ends_with(" ")
+    and not is_device_name(file)
+    and not is_short_name(file)
+}
+
+// Windows opens a device in place of such a file, whatever its extension.
+fn is_device_name(file: Str) -> Bool {
+  stem = file.cut('.').0.trim_end().upper_ascii()
+  if (stem.strip_prefix("COM") else stem.strip_prefix("LPT")) is some(number) {
+    return number.size == 1 and number[0].is_digit()
+  }
+
+  stem is "CON" | "PRN" | "AUX" | "NUL"
+}
+
+// Windows gives a long name an alias such as FLOORP~1.PDF, so this one could open another file.
+fn is_short_name(file: Str) -> Bool {
+  (stem, after_dot) = file.cut('.')
+  (_, some(number)) = stem.cut_last('~') else return false
+  if after_dot is some(extension) and (extension.has('.') or extension.char_count() is not 1..=3) {
+    return false
+  }
+
+  stem.char_count() <= 8 and not number.is_empty() and number.bytes.all(byte => byte.is_digit())
 }

@@ -50,10 +50,60 @@ test "names have to be readable and distinct" {
     == "the name of a drive is blank or has a control character"
 }
 
-test "a document's file name has to suit any drive" {
-  file = each("../a", "a/b", ".a", "a.", "a ", "a:b", "a?")
+fn expect_unusable(file: Str) {
   expect refusal("a.csv", file)
     == "document \"{file}\": not every drive can hold a file of that name"
+}
+
+test "a document's file name has to suit any drive" {
+  expect_unusable(each("../a", "a/b", ".a", "a.", "a ", "a:b", "a?"))
+}
+
+test "a name that Windows takes for a device is refused" {
+  device = each("CON", "prn", "Aux", "nUL", "COM0", "com9", "LPT0", "Lpt5", "lpt9")
+  expect_unusable("{device}{each("", ".pdf", ".v2.pdf", " .pdf", "   .a.b")}")
+}
+
+test "a name in the form of a short name is refused" {
+  stem = each("FLOORP~1", "a~0", "~1", "a~123456", "a~b~2", "a b~1", "避難経路図面~1")
+  expect_unusable("{stem}{each("", ".a", ".PDF", ".図面集", ".~1")}")
+}
+
+test "a name that only resembles one of those is accepted" {
+  near_devices: List<Text> = [
+    "auxiliary.pdf",
+    "com10.csv",
+    "com.csv",
+    "lpt",
+    "coma",
+    "com 1",
+    "con1",
+    "xcom1",
+    " con",
+    "a.con",
+    "my aux.pdf",
+    "nul\u{3000}.pdf",
+    "com\u{ff11}",
+  ]
+
+  near_short_names: List<Text> = [
+    "1F~12F.txt",
+    "floors1~12.pdf",
+    "floorpl~1",
+    "避難経路図面集~1.pdf",
+    "a~.pdf",
+    "a~1~",
+    "a~1.html",
+    "a~1.b.c",
+    "a~1..b",
+    "a.b~1",
+    "a~1 .pdf",
+    "a~+1",
+    "a~\u{ff11}",
+    "12345678",
+  ]
+
+  expect refusal("a.csv", each(near_devices + near_short_names)) == "accepted"
 }
 
 test "a listing that asks for nothing is refused" {
