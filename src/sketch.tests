@@ -51,7 +51,7 @@ pub fn Sketch.placement(self) -> Placement {
 
   sizes = @documents.map(document => Size(document.size))
   Placement(
-    Tower(team_names, documents, drives, scenarios),
+    Tower(team_names, documents, drives, scenarios, 365),
     sizes,
     @drives.map(drive => drive.stock(sizes)),
   )

@@ -18,11 +18,14 @@ pub data Scenario { name: Text, loses: List<Text> }
 // The position of the scenario in which nothing is lost, which comes ahead of the listed ones.
 pub const no_loss = 0
 
+pub type MaxAgeDays = Int where 1 <= it <= 36_500
+
 pub type Tower {
   pub readonly teams: List<Text>,
   pub readonly documents: List<Document>,
   pub readonly drives: List<Drive>,
   pub readonly scenarios: List<Scenario>,
+  pub readonly max_age_days: MaxAgeDays,       // how long a detached drive's reading counts
   pub readonly reach: List<List<List<Size>>>,  // the drives within reach, by team and scenario
 }
   claim every document in @documents {
@@ -61,6 +64,7 @@ pub fn Tower.new(
   take documents: List<Document>,
   take drives: List<Drive>,
   take scenarios: List<Scenario>,
+  max_age_days: MaxAgeDays,
 ) -> Tower {
   require has_distinct_names(documents, drives)
   require every document in documents {
@@ -68,7 +72,7 @@ pub fn Tower.new(
   }
 
   reach = teams.map(team => scenarios.map(scenario => drives_in_reach(team, drives, scenario)))
-  Tower { teams, documents, drives, scenarios, reach }
+  Tower { teams, documents, drives, scenarios, max_age_days, reach }
 }
 
 fn drives_in_reach(team: Str, drives: [Drive], scenario: Scenario) -> List<Size> {

@@ -19,7 +19,7 @@ fn reach_after(take loses: List<Text>) -> List<List<Size>> {
     routes: [Route { team: "fire" }],
   }
 
-  tower = Tower(["fire", "medical"], [], [office, lobby], [Scenario { name: "test", loses }])
+  tower = Tower(["fire", "medical"], [], [office, lobby], [Scenario { name: "test", loses }], 365)
   tower.reach.map(row => row[0])
 }
 

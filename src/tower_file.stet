@@ -3,7 +3,7 @@
 import json { Json }
 import settings
 import unicode
-import ./tower { Document, Drive, Route, Scenario, Tower }
+import ./tower { Document, Drive, MaxAgeDays, Route, Scenario, Tower }
 
 const no_loss_name = "no loss"
 
@@ -16,6 +16,7 @@ data Listing is Json {
   documents: List<ListedDocument>,
   drives: List<ListedDrive>,
   scenarios: List<ListedScenario>,
+  max_age_days: MaxAgeDays = 365,
 }
 
 data ListedDocument is Json { file: Text, teams: List<Text> }
@@ -33,6 +34,7 @@ data ListedDrive is Json {
 // Whether the tower has all that the listing says. Anything that's left out could hide a gap.
 spec fn is_as_listed(built: Tower, listing: Listing) -> Bool {
   built.teams == listing.teams
+    and built.max_age_days == listing.max_age_days
     and built.documents.size == listing.documents.size
     and built.drives.size == listing.drives.size
     and built.scenarios.size == listing.scenarios.size + 1
@@ -88,7 +90,7 @@ pub fn parse(contents: [u8]) -> Tower {
 
   documents = listing.documents.map(listed => listing.document(listed))
   drives = listing.drives.map(listed => listing.drive(listed))
-  Tower(listing.teams, documents, drives, scenarios)
+  Tower(listing.teams, documents, drives, scenarios, listing.max_age_days)
 }
 
 fn Listing.document(self, listed: ListedDocument) -> Document {

@@ -118,6 +118,20 @@ test "a capacity has to be a size" {
     == `drive "red": the capacity has to be a size such as "16 GB"`
 }
 
+test "readings last for 365 days, unless the listing says otherwise" {
+  expect parse(sample).max_age_days == 365
+  days = each(1, 90, 36_500)
+  expect parse(
+    sample.replace(`"scenarios"`, "\"max_age_days\": {days}, \"scenarios\"")
+  ).max_age_days == days
+}
+
+test "any other limit is refused, in a message that names the key" {
+  days =
+    each("0", "-1", "36501", "1.5", "1e400", "99999999999999999999", `"90"`, `""`, "null", "true")
+  expect refusal(`"scenarios"`, "\"max_age_days\": {days}, \"scenarios\"").contains("max_age_days")
+}
+
 test "a damaged listing is read or refused, and never panics" (position: u16, new_byte: u8?) {
   var contents = copy sample.bytes
   at = Int(position) % contents.size
