@@ -17,6 +17,7 @@ pub type Office {
   path: Path,
   folder: io.Folder,
   lock: io.Lock,
+  pub readonly started: Moment,  // when this run's turn came
   pub readonly tower: Tower,
   pub record: Record,
 }
@@ -33,9 +34,10 @@ pub fn open(path: Path) -> Office {
   {
     folder = io.Folder.open_to_edit(path)
     lock = folder.lock()
+    started = Clock.now()  // The run that this one waited for may have dated readings until now.
     listed = read_listing(folder)
     record = read_record(folder, listed)
-    Office { path, folder, lock, tower: listed, record }
+    Office { path, folder, lock, started, tower: listed, record }
   } catch io.Error(e) {
     fail Refusal { message: "{e}" }
   }

@@ -1,8 +1,8 @@
 // Which drive holds which document, where that leaves a team without one, and which steps are safe.
 import ./tower { Tower }
 
-// What a drive holds under a document's name. A copy is current only if it was read and matched the
-// master. Any other is stale, whether it's outdated, damaged or unreadable.
+// What a drive holds under a document's name. A copy is current only if it matched the master, in a
+// reading that hasn't expired. Any other is stale, even if it's damaged or unreadable.
 pub type Slot = empty | stale(size: Size) | current(size: Size)
 
 pub fn Slot.size(self) -> Size {

@@ -17,6 +17,11 @@ pub fn Reading.is_possible(self) -> Bool {
   Size.of(@copies.values().sum(seen => i128(seen.size)) + @other_bytes) is not none
 }
 
+// A reading that's dated far ahead was taken, or is being judged, by a clock that's wrong.
+pub fn Reading.has_expired(self, now: Moment, max_age_days: Int) -> Bool {
+  now - @at > 24h * max_age_days or @at - now > 24h
+}
+
 pub data Entry {
   id: Text,  // matches the label on the drive itself
   reading: Reading? = none,

@@ -16,7 +16,14 @@ pub fn drives(found: Survey) -> Text {
       continue
     }
 
-    state = if stock.is_attached { "attached" } else { "last read {time.date(reading.at)} UTC" }
+    state = if stock.is_attached {
+      "attached"
+    } else if found.has_expired(drive.name) {
+      "expired, last read {time.date(reading.at)} UTC"
+    } else {
+      "last read {time.date(reading.at)} UTC"
+    }
+
     current = stock.slots.count(slot => slot is :current(_))
     stale = stock.slots.count(slot => slot is :stale(_))
     rows.push([

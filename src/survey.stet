@@ -137,6 +137,16 @@ fn is_same_folder(first: io.Folder, second: io.Folder) -> Bool {
   first.stat() is some(one) and second.stat() is some(other) and one.is_same_file(other)
 }
 
+// An attached drive was read in this run, whatever the clock has done since it started.
+fn has_expired(name: Str, home: Office, attached: Map<Text, Attached>) -> Bool {
+  not attached.has(name)
+    and home.record.drives.get(name) is some(entry)
+    and entry.reading is some(last)
+    and last.has_expired(home.started, home.tower.max_age_days)
+}
+
+pub fn Survey.has_expired(self, name: Str) -> Bool { has_expired(name, @home, @attached) }
+
 // Whether the placement says of every drive just what its own reading does.
 spec fn describes(
   placement: Placement,
@@ -153,6 +163,7 @@ spec fn describes(
         drive,
         home.record.drives.get(drive.name)?.reading,
         attached.has(drive.name),
+        has_expired(drive.name, home, attached),
         home.tower.documents,
         masters,
       )
@@ -165,6 +176,7 @@ spec fn is_stock_for(
   drive: Drive,
   reading: Reading?,
   is_attached: Bool,
+  is_expired: Bool,
   documents: [Document],
   masters: [Fingerprint],
 ) -> Bool {
@@ -177,18 +189,18 @@ spec fn is_stock_for(
       and stock.capacity == min(drive.capacity, last.disk_bytes else drive.capacity)
       and stock.used == last.other_bytes + last.copies.values().sum(seen => seen.size)
       and every at, slot in stock.slots {
-        is_slot_for(slot, last.copies.get(documents[at].file), masters[at])
+        is_slot_for(slot, last.copies.get(documents[at].file), masters[at], is_expired)
       }
   }
 }
 
-// A copy that was seen is never taken for no copy, even if it couldn't be read.
-spec fn is_slot_for(slot: Slot, found: Seen?, master: Fingerprint) -> Bool {
+// A copy that was seen is never taken for no copy, even if it couldn't be read or has expired.
+spec fn is_slot_for(slot: Slot, found: Seen?, master: Fingerprint, is_expired: Bool) -> Bool {
   verified = Seen { size: master.size, sha256: master.sha256 }
   match slot {
     :empty => found is none
-    :stale(size) => found is some(seen) and seen != verified and size == seen.size
-    :current(size) => found == verified and size == master.size
+    :stale(size) => found is some(seen) and (is_expired or seen != verified) and size == seen.size
+    :current(size) => not is_expired and found == verified and size == master.size
   }
 }
 
@@ -222,6 +234,7 @@ fn placement_of(home: Office, masters: [Fingerprint], attached: Map<Text, Attach
       drive,
       home.record.reading(drive.name),
       attached.has(drive.name),
+      has_expired(drive.name, home, attached),
       home.tower.documents,
       masters,
     )
@@ -234,11 +247,12 @@ fn stock_of(
   drive: Drive,
   reading: Reading?,
   is_attached: Bool,
+  is_expired: Bool,
   documents: [Document],
   masters: [Fingerprint],
 ) -> Stock {
   require masters.size == documents.size
-  claim is_stock_for(result, drive, reading, is_attached, documents, masters)
+  claim is_stock_for(result, drive, reading, is_attached, is_expired, documents, masters)
   claim result.capacity <= drive.capacity
 
   // Only a copy that was read, and had the master's hash, is ever current.
@@ -254,8 +268,10 @@ fn stock_of(
 
   last =
     reading else return Stock(false, drive.capacity, 0, List.filled(documents.size, Slot.empty))
-  slots =
-    List.filled_by(documents.size, at => slot_of(last.copies.get(documents[at].file), masters[at]))
+  slots = List.filled_by(
+    documents.size,
+    at => slot_of(last.copies.get(documents[at].file), masters[at], is_expired),
+  )
 
   // The copies of a document that's no longer listed still take up room.
   retired_bytes =
@@ -264,10 +280,13 @@ fn stock_of(
   Stock(is_attached, capacity, last.other_bytes + retired_bytes, slots)
 }
 
-fn slot_of(found: Seen?, master: Fingerprint) -> Slot {
+fn slot_of(found: Seen?, master: Fingerprint, is_expired: Bool) -> Slot {
   seen = found else return :empty
-  is_current = seen.sha256 == master.sha256 and seen.size == master.size
-  if is_current { :current(seen.size) } else { :stale(seen.size) }
+  if matches(seen, master) and not is_expired { :current(seen.size) } else { :stale(seen.size) }
+}
+
+fn matches(seen: Seen, master: Fingerprint) -> Bool {
+  seen.sha256 == master.sha256 and seen.size == master.size
 }
 
 // Saves the record, and returns whether that worked. It doesn't vouch for the copies that the

@@ -1,5 +1,6 @@
 // These tests change something between the scan and the steps, which a whole command can't.
 import system { FakeDisk }
+import tasks
 import ./labeling
 
 with Fs, Disk, FileInfo, FileControl = FakeDisk.new()
@@ -22,7 +23,7 @@ const move_to_b: List<Step> = [
   Step { action: :remove, document: 0, drive: 0 },
 ]
 
-fn survey_with_plan_on_a() -> Survey {
+fn label_with_plan_on_a() {
   io.make_folders("t/masters")
   io.make_folders("a/emergency-documents")
   io.make_folders("b")
@@ -33,7 +34,11 @@ fn survey_with_plan_on_a() -> Survey {
   var home = office.open("t")
   labeling.label_drive(edit home, "a", "a", false)
   labeling.label_drive(edit home, "b", "b", false)
-  survey.take_stock(home, ["a", "b"])
+}
+
+fn survey_with_plan_on_a() -> Survey {
+  label_with_plan_on_a()
+  survey.take_stock(office.open("t"), ["a", "b"])
 }
 
 test "if the master changes during a move, the old copy stays and no new one counts" {
@@ -97,4 +102,27 @@ test "whatever befalls the other copy during a run, one is removed only if that 
   expect io.exists("a/emergency-documents/plan") == (not is_good)
   expect (found.placement.slot(0, 1) is :current(_)) == is_good
   expect found.troubles.is_empty() == is_good
+}
+
+test "an attached drive doesn't expire, even if the clock jumps during the run" {
+  label_with_plan_on_a()
+  home = office.open("t")
+  _ = tasks.sleep(24h * 400)
+  var found = survey.take_stock(home, ["a", "b"])
+  expect not found.has_expired("a") and found.placement.gaps().is_empty()
+  expect carry_out(edit found, move_to_b) == 2
+}
+
+test "a failed step brings back no expired copy" {
+  {
+    var earlier = survey_with_plan_on_a()
+    expect earlier.save()
+  }
+
+  _ = tasks.sleep(24h * 400)
+  var found = survey.take_stock(office.open("t"), ["b"])
+  io.save("t/masters/plan", "plan 2")
+
+  expect carry_out(edit found, move_to_b[..1]) == 0
+  expect found.placement.stocks.map(stock => stock.slots[0]) == [:stale(6), :empty]
 }
