@@ -1,5 +1,8 @@
 // Old readings, through the real commands. The simulated clock starts on 2027-03-01.
-import server/scenarios { CommandResult, move_clock, read_file, run_command, write_file }
+import file_details
+import server/scenarios {
+  CommandResult, main_host, move_clock, read_file, remove_file, run_command, write_file,
+}
 import ./main
 
 // The fire team can reach both drives, and each scenario loses one.
@@ -99,5 +102,188 @@ test "a last copy stays when its reading has expired, though it's in the way" wi
     expect result.exit_code == 1 and not result.stdout.contains("remove")
     expect read_file("r/emergency-documents/plan.txt") == plan
     expect read_file("b/emergency-documents/plan.txt") == plan
+  })
+}
+
+const red_id = "11111111-1111-4111-8111-111111111111"
+const blue_id = "22222222-2222-4222-8222-222222222222"
+
+const seen_plan =
+  `{"size": 21, "sha256": "8dd50ee1beb7e36a21fbb2c17bb17a9ec7963c05db29d5d3e20a48f73120540f"}`
+
+const seen_contacts =
+  `{"size": 9, "sha256": "11cd7dc793c782de7353d1273fdd8f9910b31f1255cd38997d2ac21a334a9a65"}`
+
+const seen_old_contacts =
+  `{"size": 7, "sha256": "1be6179147edbd9fb33b3d427e3171c435a898f7eef647ac371b296395db2abb"}`
+
+const only_the_plan = "\"plan.txt\": {seen_plan}"
+
+// Writes a record as an earlier run might have. Blue was read on 2020-09-01.
+fn remember(red_date: Str, on_red: Str = only_the_plan, on_blue: Str = only_the_plan) {
+  write_file(
+    "t/record.json",
+    """
+      \{"drives": \{
+        "red": \{"id": "{red_id}", "reading": \{"at": "{red_date}T09:00:00Z",
+          "copies": \{{on_red}}, "other_bytes": 60, "disk_bytes": 1000000}},
+        "blue": \{"id": "{blue_id}", "reading": \{"at": "2020-09-01T09:00:00Z",
+          "copies": \{{on_blue}}, "other_bytes": 61, "disk_bytes": 1000000}}}}
+      """,
+  )
+
+  write_file("r/placer-label.json", "\{\"drive\":\"red\",\"id\":\"{red_id}\"}\n")
+  write_file("b/placer-label.json", "\{\"drive\":\"blue\",\"id\":\"{blue_id}\"}\n")
+}
+
+test "a gap names the first expired drive in its reach that held today's master" with scenarios {
+  with_filled_drives(() => {
+    list(["1F~12F.txt", "com10.csv"])
+    write_file("t/masters/1F~12F.txt", plan)
+    write_file("t/masters/com10.csv", "fire,119\n")
+    remember(
+      "2019-03-01",
+      on_red: "\"1F~12F.txt\": {seen_plan}, \"com10.csv\": {seen_old_contacts}",
+      on_blue: "\"1F~12F.txt\": {seen_plan}, \"com10.csv\": {seen_contacts}",
+    )
+
+    expect run_command("scan t") == CommandResult {
+      exit_code: 1,
+      stdout: """
+        DRIVE  LOCATION  STATE                              USED             COPIES
+        red    1F        expired, last read 2019-03-01 UTC  88 B of 10.0 kB  0 current, 2 stale
+        blue   12F       expired, last read 2020-09-01 UTC  91 B of 10.0 kB  0 current, 2 stale
+
+        6 gaps:
+        DOCUMENT    TEAM  SCENARIO     WHY
+        1F~12F.txt  fire  no loss      red is due for a check
+        1F~12F.txt  fire  fire on 1F   blue is due for a check
+        1F~12F.txt  fire  fire on 12F  red is due for a check
+        com10.csv   fire  no loss      blue is due for a check
+        com10.csv   fire  fire on 1F   blue is due for a check
+        com10.csv   fire  fire on 12F  only a stale copy
+
+        """,
+    }
+
+    list(["1F~12F.txt", "com10.csv"], 36_500)
+    expect run_command("scan t") == CommandResult {
+      exit_code: 1,
+      stdout: """
+        DRIVE  LOCATION  STATE                     USED             COPIES
+        red    1F        last read 2019-03-01 UTC  88 B of 10.0 kB  1 current, 1 stale
+        blue   12F       last read 2020-09-01 UTC  91 B of 10.0 kB  2 current
+
+        1 gap:
+        DOCUMENT   TEAM  SCENARIO     WHY
+        com10.csv  fire  fire on 12F  only a stale copy
+
+        """,
+    }
+  })
+}
+
+test "a reading from the future has expired, even under the highest limit" with scenarios {
+  with_filled_drives(() => {
+    list(["plan.txt"], 36_500)
+    remember("2099-03-01")
+    expect run_command("preview t") == CommandResult {
+      exit_code: 1,
+      stdout: """
+        DRIVE  LOCATION  STATE                              USED             COPIES
+        red    1F        expired, last read 2099-03-01 UTC  81 B of 10.0 kB  0 current, 1 stale
+        blue   12F       last read 2020-09-01 UTC           82 B of 10.0 kB  1 current
+
+        Nothing to do on the attached drives.
+
+        1 step for when more drives are attached:
+        STEP     DOCUMENT  DRIVE  EFFECT
+        replace  plan.txt  red    closes 1 gap
+
+        1 gap now, and 1 after an update:
+        DOCUMENT  TEAM  SCENARIO     WHY
+        plan.txt  fire  fire on 12F  red is due for a check
+
+        """,
+    }
+  })
+}
+
+test "an update fills the attached drive, and leaves the expired one to be checked" with scenarios {
+  with_filled_drives(() => {
+    list(["plan.txt"], 90)
+    remember("2019-03-01")
+    remove_file("b/emergency-documents/plan.txt")
+    expect run_command("update t b") == CommandResult {
+      exit_code: 1,
+      stdout: """
+        DRIVE  LOCATION  STATE                              USED             COPIES
+        red    1F        expired, last read 2019-03-01 UTC  81 B of 10.0 kB  0 current, 1 stale
+        blue   12F       attached                           61 B of 10.0 kB  0 current
+
+        1 step for the attached drives:
+        STEP  DOCUMENT  DRIVE  EFFECT
+        copy  plan.txt  blue   closes 2 gaps
+
+        1 step for when more drives are attached:
+        STEP     DOCUMENT  DRIVE  EFFECT
+        replace  plan.txt  red    closes 1 gap
+
+        Did 1 of 1 step.
+        1 gap:
+        DOCUMENT  TEAM  SCENARIO     WHY
+        plan.txt  fire  fire on 12F  red is due for a check
+
+        """,
+    }
+
+    expect run_command("scan t r b") == CommandResult {
+      stdout: """
+        DRIVE  LOCATION  STATE     USED             COPIES
+        red    1F        attached  81 B of 10.0 kB  1 current
+        blue   12F       attached  82 B of 10.0 kB  1 current
+
+        No gaps.
+
+        """,
+    }
+  })
+}
+
+test "a drive that's due for a check is the whole reason, even if the update failed"
+    with scenarios {
+  with_filled_drives(() => {
+    remember("2019-03-01")
+    remove_file("b/emergency-documents/plan.txt")
+    main_host().run_function(() => file_details.chmod("b/emergency-documents", 0o555))
+    result = run_command("update t b")
+    expect result.exit_code == 3
+    expect result.stdout.ends_with("""
+      plan.txt  fire  no loss      red is due for a check
+      plan.txt  fire  fire on 1F   no copy, as the update failed
+      plan.txt  fire  fire on 12F  red is due for a check
+
+      """)
+  })
+}
+
+test "a reading at either end of the calendar has expired, and keeps its date" with scenarios {
+  with_filled_drives(() => {
+    date = each("0000-01-01", "9999-12-31")
+    list(["plan.txt"], 36_500)
+    remember(date)
+    for _ in 0..2 {
+      expect run_command("scan t").stdout.contains("expired, last read {date} UTC")
+    }
+  })
+}
+
+test "a limit of no days stops the command" with scenarios {
+  with_filled_drives(() => {
+    list(["plan.txt"], 0)
+    expect run_command("scan t") == CommandResult {
+      exit_code: 2,
+      stderr: "placer: tower.json: \"max_age_days\": must be 1 to 36500\n",
+    }
   })
 }

@@ -97,7 +97,7 @@ fn scan(tower: Path, drives: [Path]) -> Outcome {
 
   var found = survey.take_stock(office.open(tower), drives)
   _ = found.save()
-  _ = show(edit found, "{report.drives(found)}\n{report.gaps(found.placement)}")
+  _ = show(edit found, "{report.drives(found)}\n{report.gaps(found)}")
   conclude(found)
 }
 
@@ -114,7 +114,7 @@ fn preview(tower: Path, drives: [Path]) -> Outcome {
   _ = found.save()
   plan = planner.plan(found.placement)
   steps = report.steps(found.placement, plan)
-  gaps = report.gaps_after(found.placement, plan)
+  gaps = report.gaps_after(found, plan)
   _ = show(edit found, "{report.drives(found)}\n{steps}\n{gaps}")
   conclude(found)
 }
@@ -133,7 +133,7 @@ fn update(tower: Path, drives: [Path]) -> Outcome {
   plan = planner.plan(found.placement)
   if show(edit found, "{report.drives(found)}\n{report.steps(found.placement, plan)}\n") {
     done = if is_saved { updating.carry_out(edit found, plan.now.steps) } else { 0 }
-    _ = show(edit found, report.result(found.placement, plan, done))
+    _ = show(edit found, report.result(found, plan, done))
   }
 
   conclude(found)

@@ -134,23 +134,24 @@ fn stand_ins_for(placement: Placement, step: Step) -> List<Text> {
   drives.map(drive => placement.tower.drives[drive].name)
 }
 
-pub fn gaps(placement: Placement) -> Text {
-  open = placement.gaps()
+pub fn gaps(found: Survey) -> Text {
+  open = found.placement.gaps()
   if open.is_empty() { return "No gaps.\n" }
-  "{open.size.with_noun("gap")}:\n{gap_table(placement, open, gap => cause(placement, gap))}"
+  "{open.size.with_noun("gap")}:\n{gap_table(found, open, gap => cause(found.placement, gap))}"
 }
 
 // Lists the gaps that would be left after the steps for the attached drives.
-pub fn gaps_after(start: Placement, plan: Plan) -> Text {
+pub fn gaps_after(found: Survey, plan: Plan) -> Text {
   open = plan.now.outcome.gaps()
-  count = "{start.gaps().size.with_noun("gap")} now"
+  count = "{found.placement.gaps().size.with_noun("gap")} now"
   if open.is_empty() { return "{count}, and none after an update.\n" }
-  rows = gap_table(start, open, gap => obstacle(plan.now.outcome, plan.later.outcome, gap))
+  rows = gap_table(found, open, gap => obstacle(plan.now.outcome, plan.later.outcome, gap))
   "{count}, and {open.size.with_commas()} after an update:\n{rows}"
 }
 
 // Lists the full drives and the gaps that are really left after an update did this many steps.
-pub fn result(placement: Placement, plan: Plan, done: Size) -> Text {
+pub fn result(found: Survey, plan: Plan, done: Size) -> Text {
+  placement = found.placement
   planned = plan.now.steps.size
   var progress = ""
   if planned > 0 {
@@ -161,7 +162,7 @@ pub fn result(placement: Placement, plan: Plan, done: Size) -> Text {
   open = placement.gaps()
   if open.is_empty() { return "{progress}No gaps.\n" }
 
-  rows = gap_table(placement, open, gap => if plan.now.outcome.covers(gap) {
+  rows = gap_table(found, open, gap => if plan.now.outcome.covers(gap) {
     "{cause(placement, gap)}, as the update failed"
   } else {
     obstacle(placement, plan.later.outcome, gap)
@@ -170,15 +171,20 @@ pub fn result(placement: Placement, plan: Plan, done: Size) -> Text {
   "{progress}{open.size.with_noun("gap")}:\n{rows}"
 }
 
-fn gap_table(placement: Placement, open: [Need], why: fn(Need) -> Text) -> Text {
-  listed = placement.tower
+// A drive that's due for a check takes the place of any other reason.
+fn gap_table(found: Survey, open: [Need], why: fn(Need) -> Text) -> Text {
+  listed = found.placement.tower
   var rows: List<List<Text>> = [["DOCUMENT", "TEAM", "SCENARIO", "WHY"]]
   for gap in open {
     rows.push([
       listed.documents[gap.document].file,
       listed.teams[gap.team],
       listed.scenarios[gap.scenario].name,
-      why(gap),
+      if found.due_for_check(gap) is some(drive) {
+        "{listed.drives[drive].name} is due for a check"
+      } else {
+        why(gap)
+      },
     ])
   }
 

@@ -2,7 +2,7 @@
 import io
 import ./fingerprint { Fingerprint }
 import ./office { Office, Refusal }
-import ./placement { Placement, Slot, Step, Stock }
+import ./placement { Need, Placement, Slot, Step, Stock }
 import ./record { Reading, Seen }
 import ./tower { Document, Drive }
 import ./volume
@@ -287,6 +287,18 @@ fn slot_of(found: Seen?, master: Fingerprint, is_expired: Bool) -> Slot {
 
 fn matches(seen: Seen, master: Fingerprint) -> Bool {
   seen.sha256 == master.sha256 and seen.size == master.size
+}
+
+// Returns the first expired drive in the gap's reach that held today's master when it was read.
+pub fn Survey.due_for_check(self, gap: Need) -> Size? {
+  file = @home.tower.documents[gap.document].file
+  @placement.reach(gap).first_where(drive => {
+    name = @home.tower.drives[drive].name
+    @has_expired(name)
+      and @home.record.drives[name].reading is some(last)
+      and last.copies.get(file) is some(seen)
+      and matches(seen, @masters[gap.document])
+  })
 }
 
 // Saves the record, and returns whether that worked. It doesn't vouch for the copies that the
