@@ -48,6 +48,7 @@ fn expect_warnings(tower: World, result: CommandResult) {
   for need in tower.needs() {
     var holders = List<Text>(), has_room = false
     for name, memory in tower.remembered {
+      if tower.is_expired(memory) { continue }
       if tower.reaches(need, name) and memory.copies.get(need.file) == masters[need.file] {
         holders.push(name)
         if memory.bytes + masters[need.file].size <= tower.drives[name].capacity { has_room = true }
@@ -74,6 +75,8 @@ fn run(edit tower: World, command: Str, attached: [Text]) -> CommandResult {
   for name, memory in tower.remembered {
     row = rows.first_where(cells => cells[0] == name) else panic("each drive has a row")
     expect (row[2] == "attached") == attached.has(tower.labeled[name])
+    expect row[2].starts_with("expired, ") == tower.is_expired(memory)
+    if tower.is_expired(memory) { expect row[4].starts_with("0 current") }
     expect row[3] == "{memory.bytes} B of {tower.drives[name].capacity} B"
   }
 
@@ -81,6 +84,16 @@ fn run(edit tower: World, command: Str, attached: [Text]) -> CommandResult {
   for row in rows_after("WHY", result) {
     (_, some(name)) = row[3].cut_text("waiting for ") else continue
     expect not (tower.labeled.get(name) is some(folder) and attached.has(folder))
+  }
+
+  // A drive is due for a check only if that could close the gap.
+  for row in rows_after("WHY", result) {
+    if tower.due_for_check(world.Need { file: row[0], team: row[1], scenario: row[2] })
+        is some(name) {
+      expect row[3] == "{name} is due for a check"
+    } else {
+      expect not row[3].contains("due for a check")
+    }
   }
 
   // The warnings and the exit code go by how they were left.
@@ -165,6 +178,7 @@ fn live_through(seed: Int, rounds: Int) -> World {
   for at, name in world.drive_names { label(edit tower, name, world.folders[at]) }
   for _ in 0..rounds {
     for _ in 0..tower.rng.below(5) { tower.change() }
+    if tower.one_in(2) { tower.change_time() }
     label_some(edit tower)
 
     // A folder with no label is seldom given, since its exit code hides the others.

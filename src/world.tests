@@ -1,7 +1,7 @@
 // A tower that changes between commands, on the simulated machine. It works out the gaps from the
 // files themselves, and calls none of the program's code.
 import random { Rng }
-import server/scenarios { main_host, read_file, remove_file, write_file }
+import server/scenarios { main_host, move_clock, read_file, remove_file, write_file }
 
 pub const folders: List<Text> = ["a", "b", "c", "d"]
 pub const drive_names: List<Text> = ["red", "blue", "green"]
@@ -31,7 +31,7 @@ pub data Drive { capacity: Int, location: Text, needs_circuit: Bool, access: Map
 pub data Need { file: Text, team: Text, scenario: Text }
 
 // What a drive held at the end of the last command that it was attached for.
-pub data Memory { copies: Map<Text, Text>, bytes: Int }
+pub data Memory { copies: Map<Text, Text>, bytes: Int, hour: Int }
 
 pub data World {
   rng: Rng,
@@ -39,6 +39,8 @@ pub data World {
   drives: Map<Text, Drive> = Map(),
   labeled: Map<Text, Text> = Map(),  // the folder that has each drive's label
   remembered: Map<Text, Memory> = Map(),
+  hour: Int = 0,  // how far the clock has been moved
+  max_age_days: Int? = none,
 }
 
 pub fn World.new(seed: Int) -> World {
@@ -101,6 +103,20 @@ pub fn World.change(edit self) {
   write_file("t/tower.json", @listing())
 }
 
+// Lets time pass, sets the clock back, or changes the limit. The clock moves in steps of 11 hours,
+// so that no age is at a limit, where the moments that commands take would decide.
+pub fn World.change_time(edit self) {
+  if @one_in(4) {
+    @max_age_days = if @one_in(3) { none } else { 1 + @rng.below(3) }
+    write_file("t/tower.json", @listing())
+    return
+  }
+
+  hours = 11 * if @one_in(5) { 790 + @rng.below(10) } else { @rng.below(12) - 4 }
+  @hour += hours
+  move_clock(1h * hours)
+}
+
 fn quoted(names: [Text]) -> Text { "[{names.map(name => "'{name}'").join(", ")}]" }
 
 fn World.listing(self) -> Text {
@@ -113,10 +129,11 @@ fn World.listing(self) -> Text {
     "\{'name': '{lost}', 'loses': {quoted(loses)}}"
   })
 
+  limit = if @max_age_days is some(days) { "'max_age_days': {days}," } else { "" }
   text = """
     \{'teams': {quoted(teams)}, 'locations': ['1F', '12F'], 'facilities': ['stairs', 'circuit'],
      'documents': [{documents.join(", ")}], 'drives': [{drives.join(", ")}],
-     'scenarios': [{losses.join(", ")}]}
+     {limit} 'scenarios': [{losses.join(", ")}]}
     """
   text.replace("'", `"`)
 }
@@ -171,12 +188,29 @@ pub fn World.copies_in_reach(self, files: Files, need: Need) -> List<Text> {
   copies
 }
 
+pub fn World.is_expired(self, memory: Memory) -> Bool {
+  age = @hour - memory.hour
+  age > 24 * (@max_age_days else 365) or age < -24
+}
+
+// Returns the first listed drive in reach that had today's master, in a reading that has expired.
+pub fn World.due_for_check(self, need: Need) -> Text? {
+  @drives.keys().first_where(
+    name => @reaches(need, name)
+      and @remembered.get(name) is some(memory)
+      and @is_expired(memory)
+      and memory.copies.get(need.file) == master(need.file)
+  )
+}
+
 // Returns the gaps that have to be reported, going by each drive as it was last seen.
 pub fn World.gaps(self) -> List<Need> {
   masters = Map.of(file_names, file => (file, master(file)))
   @needs().filter(
     need => not @remembered.any(
-      (name, memory) => @reaches(need, name) and memory.copies.get(need.file) == masters[need.file]
+      (name, memory) => @reaches(need, name)
+        and not @is_expired(memory)
+        and memory.copies.get(need.file) == masters[need.file]
     )
   )
 }
@@ -194,6 +228,6 @@ pub fn World.remember(edit self, files: Files, attached: [Text]) {
       if files.get(copy_path(folder, file)) is some(text) { copies[file] = text }
     }
 
-    @remembered[name] = Memory { copies, bytes: bytes_in(files, folder) }
+    @remembered[name] = Memory { copies, bytes: bytes_in(files, folder), hour: @hour }
   }
 }
