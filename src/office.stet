@@ -31,6 +31,10 @@ pub fn open(path: Path) -> Office {
     }
   }
 
+  // Readings are judged by the clock as it is once the run's turn has come.
+  claim before Clock.now() { io.Folder.lock returned _ }
+  claim if succeeds { last Clock.now returned now and result.started == now }
+
   {
     folder = io.Folder.open_to_edit(path)
     lock = folder.lock()

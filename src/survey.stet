@@ -36,6 +36,7 @@ spec fn is_fresh(reading: Reading?, root: io.Folder) -> Bool {
 pub fn take_stock(take opened: Office, paths: [Path]) -> Survey {
   claim if succeeds {
     result.home.tower == opened.tower
+      and result.home.started == opened.started
       and last Office.read_masters returned found
       and result.masters == found
   }
@@ -137,8 +138,18 @@ fn is_same_folder(first: io.Folder, second: io.Folder) -> Bool {
   first.stat() is some(one) and second.stat() is some(other) and one.is_same_file(other)
 }
 
+// The rule of expiry, for claims. An attached drive is exempt.
+spec fn is_out_of_date(name: Str, home: Office, attached: Map<Text, Attached>) -> Bool {
+  last = home.record.drives.get(name)?.reading else return false
+  day = 24 * 60 * 60 * 1_000_000
+  age = home.started.micros() - last.at.micros()
+  not attached.has(name) and not (-day <= age <= home.tower.max_age_days * day)
+}
+
 // An attached drive was read in this run, whatever the clock has done since it started.
 fn has_expired(name: Str, home: Office, attached: Map<Text, Attached>) -> Bool {
+  claim result == is_out_of_date(name, home, attached)
+
   not attached.has(name)
     and home.record.drives.get(name) is some(entry)
     and entry.reading is some(last)
@@ -163,7 +174,7 @@ spec fn describes(
         drive,
         home.record.drives.get(drive.name)?.reading,
         attached.has(drive.name),
-        has_expired(drive.name, home, attached),
+        is_out_of_date(drive.name, home, attached),
         home.tower.documents,
         masters,
       )
@@ -223,6 +234,24 @@ fn placement_of(home: Office, masters: [Fingerprint], attached: Map<Text, Attach
           and entry.reading is some(last)
           and last.copies.get(home.tower.documents[document].file) is some(seen)
           and seen.sha256 == masters[document].sha256
+      }
+    }
+  }
+
+  // Nobody is told to count on a drive that has lain unread for longer than they allow.
+  claim every at, drive in home.tower.drives {
+    if not attached.has(drive.name)
+        and any slot in result.stocks[at].slots { slot is :current(_) } {
+      home.record.drives.get(drive.name)?.reading is some(last)
+        and last.at + 24h * home.tower.max_age_days >= home.started
+    }
+  }
+
+  // However old a reading is, each of its copies is still known, and so is protected as a last one.
+  claim every at, drive in home.tower.drives {
+    every document, listed in home.tower.documents {
+      if home.record.seen(drive.name, listed.file) is not none {
+        result.slot(document, at) is not :empty
       }
     }
   }
@@ -289,8 +318,24 @@ fn matches(seen: Seen, master: Fingerprint) -> Bool {
   seen.sha256 == master.sha256 and seen.size == master.size
 }
 
+spec fn Survey.held_before_expiry(self, document: Size, drive: Size) -> Bool {
+  document < @masters.size
+    and document < @home.tower.documents.size
+    and drive < @home.tower.drives.size
+    and is_out_of_date(@home.tower.drives[drive].name, @home, @attached)
+    and @home.record.seen(@home.tower.drives[drive].name, @home.tower.documents[document].file)
+      == Seen { size: @masters[document].size, sha256: @masters[document].sha256 }
+}
+
 // Returns the first expired drive in the gap's reach that held today's master when it was read.
 pub fn Survey.due_for_check(self, gap: Need) -> Size? {
+  // Staff are sent to check a drive exactly when that could close the gap.
+  claim (result is none)
+    == every drive in @placement.reach(gap) { not @held_before_expiry(gap.document, drive) }
+  claim if result is some(drive) {
+    @placement.reach(gap).has(drive) and @held_before_expiry(gap.document, drive)
+  }
+
   file = @home.tower.documents[gap.document].file
   @placement.reach(gap).first_where(drive => {
     name = @home.tower.drives[drive].name
