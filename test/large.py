@@ -52,12 +52,12 @@ def revise(document):
     Path("tower/masters", document["file"]).write_bytes(rng.randbytes(rng.randint(100, 8000)))
 
 
-def unmet_needs(current_only):
+def unmet_needs(current_only, expired=()):
     unmet = set()
     for document in documents:
         file = document["file"]
         master = Path("tower/masters", file).read_bytes()
-        copies = {name: Path(name, "emergency-documents", file) for name in capacities}
+        copies = {name: Path(name, "emergency-documents", file) for name in capacities if name not in expired}
         holders = {name for name, copy in copies.items()
                    if copy.exists() and (not current_only or copy.read_bytes() == master)}
         unmet |= {(file, team, scenario) for (team, scenario), within in reach.items()
@@ -70,16 +70,17 @@ def reported_gaps(done):
     return {tuple(re.split("  +", row)[:3]) for row in rows}
 
 
-def check_update(attached):
-    gaps, without_any = unmet_needs(True), unmet_needs(False)
+def check_update(attached, expired=()):
+    gaps, without_any = unmet_needs(True, expired), unmet_needs(False)
     assert reported_gaps(run("scan", "tower", *attached)) == gaps
     previewed = reported_gaps(run("preview", "tower", *attached))
     done = run("update", "tower", *attached)
 
-    left = unmet_needs(True)
+    left = unmet_needs(True, expired)
     print(f"{len(gaps)} gaps before, {len(left)} after")
     assert left < gaps and unmet_needs(False) <= without_any
     assert reported_gaps(done) == previewed == left
+    assert done.stdout.count(" is due for a check\n") == len(left - unmet_needs(True))
     assert done.returncode == (1 if left else 0)
     for name, capacity in capacities.items():
         assert sum(file.stat().st_size for file in Path(name).rglob("*") if file.is_file()) <= capacity
@@ -100,3 +101,11 @@ check_update(list(capacities))
 for document in rng.sample(documents, DOCUMENT_COUNT // 3):
     revise(document)
 check_update(list(capacities))
+
+# Half of the drives have lain in a drawer for years.
+in_drawer = rng.sample(list(capacities), 25)
+record = json.loads(Path("tower/record.json").read_text())
+for name in in_drawer:
+    record["drives"][name]["reading"]["at"] = "2019-03-01T09:00:00Z"
+Path("tower/record.json").write_text(json.dumps(record))
+check_update([name for name in capacities if name not in in_drawer], in_drawer)
