@@ -18,6 +18,7 @@
 - A detached drive's reading has expired if, at the start of the run, it's more than `max_age_days`
   (1 to 36500, or else 365) times 24 hours old, or is dated more than 24 hours ahead. A run that waits
   for another starts when its turn comes.
+- `max_age_days` has to be written as a plain whole number, so `90.0`, `9e1` and `null` are refused.
 - Every copy in an expired reading is stale, for the warnings of full drives too. Its bytes still
   count, so an expired drive that was over its capacity still makes the exit code 1.
 - Expiry takes nothing out of the record, and only reading a drive gives it a new date.

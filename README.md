@@ -2,7 +2,8 @@
 
 Spreads a tower's emergency documents across offline drives, so that each team still has a current
 copy after each listed loss. It finds the gaps, previews copies that close them, and updates
-whichever drives are attached. It remembers the rest from when they were last read.
+whichever drives are attached. It remembers the rest from when they were last read, until those
+readings expire.
 
 ## Try it
 
@@ -27,9 +28,14 @@ The update ends with what's left, which `placer update tower usb3` then closes:
     floor-plan.txt  fire  earthquake  no copy, waiting for green
 
 A drive is known by its label, so it can be mounted anywhere. Its copies are plain files in
-`emergency-documents/`. A *stale* copy is one that's outdated, damaged or unreadable. If a drive is
-lost or erased, label its successor with `--replace`, or take it off the list. After `--replace`,
-nothing on a drive counts until it's read again.
+`emergency-documents/`. A *stale* copy is one that's outdated, damaged or unreadable, or whose
+reading has expired. If a drive is lost or erased, label its successor with `--replace`, or take it
+off the list. After `--replace`, nothing on a drive counts until it's read again.
+
+A drive in a drawer can fail unseen. So a detached drive's reading *expires* once it's more than
+`max_age_days` old, or if it's dated more than 24 hours ahead. A gap that such a drive would have
+covered says `red is due for a check`: attach it and scan. Expiry takes nothing out of the record, so
+raising the limit makes an old reading count again.
 
 | Exit code | Meaning |
 |-|-|
@@ -50,9 +56,13 @@ nothing on a drive counts until it's read again.
 | `documents` | For each, its `file` in `masters/` and the `teams` that need it |
 | `drives` | For each, its `name`, `location`, `capacity` (as in `"16 GB"`), any facilities that it `needs`, and the routes that it's `reached_by` |
 | `scenarios` | For each, its `name` and the locations, facilities and drives that it `loses` |
+| `max_age_days` | Optional. How many days a detached drive's reading counts for, from 1 to 36500. Without it, 365 |
 
 A route is a `team` and the facilities or locations that it goes `via`, all of which have to be
 there. List a team twice if it has two ways to the drive. A scenario named "no loss" is added for you.
+
+A document's name has to work on FAT and on Windows. So device names such as `aux.pdf` or `COM1.txt`
+are refused, as are names in the form of a short name, such as `FLOORP~1.PDF`.
 
 ## What's proved, and what isn't
 
@@ -60,13 +70,15 @@ Proved, for the tower as it was listed and the drives as they were read:
 
 | What's proved | Where the proof stops, and tests take over |
 |-|-|
-| Every document, team, drive, route and loss in `tower.json` is taken as listed | Decoding the JSON, reading a size such as `"16 GB"`, and refusing a misspelled name |
+| Every document, team, drive, route and loss in `tower.json` is taken as listed, and so is `max_age_days` | Decoding the JSON, the default of 365 days, reading a size such as `"16 GB"`, and refusing a misspelled or unusable name |
 | A team counts as reaching a drive exactly when the scenario spares the drive, its location, what it needs, and one of that team's routes | |
 | A drive counts as attached only if it has the label that's recorded for its name, and was read in this run | Reading the label, noticing a clone or a folder inside another, and reading every drive that was given |
 | Each hash in a new reading is that of the file with the document's name on that drive, and each master's is that of its file | Spelling the file's path, working out its SHA-256, and flushing the copy |
-| A copy counts as current exactly when its drive's last reading has the master's size and hash for it. Any other copy in that reading counts as stale, and never as missing | Telling whether a file is there |
+| A reading has expired exactly when its drive isn't attached and, by the clock at the start of the run, it's more than `max_age_days` old or more than 24 hours ahead | Dating a new reading, and printing the drive's state |
+| A copy counts as current exactly when its drive's last reading hasn't expired, and has the master's size and hash for it. Any other copy in that reading counts as stale, and never as missing | Telling whether a file is there |
 | A drive's used bytes are all of its reading's, a retired document's included. A new reading adds up every file that was found, apart from a leftover draft | Finding all of the files, and the disk's free space |
 | The list of gaps has every document, team and scenario with no current copy in reach, and no others | Printing it |
+| A drive is found to be due for a check exactly when an expired one in the gap's reach held today's master, and it's such a drive | Choosing the first in the listing, and printing it |
 | A step changes only the drive and the file that it was checked for, apart from its draft, and copies no more of that document's master than there was room for | |
 | A new copy takes its name only after it has been flushed, read back and found to match the master's hash | |
 | An update's steps add no copy to the record but those that they wrote and verified. The saved record doesn't vouch for a copy while it's being changed, and a step that fails leaves its copy unverified | Writing `record.json`, and reading it back |
@@ -82,8 +94,10 @@ Checked at run time before every step, by a check that's proved to run and to me
 That no two drives or documents share a name is also checked at run time, and the proofs rely on it.
 
 Only tested:
-- The commands as a whole. Random histories revise masters, damage copies, edit the listing, relabel
-  drives and attach different ones. The gaps, used bytes and exit codes are checked against the files.
+- The commands as a whole. Random histories revise masters, damage copies, edit the listing, move
+  the clock, relabel drives and attach different ones. The gaps, used bytes and exit codes are checked
+  against the files.
+- That expiry leaves the record as it was.
 - That the copies which a removal relies on are read again just before it.
 - The warnings of full drives and unlisted files, and the reason that's given for each gap.
 - Surviving kills, power cuts, failing disks and two runs at once, in simulation.
@@ -92,9 +106,16 @@ Only tested:
   full ones. With 200 documents, 20 teams, 30 scenarios and 50 crowded drives, it takes up to about
   half a minute.
 
-Beyond its reach:
+Limits:
+- A detached drive counts by its last reading until that expires, even if it has failed since, or its
+  label was erased. Expiry goes by the computer's clock.
+- A removal relies only on copies that were read in that run, so those drives have to be attached together.
+- A last copy is protected even if it's stale, but only for the teams that are listed for it.
+- A name that's taken off the list and listed again, with no accepted command between, is the same drive.
+- A killed update's draft isn't counted against capacity. The next update removes it.
+- Changes that others make to the drives or the masters during a run may go unnoticed until the next.
+- Any folder may be a drive. Two on one device count as two, as do nested ones that are never given together.
 - A read-back may come from the computer's cache. To test the drive itself, plug it in again and scan.
 - On FAT and exFAT, a power cut in the instant that a copy is replaced can lose both versions.
-- It can't know if a drive has failed since it was last read, or isn't kept where it's listed.
+- It can't know if a drive isn't kept where it's listed.
 - A `record.json` from a backup may count copies that have gone since. Scan every drive after restoring one.
-- It doesn't notice that two folders are on one device, or that someone is filling a drive during a run.
