@@ -15,20 +15,15 @@
 5. Looking changes no drive, and an update touches nothing but its own copies on our own drives.
 
 ## Other rules
-- A detached drive's reading has expired if, at the start of the run, it's more than `max_age_days`
-  (1 to 36500, or else 365) times 24 hours old, or is dated more than 24 hours ahead. A run that waits
-  for another starts when its turn comes.
+- A reading's age is taken at the start of the run, in days of 24 hours, and one that's exactly at the
+  limit still counts. A run that waits for another starts when its turn comes.
 - `max_age_days` has to be written as a plain whole number, so `90.0`, `9e1` and `null` are refused.
 - Every copy in an expired reading is stale, for the warnings of full drives too. Its bytes still
   count, so an expired drive that was over its capacity still makes the exit code 1.
-- Expiry takes nothing out of the record, and only reading a drive gives it a new date.
+- Only reading a drive gives it a new date.
 - If an expired drive within a gap's reach held today's master, the gap's whole reason is that the
   first such drive in the listing "is due for a check", even if a step for that gap failed.
-- Only a copy that was read in this run can stand in for one that's removed.
-- A last copy is protected even if it's stale, but only for the teams that are listed for it. Another
-  stale copy can't stand in for it, so two full drives can keep each other from being updated.
-- A drive whose label is erased or unreadable is skipped, and counts by its last reading until that
-  expires or its name is labeled again.
+- One stale copy can't stand in for another, so two full drives can keep each other from being updated.
 - Capacity covers every file on the drive. If the disk has less room than is listed, that applies.
   Only an operating system's own unreadable folders, such as `lost+found`, are left out, and a draft
   that a killed update left behind, which the next update removes before it writes to that drive.
@@ -52,8 +47,7 @@
 - If a new label can't be written, the name's old drive is still forgotten, and a retry needs `--replace`.
 - A drive that holds the tower's folder, or another drive that was given, stops the run.
 - A drive that's renamed, or taken off the list, is forgotten by the next command that isn't refused,
-  and has to be labeled again. If its name is listed again before then, it's the same drive.
-- Any folder may be a drive, and changes that others make during a run may go unnoticed until the next.
+  and has to be labeled again.
 - Names can't differ only in case. If a drive and a place share a name, a scenario that names it
   loses both.
 - A document's file name has to be valid on FAT, and can't begin with a dot. Its part before the
