@@ -1,9 +1,9 @@
 # Notes
 
 ## Open questions about the spec
-- **Should a reading that was dated far ahead stay expired?** It counts again once the clock is within
-  24 hours of its date, as the ticket's rule says, though it's then older than it looks. The
-  alternative is to mark it in the record until the drive is read again.
+- **Should a renamed team be told to reprint?** As the ticket says, a team that's unlisted loses its
+  card, and a new name is a new team. So nothing is said of the paper that its members still hold,
+  until a card is issued under the new name. The alternative is a line such as "Withdraw the card".
 
 ## Rules that must always hold
 1. We're only told that we have a document if a drive that we can reach holds a copy that was read
@@ -13,6 +13,11 @@
 3. Nothing is written that would put a drive over its capacity, even for a moment.
 4. Every gap that remains is reported, by document, team and scenario.
 5. Looking changes no drive, and an update touches nothing but its own copies on our own drives.
+6. Under each scenario, our card gives each document that we need exactly once, and never sends us to
+   a lost drive or along a lost route.
+7. Our card says `current` exactly where scan finds no gap, and the drive that it names held that
+   verified copy.
+8. An issued card that's no longer right never goes unreported by a scan or an update.
 
 ## Other rules
 - A reading's age is taken at the start of the run, in days of 24 hours, and one that's exactly at the
@@ -20,7 +25,8 @@
 - `max_age_days` has to be written as a plain whole number, so `90.0`, `9e1` and `null` are refused.
 - Every copy in an expired reading is stale, for the warnings of full drives too. Its bytes still
   count, so an expired drive that was over its capacity still makes the exit code 1.
-- Only reading a drive gives it a new date.
+- Only reading a drive gives it a new date. A reading that's dated far ahead counts again once the
+  clock is within 24 hours of it.
 - If an expired drive within a gap's reach held today's master, the gap's whole reason is that the
   first such drive in the listing "is due for a check", even if a step for that gap failed.
 - One stale copy can't stand in for another, so two full drives can keep each other from being updated.
@@ -55,3 +61,13 @@
   LPT9. Nor can it have the form of a short name: at most eight characters (not bytes) that end in
   `~` and digits, and then nothing, or one dot and one to three characters.
 - A second run on the same tower waits for the first.
+- `cards` saves what it read, as `scan` does. It exits by the whole tower's gaps, even with `--team`,
+  whose name has to be spelled just as it's listed.
+- A copy that couldn't be read, or that a killed update was changing, is `stale` on a card, and is
+  named as outdated or damaged.
+- A card is issued once it has been printed, even if it has gaps or a drive was skipped. If printing
+  fails, the earlier cards stay issued. If the record then can't be saved, the run says that the
+  cards may not have been issued, and exits with 3.
+- Reprint lines come in the teams' listing order. `preview` has none for a card that's wrong now if
+  its steps would make it right again, and `cards` and `label` never have any.
+- A record with no issued card is written just as it was before there were cards.
