@@ -211,12 +211,14 @@ test "through any history, the reports match the files and no update does harm" 
   scenarios.run(main.main, autostart: false, () => _ = live_through(seed, 20))
 }
 
-// Goes on with the history until an update would both remove a copy and write one.
+// Goes on with the history until an update would both remove a copy and write one. All of this is
+// run again for each fault, so the sooner that comes, the more faults are tried.
 fn await_removal(edit tower: World) -> List<Text> {
   for _ in 0..500 {
     for _ in 0..12 { tower.change() }
     label_some(edit tower)
     tower.keep_drives(tower.drives.keys())
+    if not tower.one_in(5) { tower.crowd() }
     attached = tower.labeled.values()
     (now, _) = run(edit tower, "preview", attached).stdout.cut_text("when more drives")
     if now.contains("\nremove ") and now.contains("\ncopy ") { return attached }

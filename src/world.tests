@@ -103,6 +103,25 @@ pub fn World.change(edit self) {
   write_file("t/tower.json", @listing())
 }
 
+// Fills one drive by hand, with current and outdated copies, up to its capacity or beyond. Most of
+// the others are given room, so that an update is likely to move something.
+pub fn World.crowd(edit self) {
+  if @labeled.is_empty() { return }
+  for name in @labeled.keys() {
+    if not @one_in(6) { @drives[name].capacity = 661 }
+  }
+
+  full = @pick(@labeled.keys())
+  for file in @documents.keys() {
+    text = if @one_in(4) { "z".repeat(50) } else { master(file) }
+    write_file(copy_path(@labeled[full], file), text)
+  }
+
+  excess = [0, 1, 50, 100][@rng.below(4)]
+  @drives[full].capacity = bytes_in(files_now(), @labeled[full]) - excess
+  write_file("t/tower.json", @listing())
+}
+
 // Lets time pass, sets the clock back, or changes the limit. The clock moves in steps of 11 hours,
 // so that no age is at a limit, where the moments that commands take would decide.
 pub fn World.change_time(edit self) {
