@@ -75,6 +75,16 @@ pub fn Tower.new(
   Tower { teams, documents, drives, scenarios, max_age_days, reach }
 }
 
+// Returns the documents that the team needs, in listing order.
+pub fn Tower.needed_by(self, team: Size) -> List<Size> {
+  var needed = List<Size>()
+  for at, document in @documents {
+    if document.teams.has(team) { needed.push(at) }
+  }
+
+  needed
+}
+
 fn drives_in_reach(team: Str, drives: [Drive], scenario: Scenario) -> List<Size> {
   claim every at in result { at < drives.size }
   claim every at, drive in drives { result.has(at) == can_reach(team, drive, scenario) }
@@ -116,6 +126,12 @@ pub fn can_reach(team: Str, drive: Drive, scenario: Scenario) -> Bool {
     and not scenario.loses.has(drive.location)
     and scenario.spares(drive.needs)
     and drive.routes.any(route => route.team == team and scenario.spares(route.via))
+}
+
+// Returns the team's open route with the fewest places, and the first listed on a tie.
+pub fn Drive.shortest_route(self, team: Str, scenario: Scenario) -> Route? {
+  open = @routes.filter(route => route.team == team and scenario.spares(route.via))
+  open.min_by(route => route.via.size)
 }
 
 fn Scenario.spares(self, names: [Text]) -> Bool { names.all(name => not @loses.has(name)) }
