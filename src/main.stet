@@ -1,6 +1,7 @@
 import cli
 import io
 import system
+import ./card
 import ./labeling
 import ./office
 import ./placement { Need }
@@ -40,12 +41,18 @@ type Command =
   | scan(tower: cli.File, drives: List<cli.File>)  // read the attached drives, and list the gaps
   | preview(tower: cli.File, drives: List<cli.File>)  // scan, and show what an update would do
   | update(tower: cli.File, drives: List<cli.File>)  // preview, and then change the attached drives
+  | cards(tower: cli.File, drives: List<cli.File>, Printing)  // print where each team should go
 
 data Labeling {
   replace: Bool,  // label it afresh, even if it has a label or another drive has the name
 }
 
+data Printing {
+  team: Text?,  // print only this team's card
+}
+
 Command is cli.Cli
+Printing is cli.Cli { team as "--team NAME" }
 
 table Outcome | exit_code: u8 {
   all_well    | 0
@@ -83,6 +90,8 @@ fn run(command: Command) -> Outcome {
     :scan(tower, drives) => scan(tower.path(), drives.map(drive => drive.path()))
     :preview(tower, drives) => preview(tower.path(), drives.map(drive => drive.path()))
     :update(tower, drives) => update(tower.path(), drives.map(drive => drive.path()))
+    :cards(tower, drives, options) =>
+      cards(tower.path(), drives.map(drive => drive.path()), options)
   }
 }
 
@@ -137,6 +146,30 @@ fn update(tower: Path, drives: [Path]) -> Outcome {
   }
 
   conclude(found)
+}
+
+fn cards(tower: Path, drives: [Path], options: Printing) -> Outcome {
+  claim never uses files except [
+    files.read,
+    io.Folder.open_to_edit,
+    io.Folder.lock,
+    io.Folder.sync_all,
+    office.Office.save_record,
+  ]
+
+  home = office.open(tower)
+  teams = chosen_teams(home.tower.teams, options.team)
+  var found = survey.take_stock(home, drives)
+  _ = found.save()
+  grades = card.grades(found, found.placement)
+  printed = teams.map(team => card.of(found, grades, team))
+  _ = show(edit found, printed.map(one => one.text()).join("\n"))
+  conclude(found)
+}
+
+fn chosen_teams(listed: [Text], only: Text?) -> List<Size> {
+  name = only else return List.filled_by(listed.size, team => team)
+  [listed.find(name) else fail office.Refusal { message: "\"{name}\" isn't a listed team" }]
 }
 
 // Prints the text, and returns whether that worked.

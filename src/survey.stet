@@ -327,6 +327,15 @@ spec fn Survey.held_before_expiry(self, document: Size, drive: Size) -> Bool {
       == Seen { size: @masters[document].size, sha256: @masters[document].sha256 }
 }
 
+// Whether this copy matched today's master, in a reading that has expired.
+pub fn Survey.is_unchecked(self, document: Size, drive: Size) -> Bool {
+  name = @home.tower.drives[drive].name
+  @has_expired(name)
+    and @home.record.drives[name].reading is some(last)
+    and last.copies.get(@home.tower.documents[document].file) is some(seen)
+    and matches(seen, @masters[document])
+}
+
 // Returns the first expired drive in the gap's reach that held today's master when it was read.
 pub fn Survey.due_for_check(self, gap: Need) -> Size? {
   // Staff are sent to check a drive exactly when that could close the gap.
@@ -336,14 +345,7 @@ pub fn Survey.due_for_check(self, gap: Need) -> Size? {
     @placement.reach(gap).has(drive) and @held_before_expiry(gap.document, drive)
   }
 
-  file = @home.tower.documents[gap.document].file
-  @placement.reach(gap).first_where(drive => {
-    name = @home.tower.drives[drive].name
-    @has_expired(name)
-      and @home.record.drives[name].reading is some(last)
-      and last.copies.get(file) is some(seen)
-      and matches(seen, @masters[gap.document])
-  })
+  @placement.reach(gap).first_where(drive => @is_unchecked(gap.document, drive))
 }
 
 // Saves the record, and returns whether that worked. It doesn't vouch for the copies that the

@@ -1,0 +1,184 @@
+// Cards, through the real commands. The simulated clock starts on 2027-03-01.
+import codec
+import file_details
+import sha256
+import server/scenarios { CommandResult, main_host, read_file, run_command, write_file }
+import ./main
+
+const listing = `
+  {
+    "teams": ["fire", "first aid", "reception"],
+    "locations": ["1F", "12F", "24F"],
+    "facilities": ["east stairs", "west stairs"],
+    "max_age_days": 36500,
+    "documents": [
+      {"file": "plan.txt", "teams": ["fire", "first aid"]},
+      {"file": "contacts.csv", "teams": ["fire", "first aid"]},
+      {"file": "aed.txt", "teams": ["first aid"]}
+    ],
+    "drives": [
+      {"name": "red", "location": "1F", "capacity": "10 kB",
+       "reached_by": [{"team": "fire"}, {"team": "first aid", "via": ["east stairs"]}]},
+      {"name": "blue", "location": "12F", "capacity": "10 kB",
+       "reached_by": [{"team": "first aid"}, {"team": "fire", "via": ["east stairs"]}]},
+      {"name": "green", "location": "24F", "capacity": "10 kB",
+       "reached_by": [
+         {"team": "fire", "via": ["east stairs", "12F"]}, {"team": "fire", "via": ["west stairs"]},
+         {"team": "first aid", "via": ["west stairs"]}, {"team": "first aid", "via": ["east stairs"]}
+       ]}
+    ],
+    "scenarios": [
+      {"name": "fire on 1F", "loses": ["1F"]},
+      {"name": "west stairs out", "loses": ["west stairs", "red"]}
+    ]
+  }
+  `
+
+data File { name: Text, text: Text }
+
+const plan = File { name: "plan.txt", text: "Use the east stairs.\n" }
+const contacts = File { name: "contacts.csv", text: "fire,119\n" }
+const aed = File { name: "aed.txt", text: "The AED is on 12F.\n" }
+
+// One drive's entry, as a record from before there were cards has it.
+fn entry(name: Str, date: Str, held: [File]) -> Text {
+  copies = held.map(file => {
+    hash = codec.hex(sha256.sha256(file.text))
+    "'{file.name}': \{'size': {file.text.size}, 'sha256': '{hash}'}"
+  })
+
+  """
+    '{name}': \{'id': '{name} id', 'reading': \{'at': '{date}T09:00:00Z',
+      'copies': \{{copies.join(", ")}}, 'other_bytes': {57 + name.size}, 'disk_bytes': 1000000}}
+    """
+}
+
+fn with_record(entries: [Text], scene: fn()) {
+  scenarios.run(main.main, autostart: false, files: [("t/tower.json", listing)], () => {
+    for file in [plan, contacts, aed] { write_file("t/masters/{file.name}", file.text) }
+    write_file("t/record.json", "\{'drives': \{{entries.join(", ")}}}".replace("'", `"`))
+    scene()
+  })
+}
+
+// There are no gaps. Blue is at usb, with all three documents on it.
+fn with_covered_tower(scene: fn()) {
+  entries = [
+    entry("red", "2026-11-02", [plan, contacts]),
+    entry("blue", "2026-12-01", [plan, contacts, aed]),
+    entry("green", "2026-10-15", [plan]),
+  ]
+
+  with_record(entries, () => {
+    write_file("usb/placer-label.json", `{"drive":"blue","id":"blue id"}`.pad_end(61))
+    for file in [plan, contacts, aed] {
+      write_file("usb/emergency-documents/{file.name}", file.text)
+    }
+
+    scene()
+  })
+}
+
+test "each team's card says where to go in each scenario" with scenarios {
+  entries = [
+    entry("red", "2026-11-02", [plan, contacts]),
+    entry("blue", "2026-12-01", [plan, aed]),
+    entry("green", "2026-10-15", [plan, contacts]),
+  ]
+
+  with_record(entries, () => {
+    expect run_command("cards t") == CommandResult {
+      stdout: """
+        Card for fire, verified 2026-10-15 UTC
+        SCENARIO         DRIVE  LOCATION  VIA               COPY     DOCUMENTS
+        no loss          red    1F        direct            current  plan.txt, contacts.csv
+        fire on 1F       green  24F       west stairs       current  plan.txt, contacts.csv
+        west stairs out  green  24F       east stairs, 12F  current  plan.txt, contacts.csv
+
+        Card for first aid, verified 2026-10-15 UTC
+        SCENARIO         DRIVE  LOCATION  VIA          COPY     DOCUMENTS
+        no loss          blue   12F       direct       current  plan.txt, aed.txt
+        no loss          red    1F        east stairs  current  contacts.csv
+        fire on 1F       blue   12F       direct       current  plan.txt, aed.txt
+        fire on 1F       green  24F       west stairs  current  contacts.csv
+        west stairs out  blue   12F       direct       current  plan.txt, aed.txt
+        west stairs out  green  24F       east stairs  current  contacts.csv
+
+        Card for reception
+
+        """,
+    }
+  })
+}
+
+test "a card falls back on unchecked and stale copies, and names the bad ones" with scenarios {
+  old_contacts = File { ..contacts, text: "fire,110\n" }
+  entries = [
+    entry("red", "2026-11-02", [plan, old_contacts]),
+    entry("blue", "1920-03-01", [File { ..plan, text: "Use the lift.\n" }, contacts]),
+    entry("green", "2026-10-15", [old_contacts]),
+  ]
+
+  with_record(entries, () => {
+    expect run_command(`cards t --team "first aid"`) == CommandResult {
+      exit_code: 1,
+      stdout: """
+        Card for first aid, verified 2026-11-02 UTC
+        SCENARIO         DRIVE  LOCATION  VIA          COPY       DOCUMENTS
+        no loss          red    1F        east stairs  current    plan.txt
+        no loss          blue   12F       direct       unchecked  contacts.csv
+        no loss          -      -         -            none       aed.txt
+        fire on 1F       blue   12F       direct       unchecked  contacts.csv
+        fire on 1F       blue   12F       direct       stale      plan.txt
+        fire on 1F       -      -         -            none       aed.txt
+        west stairs out  blue   12F       direct       unchecked  contacts.csv
+        west stairs out  blue   12F       direct       stale      plan.txt
+        west stairs out  -      -         -            none       aed.txt
+        plan.txt on blue is outdated or damaged.
+        contacts.csv on red is outdated or damaged.
+        contacts.csv on green is outdated or damaged.
+
+        """,
+    }
+
+    // The exit code is the whole tower's.
+    expect run_command("cards t --team reception")
+      == CommandResult { exit_code: 1, stdout: "Card for reception\n" }
+  })
+}
+
+test "a card with no current row has no date" with scenarios {
+  with_record([entry("red", "1920-03-01", [plan])], () => {
+    expect run_command("cards t --team fire").stdout == """
+      Card for fire
+      SCENARIO         DRIVE  LOCATION  VIA     COPY       DOCUMENTS
+      no loss          red    1F        direct  unchecked  plan.txt
+      no loss          -      -         -       none       contacts.csv
+      fire on 1F       -      -         -       none       plan.txt, contacts.csv
+      west stairs out  -      -         -       none       plan.txt, contacts.csv
+
+      """
+  })
+}
+
+test "an unlisted team is refused, and nothing is saved" with scenarios {
+  with_covered_tower(() => {
+    (name, before) = (each("cleaners", "Fire"), read_file("t/record.json"))
+    expect run_command("cards t usb --team {name}")
+      == CommandResult { exit_code: 2, stderr: "placer: \"{name}\" isn't a listed team\n" }
+    expect read_file("t/record.json") == before
+  })
+}
+
+test "the drives are read and remembered as in a scan, and an unreadable copy is stale"
+    with scenarios {
+  with_covered_tower(() => {
+    main_host().run_function(() => file_details.chmod("usb/emergency-documents/aed.txt", 0))
+    result = run_command(`cards t usb --team "first aid"`)
+    expect result.exit_code == 3 and result.stderr.starts_with(`placer: a copy on "blue" can't be`)
+    expect result.stdout.starts_with("Card for first aid, verified 2027-03-01 UTC\n")
+    expect result.stdout.ends_with("stale    aed.txt\naed.txt on blue is outdated or damaged.\n")
+    expect run_command(`cards t --team "first aid"`)
+      == CommandResult { exit_code: 1, stdout: result.stdout }
+  })
+}
