@@ -1,9 +1,13 @@
 // Cards, through the real commands. The simulated clock starts on 2027-03-01.
 import codec
 import file_details
+import json
 import sha256
-import server/scenarios { CommandResult, main_host, read_file, run_command, write_file }
+import server/scenarios {
+  CommandResult, main_host, power_loss, read_file, run_command, start_command, write_file,
+}
 import ./main
+import ./record { Record }
 
 const listing = `
   {
@@ -164,7 +168,7 @@ test "a card with no current row has no date" with scenarios {
 test "an unlisted team is refused, and nothing is saved" with scenarios {
   with_covered_tower(() => {
     (name, before) = (each("cleaners", "Fire"), read_file("t/record.json"))
-    expect run_command("cards t usb --team {name}")
+    expect run_command("cards t usb --team {name} --issue")
       == CommandResult { exit_code: 2, stderr: "placer: \"{name}\" isn't a listed team\n" }
     expect read_file("t/record.json") == before
   })
@@ -180,5 +184,103 @@ test "the drives are read and remembered as in a scan, and an unreadable copy is
     expect result.stdout.ends_with("stale    aed.txt\naed.txt on blue is outdated or damaged.\n")
     expect run_command(`cards t --team "first aid"`)
       == CommandResult { exit_code: 1, stdout: result.stdout }
+  })
+}
+
+fn saved_record() -> Text { read_file("t/record.json") else panic("it was written") }
+fn issued() -> Map<Text, Text> { json.decode<Record>(saved_record()).cards }
+
+fn edit_listing(old_text: Str, new_text: Str) {
+  expect listing.contains(old_text)
+  write_file("t/tower.json", listing.replace(old_text, new_text))
+}
+
+test "issuing prints the same cards, and only that remembers them" with scenarios {
+  with_covered_tower(() => {
+    plain = run_command("cards t")
+    expect not saved_record().contains("cards")
+    expect run_command("cards t --issue") == plain
+    expect plain == CommandResult {
+      stdout: """
+        Card for fire, verified 2026-11-02 UTC
+        SCENARIO         DRIVE  LOCATION  VIA          COPY     DOCUMENTS
+        no loss          red    1F        direct       current  plan.txt, contacts.csv
+        fire on 1F       blue   12F       east stairs  current  plan.txt, contacts.csv
+        west stairs out  blue   12F       east stairs  current  plan.txt, contacts.csv
+
+        Card for first aid, verified 2026-12-01 UTC
+        SCENARIO         DRIVE  LOCATION  VIA     COPY     DOCUMENTS
+        no loss          blue   12F       direct  current  plan.txt, contacts.csv, aed.txt
+        fire on 1F       blue   12F       direct  current  plan.txt, contacts.csv, aed.txt
+        west stairs out  blue   12F       direct  current  plan.txt, contacts.csv, aed.txt
+
+        Card for reception
+
+        """,
+    }
+
+    expect issued().keys() == ["fire", "first aid", "reception"]
+    expect issued().values().all(body => plain.stdout.contains(body))
+  })
+}
+
+test "issuing one team's card replaces that one alone" with scenarios {
+  with_covered_tower(() => {
+    expect run_command("cards t --issue").exit_code == 0
+    var expected = issued()
+    edit_listing("fire on 1F", "flood")
+    expected["fire"] = run_command("cards t --team fire --issue").stdout.cut('\n').1 else ""
+    expect issued() == expected and expected["fire"].contains("flood")
+  })
+}
+
+test "cards that can't be printed aren't remembered, and the earlier ones stay" with scenarios {
+  with_covered_tower(() => {
+    expect run_command("cards t --team fire --issue").exit_code == 0
+    before = issued()
+    edit_listing("fire on 1F", "flood")
+
+    process = start_command("cards t --issue")
+    process.close_output()
+    expect process.wait_for_exit(1m) == 3 and process.stderr().contains("standard output")
+    expect issued() == before
+  })
+}
+
+test "if the record can't be saved, staff are told that the cards may not be issued"
+    with scenarios {
+  with_covered_tower(() => {
+    main_host().run_function(() => file_details.chmod("t", 0o555))
+    result = run_command("cards t --issue")
+    expect result.exit_code == 3 and issued().is_empty()
+    expect result.stderr.ends_with(
+      "placer: the cards may not have been issued. Try again before handing them out\n"
+    )
+  })
+}
+
+test "whatever fails, all of the cards are issued or none, and none that wasn't printed"
+    with scenarios {
+  set_time_limit(120s)
+  with_covered_tower(() => {
+    result = simulate(() => run_command("cards t --issue"))
+    power_loss()
+    if result.exit_code == 0 or not issued().is_empty() {
+      expect issued().size == 3 and issued().values().all(body => result.stdout.contains(body))
+    }
+  })
+}
+
+test "a team that's off the list loses its card at the next command, and no other does"
+    with scenarios {
+  with_covered_tower(() => {
+    expect run_command("cards t --issue").exit_code == 0
+    var kept = issued()
+    _ = kept.swap_remove("reception")
+
+    edit_listing(`, "reception"`, "")
+    next = each("scan t", "preview t", "update t usb", "cards t", "label t blue usb --replace")
+    expect run_command(next).stderr == ""
+    expect issued() == kept
   })
 }

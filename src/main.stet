@@ -49,6 +49,7 @@ data Labeling {
 
 data Printing {
   team: Text?,  // print only this team's card
+  issue: Bool,  // remember the printed cards, and say when one needs reprinting
 }
 
 Command is cli.Cli
@@ -163,7 +164,13 @@ fn cards(tower: Path, drives: [Path], options: Printing) -> Outcome {
   _ = found.save()
   grades = card.grades(found, found.placement)
   printed = teams.map(team => card.of(found, grades, team))
-  _ = show(edit found, printed.map(one => one.text()).join("\n"))
+  if show(edit found, printed.map(one => one.text()).join("\n")) and options.issue {
+    for one in printed { found.note_issued(one.team, one.body) }
+    if not found.save() {
+      found.note_trouble("the cards may not have been issued. Try again before handing them out")
+    }
+  }
+
   conclude(found)
 }
 

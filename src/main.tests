@@ -494,6 +494,7 @@ table Concurrent | arguments: Str {
   update_one     | "update t b"
   scan           | "scan t a b"
   label          | "label t lower c --replace"
+  issue          | "cards t --issue"
 }
 
 test "two commands at once act as if one ran after the other" (second: Concurrent) with scenarios {

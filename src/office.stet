@@ -71,6 +71,7 @@ fn read_record(folder: io.Folder, listed: Tower) -> Record {
 
   // A drive that's listed later under a retired name mustn't inherit the old one's copies.
   known.drives.retain((name, _) => listed.drives.any(drive => drive.name == name))
+  known.cards.retain((team, _) => listed.teams.has(team))
   known
 }
 

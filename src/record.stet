@@ -27,9 +27,16 @@ pub data Entry {
   reading: Reading? = none,
 }
 
-pub data Record { drives: Map<Text, Entry> = Map() }  // by name
+pub data Record {
+  drives: Map<Text, Entry> = Map(),  // by name
+  cards: Map<Text, Text> = Map(),    // what each team's issued card said, below its first line
+}
 
-pub Record is Json { is_saved = true }
+// An empty `cards` is left out, since an earlier version refuses a record that has that key.
+pub Record is Json {
+  is_saved = true
+  omits_defaults = true
+}
 
 // Returns the name of the drive whose label has this id.
 pub fn Record.owner(self, id: Str) -> Text? {

@@ -384,6 +384,8 @@ pub fn Survey.file_name(self, step: Step) -> Text { @home.tower.documents[step.d
 
 pub fn Survey.note_trouble(edit self, take trouble: Text) { @troubles.push(trouble) }
 
+pub fn Survey.note_issued(edit self, team: Str, body: Str) { @home.record.cards[team] = body }
+
 pub fn Survey.note_done(edit self, step: Step) {
   spec start = old self
   spec verified = start.masters[step.document]
