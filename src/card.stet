@@ -17,6 +17,7 @@ pub fn Card.text(self) -> Text {
   "Card for {@team}{date}\n{@body}"
 }
 
+// The placement is the survey's own, or one that steps on its attached drives would lead to.
 pub fn grades(found: Survey, placement: Placement) -> Grades {
   List.filled_by(
     placement.stocks.size,
@@ -43,6 +44,18 @@ pub fn of(found: Survey, graded: Grades, team: Size) -> Card {
     verified: oldest_reading(found, rows),
     body: row_table(listed, rows) + warnings(listed, graded, team),
   }
+}
+
+// Returns the teams whose issued cards aren't the ones that this placement would give them.
+pub fn outdated(found: Survey, placement: Placement) -> List<Text> {
+  graded = grades(found, placement)
+  var teams = List<Text>()
+  for team, name in found.home.tower.teams {
+    issued = found.home.record.cards.get(name) else continue
+    if issued != of(found, graded, team).body { teams.push(name) }
+  }
+
+  teams
 }
 
 fn oldest_reading(found: Survey, rows: [List<Row>]) -> Moment? {

@@ -4,7 +4,8 @@ import file_details
 import json
 import sha256
 import server/scenarios {
-  CommandResult, main_host, power_loss, read_file, run_command, start_command, write_file,
+  CommandResult, check_concurrent, main_host, power_loss, read_file, run_command, start_command,
+  write_file,
 }
 import ./main
 import ./record { Record }
@@ -283,4 +284,147 @@ test "a team that's off the list loses its card at the next command, and no othe
     expect run_command(next).stderr == ""
     expect issued() == kept
   })
+}
+
+fn with_issued_cards(scene: fn()) {
+  with_covered_tower(() => {
+    expect run_command("cards t --issue").exit_code == 0
+    scene()
+  })
+}
+
+fn reprints(command: Str) -> List<Text> {
+  lines = run_command(command).stdout.lines().map(line => "{line}")
+  lines.filter(line => line.contains("print the card"))
+}
+
+test "a revision calls for a reprint, until an update makes the card right again" with scenarios {
+  with_issued_cards(() => {
+    write_file("t/masters/aed.txt", "The AED is on 24F.\n")
+    expect run_command("scan t") == CommandResult {
+      exit_code: 1,
+      stdout: """
+        DRIVE  LOCATION  STATE                     USED              COPIES
+        red    1F        last read 2026-11-02 UTC  90 B of 10.0 kB   2 current
+        blue   12F       last read 2026-12-01 UTC  110 B of 10.0 kB  2 current, 1 stale
+        green  24F       last read 2026-10-15 UTC  83 B of 10.0 kB   1 current
+
+        3 gaps:
+        DOCUMENT  TEAM       SCENARIO         WHY
+        aed.txt   first aid  no loss          only a stale copy
+        aed.txt   first aid  fire on 1F       only a stale copy
+        aed.txt   first aid  west stairs out  only a stale copy
+        Reprint the card for first aid.
+
+        """,
+    }
+
+    // A preview counts on the attached drives' steps, and not on those for later.
+    expect reprints("preview t") == ["After an update, reprint the card for first aid."]
+    expect reprints("preview t usb").is_empty() and reprints("cards t").is_empty()
+    expect run_command("update t usb") == CommandResult {
+      stdout: """
+        DRIVE  LOCATION  STATE                     USED              COPIES
+        red    1F        last read 2026-11-02 UTC  90 B of 10.0 kB   2 current
+        blue   12F       attached                  110 B of 10.0 kB  2 current, 1 stale
+        green  24F       last read 2026-10-15 UTC  83 B of 10.0 kB   1 current
+
+        1 step for the attached drives:
+        STEP     DOCUMENT  DRIVE  EFFECT
+        replace  aed.txt   blue   closes 3 gaps
+
+        Did 1 of 1 step.
+        No gaps.
+
+        """,
+    }
+  })
+}
+
+test "a team that needs another document needs another card, though there's no gap" with scenarios {
+  with_issued_cards(() => {
+    edit_listing(`"aed.txt", "teams": ["first aid"]`, `"aed.txt", "teams": ["first aid", "fire"]`)
+    expect run_command("preview t usb") == CommandResult {
+      stdout: """
+        DRIVE  LOCATION  STATE                     USED              COPIES
+        red    1F        last read 2026-11-02 UTC  90 B of 10.0 kB   2 current
+        blue   12F       attached                  110 B of 10.0 kB  3 current
+        green  24F       last read 2026-10-15 UTC  83 B of 10.0 kB   1 current
+
+        Nothing to do on the attached drives.
+
+        0 gaps now, and none after an update.
+        After an update, reprint the card for fire.
+
+        """,
+    }
+  })
+}
+
+test "moving a drive calls for a reprint of each card that names it, until that's done"
+    with scenarios {
+  with_issued_cards(() => {
+    edit_listing(`"blue", "location": "12F"`, `"blue", "location": "24F"`)
+    expect run_command("update t usb") == CommandResult {
+      stdout: """
+        DRIVE  LOCATION  STATE                     USED              COPIES
+        red    1F        last read 2026-11-02 UTC  90 B of 10.0 kB   2 current
+        blue   24F       attached                  110 B of 10.0 kB  3 current
+        green  24F       last read 2026-10-15 UTC  83 B of 10.0 kB   1 current
+
+        Nothing to do on the attached drives.
+
+        No gaps.
+        Reprint the card for fire.
+        Reprint the card for first aid.
+
+        """,
+    }
+
+    expect run_command("cards t --team fire --issue").exit_code == 0
+    expect reprints("scan t") == ["Reprint the card for first aid."]
+  })
+}
+
+test "a card with only its first line is reprinted once its team needs something" with scenarios {
+  with_issued_cards(() => {
+    edit_listing(`["first aid"]}`, `["first aid", "reception"]}`)
+    expect reprints("scan t") == ["Reprint the card for reception."]
+  })
+}
+
+test "expiry calls for a reprint, and reading the drive again takes that back" with scenarios {
+  with_issued_cards(() => {
+    edit_listing("36500", "30")
+    expect reprints("scan t") == ["Reprint the card for fire.", "Reprint the card for first aid."]
+    expect reprints("scan t usb") == ["Reprint the card for fire."]
+  })
+}
+
+test "a bad copy calls for a reprint, even if it leaves no gap and no row names it" with scenarios {
+  with_issued_cards(() => {
+    write_file("g/placer-label.json", `{"drive":"green","id":"green id"}`)
+    write_file("g/emergency-documents/plan.txt", "Use the lift.\n")
+    result = run_command("scan t g")
+    expect result.exit_code == 0
+    expect result.stdout.ends_with(
+      "No gaps.\nReprint the card for fire.\nReprint the card for first aid.\n"
+    )
+  })
+}
+
+test "an update that fails is judged by what it left, and not by its plan" with scenarios {
+  with_issued_cards(() => {
+    write_file("t/masters/aed.txt", "The AED is on 24F.\n")
+    main_host().run_function(() => file_details.chmod("usb/emergency-documents", 0o555))
+    expect reprints("preview t usb").is_empty()
+    expect reprints("update t usb") == ["Reprint the card for first aid."]
+  })
+}
+
+test "two runs at once each leave their own card issued" with scenarios {
+  set_time_limit(120s)
+  with_covered_tower(
+    () => check_concurrent("cards t --team fire --issue", "cards t --team reception --issue")
+  )
 }

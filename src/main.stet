@@ -107,7 +107,7 @@ fn scan(tower: Path, drives: [Path]) -> Outcome {
 
   var found = survey.take_stock(office.open(tower), drives)
   _ = found.save()
-  _ = show(edit found, "{report.drives(found)}\n{report.gaps(found)}")
+  _ = show(edit found, "{report.drives(found)}\n{report.gaps(found)}{report.reprints(found)}")
   conclude(found)
 }
 
@@ -125,7 +125,10 @@ fn preview(tower: Path, drives: [Path]) -> Outcome {
   plan = planner.plan(found.placement)
   steps = report.steps(found.placement, plan)
   gaps = report.gaps_after(found, plan)
-  _ = show(edit found, "{report.drives(found)}\n{steps}\n{gaps}")
+  _ = show(
+    edit found,
+    "{report.drives(found)}\n{steps}\n{gaps}{report.reprints_after(found, plan)}",
+  )
   conclude(found)
 }
 
@@ -143,7 +146,7 @@ fn update(tower: Path, drives: [Path]) -> Outcome {
   plan = planner.plan(found.placement)
   if show(edit found, "{report.drives(found)}\n{report.steps(found.placement, plan)}\n") {
     done = if is_saved { updating.carry_out(edit found, plan.now.steps) } else { 0 }
-    _ = show(edit found, report.result(found, plan, done))
+    _ = show(edit found, report.result(found, plan, done) + report.reprints(found))
   }
 
   conclude(found)

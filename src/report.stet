@@ -2,6 +2,7 @@
 import printf
 import time
 import unicode
+import ./card
 import ./placement { Need, Placement, Step }
 import ./planner { Plan }
 import ./survey { Survey }
@@ -169,6 +170,15 @@ pub fn result(found: Survey, plan: Plan, done: Size) -> Text {
   })
 
   "{progress}{open.size.with_noun("gap")}:\n{rows}"
+}
+
+pub fn reprints(found: Survey) -> Text {
+  card.outdated(found, found.placement).map(team => "Reprint the card for {team}.\n").join("")
+}
+
+pub fn reprints_after(found: Survey, plan: Plan) -> Text {
+  teams = card.outdated(found, plan.now.outcome)
+  teams.map(team => "After an update, reprint the card for {team}.\n").join("")
 }
 
 // A drive that's due for a check takes the place of any other reason.
