@@ -1,13 +1,25 @@
 // Draws whole histories through the real commands, and checks what they print against the files.
 import server/scenarios { CommandResult, power_loss, run_command }
 import ./main
-import ./world { Files, World, bytes_in, copy_path, files_now, master }
+import ./world { Files, Lines, World, bytes_in, copy_path, files_now, master }
+
+fn cells_of(text: Str) -> Lines {
+  text.lines()
+    .map(row => row.split_text("  ").map(cell => "{cell.trim()}").filter(cell => cell != ""))
+}
 
 // Returns the cells of each row that follows the header with this ending.
 fn rows_after(header: Str, result: CommandResult) -> List<List<Text>> {
   (rows, _) = (result.stdout.cut_text("{header}\n").1 else "").cut_text("\n\n")
-  rows.lines()
-    .map(row => row.split_text("  ").map(cell => "{cell.trim()}").filter(cell => cell != ""))
+  cells_of(rows).filter(row => not row.any(cell => cell.contains("print the card for ")))
+}
+
+// Returns the teams that are named by lines with this beginning, which have to come last.
+fn printed_reprints(result: CommandResult, beginning: Str = "Reprint") -> List<Text> {
+  prefix = "{beginning} the card for "
+  lines = result.stdout.lines().last_items(result.stdout.count("print the card for "))
+  expect lines.all(line => line.starts_with(prefix) and line.ends_with("."))
+  lines.map(line => "{line.trim_prefix(prefix).trim_suffix(".")}")
 }
 
 fn printed_gaps(result: CommandResult) -> List<world.Need> {
@@ -99,11 +111,16 @@ fn run(edit tower: World, command: Str, attached: [Text]) -> CommandResult {
   // The warnings and the exit code go by how they were left.
   tower.remember(files_now(), attached)
   expect_warnings(tower, result)
+  expect_outcome(tower, attached, result)
+  if command != "preview" { expect printed_reprints(result) == tower.reprints() }
+  result
+}
+
+fn expect_outcome(tower: World, attached: [Text], result: CommandResult) {
   skipped = attached.count(folder => not tower.labeled.values().has(folder))
   is_short = is_overfull(tower) or not tower.gaps().is_empty()
   expect result.stderr.lines().size == skipped
   expect result.exit_code == if skipped > 0 { 3 } else if is_short { 1 } else { 0 }
-  result
 }
 
 fn is_draft(path: Text) -> Bool { path.ends_with("/emergency-documents/.placer-draft") }
@@ -137,12 +154,31 @@ fn scan(edit tower: World, attached: [Text]) {
   expect files_now() == before
 }
 
-fn preview(edit tower: World, attached: [Text]) -> List<world.Need> {
+fn cards(edit tower: World, attached: [Text]) {
+  before = files_now()
+  tower.keep_drives(tower.drives.keys())
+  tower.remember(before, attached)
+  teams: List<Text> = if tower.one_in(2) { [tower.pick(world.teams)] } else { world.teams }
+  var command = "cards t {attached.join(" ")}"
+  if teams is [team] { command.add(" --team {team}") }
+  if not tower.one_in(4) {
+    command.add(" --issue")
+    for team in teams { tower.issued[team] = tower.card(team) }
+  }
+
+  result = run_command(command)
+  expect result.stdout.split_text("\n\n").map(cells_of)
+    == teams.map(team => cells_of(tower.heading(team)) + tower.card(team))
+  expect_outcome(tower, attached, result)
+  expect files_now() == before
+}
+
+fn preview(edit tower: World, attached: [Text]) -> CommandResult {
   before = files_now()
   result = run(edit tower, "preview", attached)
   expect result.stdout.contains("\n{tower.gaps().size.with_noun("gap")} now")
   expect files_now() == before
-  printed_gaps(result)
+  result
 }
 
 fn update(edit tower: World, attached: [Text]) {
@@ -196,9 +232,14 @@ fn live_through(seed: Int, rounds: Int) -> World {
       2 => {
         promised = preview(edit tower, attached)
         update(edit tower, attached)
-        expect promised == tower.gaps()
+        expect printed_gaps(promised) == tower.gaps()
+        expect printed_reprints(promised, "After an update, reprint") == tower.reprints()
       }
       else => update(edit tower, attached)
+    }
+
+    if tower.one_in(3) {
+      cards(edit tower, if tower.one_in(2) { attached } else { [] })
     }
   }
 
@@ -235,25 +276,57 @@ fn expect_every_real_gap(tower: World, result: CommandResult) {
   }
 }
 
+// An issued card that promises a copy which isn't really there is reported.
+fn expect_no_false_promise(tower: World, result: CommandResult) {
+  (files, reported) = (files_now(), printed_reprints(result))
+  for team, card in tower.issued {
+    for row in card {
+      if reported.has(team) or row.get(4) != "current" { continue }
+      for file in row[5].split_text(", ") {
+        expect files.get(copy_path(tower.labeled[row[1]], file)) == master(file)
+      }
+    }
+  }
+}
+
+// Returns each team's card, below its first line.
+fn card_bodies(result: CommandResult) -> Map<Text, Lines> {
+  printed = result.stdout.split_text("\n\n").map(card => cells_of(card.cut('\n').1 else ""))
+  Map.of_pairs(List.filled_by(world.teams.size, at => (world.teams[at], printed[at])))
+}
+
 test "whatever fails in an update late in a history, it does no harm and hides no gap" (seed: u32)
     with scenarios {
   set_time_limit(120s)
   scenarios.run(main.main, autostart: false, () => {
     var tower = live_through(seed, 1)
     attached = await_removal(edit tower)
+    issued = card_bodies(run_command("cards t --issue"))
+    for team in world.teams { tower.issued[team] = tower.card(team) }
     before = files_now()
     result = simulate(() => run_command("update t {attached.join(" ")}"))
-    if result.stdout.contains("\nDid ") { expect_every_real_gap(tower, result) }
+    if result.stdout.contains("\nDid ") {
+      expect_every_real_gap(tower, result)
+      expect_no_false_promise(tower, result)
+    }
+
     expect_no_harm(tower, attached, before, files_now())
 
     power_loss()
     expect_no_harm(tower, attached, before, files_now())
-    expect_every_real_gap(tower, run_command("scan t"))
+    remembered = run_command("scan t")
+    expect_every_real_gap(tower, remembered)
+    expect_no_false_promise(tower, remembered)
+
+    // No issued card is forgotten, and each is reported if it has changed.
+    now = card_bodies(run_command("cards t"))
+    expect printed_reprints(remembered) == world.teams.filter(team => now[team] != issued[team])
 
     // The next update clears up, and reports exactly what's left.
     next = run_command("update t {attached.join(" ")}")
     tower.remember(files_now(), attached)
     expect next.stderr == "" and printed_gaps(next) == tower.gaps()
+    expect printed_reprints(next) == tower.reprints()
     expect_no_harm(tower, attached, before, files_now())
     expect not files_now().keys().any(is_draft)
   })

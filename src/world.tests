@@ -1,12 +1,13 @@
 // A tower that changes between commands, on the simulated machine. It works out the gaps from the
 // files themselves, and calls none of the program's code.
 import random { Rng }
+import time
 import server/scenarios { main_host, move_clock, read_file, remove_file, write_file }
 
 pub const folders: List<Text> = ["a", "b", "c", "d"]
 pub const drive_names: List<Text> = ["red", "blue", "green"]
 const file_names: List<Text> = ["plan.pdf", "contacts.csv", "valves.txt"]
-const teams: List<Text> = ["fire", "medical"]
+pub const teams: List<Text> = ["fire", "medical"]
 
 // Each scenario but the first is named for the one thing that it loses.
 const scenario_names: List<Text> = ["no loss", "stairs", "circuit", "1F", "red"]
@@ -33,13 +34,16 @@ pub data Need { file: Text, team: Text, scenario: Text }
 // What a drive held at the end of the last command that it was attached for.
 pub data Memory { copies: Map<Text, Text>, bytes: Int, hour: Int }
 
+pub type Lines = List<List<Text>>  // the cells of each line
+
 pub data World {
   rng: Rng,
   documents: Map<Text, List<Text>> = Map(),  // the teams for each listed file
   drives: Map<Text, Drive> = Map(),
   labeled: Map<Text, Text> = Map(),  // the folder that has each drive's label
   remembered: Map<Text, Memory> = Map(),
-  hour: Int = 0,  // how far the clock has been moved
+  issued: Map<Text, Lines> = Map(),  // each team's card, below its first line
+  hour: Int = 0,                     // how far the clock has been moved
   max_age_days: Int? = none,
 }
 
@@ -232,6 +236,74 @@ pub fn World.gaps(self) -> List<Need> {
         and memory.copies.get(need.file) == masters[need.file]
     )
   )
+}
+
+// Returns what a card would call this copy.
+fn World.grade(self, name: Str, file: Str) -> Text {
+  memory = @remembered.get(name) else return "none"
+  text = memory.copies.get(file) else return "none"
+  if text != master(file) { "stale" } else if @is_expired(memory) { "unchecked" } else { "current" }
+}
+
+// Returns the row for as many of these documents as one drive can give, which is never none.
+fn World.next_row(self, team: Str, scenario: Str, lacking: [Text]) -> List<Text> {
+  for grade in ["current", "unchecked", "stale"] {
+    var best = List<Text>(), most = 0
+    for (access, via) in [(Access.direct, "direct"), (Access.by_stairs, "stairs")] {
+      for name, drive in @drives {
+        if drive.access[team] != access { continue }
+        files = lacking.filter(
+          file => @reaches(Need { file, team, scenario }, name) and @grade(name, file) == grade
+        )
+
+        if files.size > most {
+          most = files.size
+          best = [scenario, name, drive.location, via, grade, files.join(", ")]
+        }
+      }
+    }
+
+    if most > 0 { return best }
+  }
+
+  [scenario, "-", "-", "-", "none", lacking.join(", ")]
+}
+
+// Returns the team's card, below its first line.
+pub fn World.card(self, team: Str) -> Lines {
+  needed = @documents.keys().filter(file => @documents[file].has(team))
+  if needed.is_empty() { return [] }
+
+  var lines: Lines = [["SCENARIO", "DRIVE", "LOCATION", "VIA", "COPY", "DOCUMENTS"]]
+  for scenario in scenario_names {
+    var lacking = copy needed
+    while not lacking.is_empty() {
+      row = @next_row(team, scenario, lacking)
+      lacking.retain(file => not row[5].contains(file))
+      lines.push(row)
+    }
+  }
+
+  for file in needed {
+    for name, drive in @drives {
+      if drive.access[team] != :closed and @grade(name, file) == "stale" {
+        lines.push(["{file} on {name} is outdated or damaged."])
+      }
+    }
+  }
+
+  lines
+}
+
+pub fn World.heading(self, team: Str) -> Text {
+  current = @card(team).filter(row => row.size > 1 and row[4] == "current")
+  hour = current.map(row => @remembered[row[1]].hour).min() else return "Card for {team}"
+  start = time.parse("2027-03-01T09:00:00Z") else panic("it's a time")
+  "Card for {team}, verified {time.date(start + 1h * hour)} UTC"
+}
+
+pub fn World.reprints(self) -> List<Text> {
+  teams.filter(team => @issued.get(team) is some(card) and card != @card(team))
 }
 
 pub fn World.keep_drives(edit self, kept: [Text]) {
