@@ -44,7 +44,7 @@ def run(*arguments):
     done = subprocess.run([os.environ["PROGRAM"], *arguments], capture_output=True, text=True)
     assert done.stderr == "", done.stderr
     if arguments[0] != "label":
-        print(f"{arguments[0]} with {len(arguments) - 2} drives: {time.monotonic() - began:.1f} s")
+        print(f"{arguments[0]} with {len(capacities.keys() & arguments)} drives: {time.monotonic() - began:.1f} s")
     return done
 
 
@@ -67,19 +67,49 @@ def unmet_needs(current_only, expired=()):
 
 def reported_gaps(done):
     rows = done.stdout.partition("WHY\n")[2].splitlines()
-    return {tuple(re.split("  +", row)[:3]) for row in rows}
+    return {tuple(re.split("  +", row)[:3]) for row in rows if "print the card" not in row}
+
+
+def reprints(done):
+    return re.findall(r"print the card for (.*)\.\n", done.stdout)
+
+
+def issue_cards(attached, gaps):
+    """Checks the cards against the files, and returns each below its first line."""
+    done = run("cards", "tower", *attached, "--issue")
+    bodies = dict(zip(teams, (card.splitlines()[1:] for card in done.stdout.split("\n\n"))))
+    given, lacking = [], set()
+    for team, lines in bodies.items():
+        for row in [line for line in lines[1:] if not line.endswith("damaged.")]:
+            scenario, drive, _, _, grade, files = re.split("  +", row)
+            assert grade == "none" or drive in reach[team, scenario]
+            for file in files.split(", "):
+                given.append((file, team, scenario))
+                if grade == "current":
+                    copy = Path(drive, "emergency-documents", file)
+                    assert copy.read_bytes() == Path("tower/masters", file).read_bytes()
+                else:
+                    lacking.add((file, team, scenario))
+    assert sorted(given) == sorted((document["file"], team, scenario) for document in documents
+                                   for team, scenario in reach if team in document["teams"])
+    assert lacking == gaps and done.returncode == (1 if gaps else 0)
+    return bodies
 
 
 def check_update(attached, expired=()):
     gaps, without_any = unmet_needs(True, expired), unmet_needs(False)
-    assert reported_gaps(run("scan", "tower", *attached)) == gaps
-    previewed = reported_gaps(run("preview", "tower", *attached))
+    issued = issue_cards(attached, gaps)
+    scanned = run("scan", "tower", *attached)
+    assert reported_gaps(scanned) == gaps and reprints(scanned) == []
+    previewed = run("preview", "tower", *attached)
     done = run("update", "tower", *attached)
 
     left = unmet_needs(True, expired)
     print(f"{len(gaps)} gaps before, {len(left)} after")
     assert left < gaps and unmet_needs(False) <= without_any
-    assert reported_gaps(done) == previewed == left
+    assert reported_gaps(done) == reported_gaps(previewed) == left
+    now = issue_cards([], left)
+    assert reprints(done) == reprints(previewed) == [team for team in teams if now[team] != issued[team]]
     assert done.stdout.count(" is due for a check\n") == len(left - unmet_needs(True))
     assert done.returncode == (1 if left else 0)
     for name, capacity in capacities.items():

@@ -42,6 +42,8 @@ expect_exit 1 scan tower lobby
 expect_text out '避難図.pdf  消防班  no loss'
 expect_exit 0 update tower lobby
 cmp tower/masters/避難図.pdf "$copy"
+expect_exit 0 cards tower --team 消防班
+expect_text out 'no loss   lobby  1F        direct  current  避難図.pdf'
 
 # Damage is found even if it keeps the size and the date.
 touch -r "$copy" date
@@ -69,13 +71,19 @@ expect_text out '1 gap:'
 rmdir outside
 
 # A drive's trouble is still told if the report can't be printed.
-for command in scan preview update; do
+for command in scan preview update cards; do
   code=0
   "$PROGRAM" "$command" tower lobby > /dev/full 2> err || code=$?
   [ "$code" = 3 ]
   expect_text err 'standard output'
   expect_text err 'nothing on "lobby" counts'
 done
+
+# Cards that couldn't be printed aren't issued.
+code=0
+"$PROGRAM" cards tower --issue > /dev/full 2> err || code=$?
+[ "$code" = 3 ]
+if grep -q '"cards"' tower/record.json; then echo 'a card was issued'; exit 1; fi
 
 # Steps that couldn't be shown aren't taken.
 rm lobby/emergency-documents
