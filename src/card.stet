@@ -2,7 +2,8 @@
 import time
 import unicode
 import ./directions { Grade, Grades, Row }
-import ./placement { Placement }
+import ./placement { Need, Placement }
+import ./record { Seen }
 import ./survey { Survey }
 import ./tower { Tower }
 
@@ -19,6 +20,18 @@ pub fn Card.text(self) -> Text {
 
 // The placement is the survey's own, or one that steps on its attached drives would lead to.
 pub fn grades(found: Survey, placement: Placement) -> Grades {
+  claim result.size == placement.stocks.size
+  claim every drive, held in result {
+    held.size == placement.sizes.size and every document, grade in held {
+      match placement.slot(document, drive) {
+        :empty => grade is none
+        :current(_) => grade == Grade.current
+        :stale(_) => grade
+          == if found.held_before_expiry(document, drive) { Grade.unchecked } else { Grade.stale }
+      }
+    }
+  }
+
   List.filled_by(
     placement.stocks.size,
     drive => List.filled_by(
@@ -33,6 +46,22 @@ fn grade_of(found: Survey, placement: Placement, document: Size, drive: Size) ->
     :empty => none
     :current(_) => Grade.current
     :stale(_) => if found.is_unchecked(document, drive) { Grade.unchecked } else { Grade.stale }
+  }
+}
+
+// A row says current exactly where scan finds no gap, and its drive held that verified copy.
+pub proof fn agrees_with_scan(found: Survey, need: Need, at: Size) {
+  spec listed = found.home.tower
+  spec rows = directions.rows(listed, grades(found, found.placement), need.team, need.scenario)
+
+  require found.placement.is_listed(need)
+  require at < rows.size and rows[at].documents.has(need.document)
+
+  claim (rows[at].source is :copies(_, :current)) == found.placement.has_current_copy(need)
+  claim if rows[at].source is :copies(stop, :current) {
+    spec master = found.masters[need.document]
+    found.home.record.seen(listed.drives[stop.drive].name, listed.documents[need.document].file)
+      == Seen { size: master.size, sha256: master.sha256 }
   }
 }
 

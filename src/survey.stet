@@ -318,7 +318,7 @@ fn matches(seen: Seen, master: Fingerprint) -> Bool {
   seen.sha256 == master.sha256 and seen.size == master.size
 }
 
-spec fn Survey.held_before_expiry(self, document: Size, drive: Size) -> Bool {
+pub spec fn Survey.held_before_expiry(self, document: Size, drive: Size) -> Bool {
   document < @masters.size
     and document < @home.tower.documents.size
     and drive < @home.tower.drives.size
@@ -329,6 +329,8 @@ spec fn Survey.held_before_expiry(self, document: Size, drive: Size) -> Bool {
 
 // Whether this copy matched today's master, in a reading that has expired.
 pub fn Survey.is_unchecked(self, document: Size, drive: Size) -> Bool {
+  claim result == @held_before_expiry(document, drive)
+
   name = @home.tower.drives[drive].name
   @has_expired(name)
     and @home.record.drives[name].reading is some(last)

@@ -75,10 +75,23 @@ pub fn Tower.new(
   Tower { teams, documents, drives, scenarios, max_age_days, reach }
 }
 
+pub spec fn Tower.is_needed(self, document: Size, team: Size) -> Bool {
+  document < @documents.size and @documents[document].teams.has(team)
+}
+
 // Returns the documents that the team needs, in listing order.
 pub fn Tower.needed_by(self, team: Size) -> List<Size> {
+  claim every document: Size {
+    result.count(other => other == document) == if @is_needed(document, team) { 1 } else { 0 }
+  }
+
   var needed = List<Size>()
   for at, document in @documents {
+    invariant every earlier: Size {
+      needed.count(other => other == earlier)
+        == if earlier < at and @is_needed(earlier, team) { 1 } else { 0 }
+    }
+
     if document.teams.has(team) { needed.push(at) }
   }
 
@@ -128,8 +141,19 @@ pub fn can_reach(team: Str, drive: Drive, scenario: Scenario) -> Bool {
     and drive.routes.any(route => route.team == team and scenario.spares(route.via))
 }
 
+pub spec fn Route.is_open_to(self, team: Str, scenario: Scenario) -> Bool {
+  @team == team and every passed in @via { not scenario.loses.has(passed) }
+}
+
 // Returns the team's open route with the fewest places, and the first listed on a tie.
 pub fn Drive.shortest_route(self, team: Str, scenario: Scenario) -> Route? {
+  claim if result is some(chosen) { @routes.has(chosen) and chosen.is_open_to(team, scenario) }
+  claim every route in @routes {
+    if route.is_open_to(team, scenario) {
+      result is some(chosen) and chosen.via.size <= route.via.size
+    }
+  }
+
   open = @routes.filter(route => route.team == team and scenario.spares(route.via))
   open.min_by(route => route.via.size)
 }
