@@ -77,6 +77,14 @@ pub fn of(found: Survey, graded: Grades, team: Size) -> Card {
 
 // Returns the teams whose issued cards aren't the ones that this placement would give them.
 pub fn outdated(found: Survey, placement: Placement) -> List<Text> {
+  claim every name: Text {
+    result.has(name) == any team, listed in found.home.tower.teams {
+      listed == name
+        and found.home.record.cards.get(name) is some(issued)
+        and issued != of(found, grades(found, placement), team).body
+    }
+  }
+
   graded = grades(found, placement)
   var teams = List<Text>()
   for team, name in found.home.tower.teams {

@@ -18,6 +18,8 @@ pub fn label_drive(edit home: Office, name: Str, path: Path, is_replacing: Bool)
     }
   }
 
+  claim before Office.save_record(_, saved) { identical(saved.cards, (old home.record).cards) }
+
   // By the time that a drive has a new label, the record knows it as one that was never read.
   claim before volume.write_label(_, written) {
     last Office.save_record(_, saved) returned _

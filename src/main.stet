@@ -33,6 +33,7 @@ claim never uses updating.take_step except [updating.carry_out]
 // The record and the labels are written only by functions that claim what goes into them.
 claim never uses office.Office.save_record except [survey.Survey.save, labeling.label_drive]
 claim never uses volume.write_label except [labeling.label_drive]
+claim never uses survey.Survey.note_issued except [cards]
 
 // Spreads a tower's emergency documents across offline drives, so that each team still has a copy
 // after each listed loss. TOWER is the folder that holds tower.json and masters/.
@@ -160,6 +161,9 @@ fn cards(tower: Path, drives: [Path], options: Printing) -> Outcome {
     io.Folder.sync_all,
     office.Office.save_record,
   ]
+
+  // A card is remembered only on request, and only once the printing has worked.
+  claim before Survey.note_issued(_, _, _) { options.issue and io.write_stdout returned _ }
 
   home = office.open(tower)
   teams = chosen_teams(home.tower.teams, options.team)

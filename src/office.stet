@@ -63,6 +63,16 @@ fn read_record(folder: io.Folder, listed: Tower) -> Record {
     }
   }
 
+  // A team keeps its issued card for just as long as it's listed.
+  claim if succeeds {
+    every json.decode_saved<Record> returned decoded {
+      every team: Text {
+        result.cards.get(team)
+          == if listed.teams.has(team) { decoded.cards.get(team) } else { none }
+      }
+    }
+  }
+
   saved = folder.read(record_file) catch io.Error { reason: :missing, .. } { return Record {} }
   var known = json.decode_saved<Record>(saved) catch e { fail damaged_record("{e}") }
   if known.drives.any((_, entry) => entry.reading is some(last) and not last.is_possible()) {

@@ -37,6 +37,7 @@ pub fn take_stock(take opened: Office, paths: [Path]) -> Survey {
   claim if succeeds {
     result.home.tower == opened.tower
       and result.home.started == opened.started
+      and identical(result.home.record.cards, opened.record.cards)
       and last Office.read_masters returned found
       and result.masters == found
   }
@@ -361,6 +362,8 @@ pub fn Survey.save(edit self, pending: [Step] = []) -> Bool {
       })
       and if pending.is_empty() { identical(written, start.home.record) }
   }
+
+  claim before Office.save_record(_, written) { identical(written.cards, start.home.record.cards) }
 
   claim if result {
     last Office.save_record(_, written) returned _

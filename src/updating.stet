@@ -48,6 +48,12 @@ pub fn carry_out(edit found: Survey, steps: [Step]) -> Size {
   claim before office.Office.save_record(_, saved) { is_accounted_for(saved, start) }
   claim after take_step returned _ { office.Office.save_record called }
 
+  // No issued card is forgotten, even if the run is killed.
+  claim identical(found.home.record.cards, start.home.record.cards)
+  claim before office.Office.save_record(_, saved) {
+    identical(saved.cards, start.home.record.cards)
+  }
+
   var done: Size = 0
   if not steps.is_empty() and found.save(pending: steps) {
     for step in steps {
