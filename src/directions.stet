@@ -72,17 +72,6 @@ pub fn rows(listed: Tower, grades: Grades, team: Size, scenario: Size) -> List<R
   stops = stops_in_reach(listed, team, scenario)
   var lacking = listed.needed_by(team), found = List<Row>()
   for rank, grade in Grade.all {
-    invariant every document: Size {
-      times_given(found, document) + lacking.count(other => other == document)
-        == if listed.is_needed(document, team) { 1 } else { 0 }
-    }
-
-    invariant every document in lacking { has_none_above(rank, grades, reach, document) }
-    invariant every row in found { is_best(row, grades, reach) }
-    invariant every row in found {
-      if row.source is :copies(stop, _) { is_safe(stop, listed, team, scenario) }
-    }
-
     while best_stop(stops, grades, grade, lacking) is some(stop) {
       invariant every document: Size {
         times_given(found, document) + lacking.count(other => other == document)
