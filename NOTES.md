@@ -70,4 +70,3 @@
   cards may not have been issued, and exits with 3.
 - Reprint lines come in the teams' listing order. `preview` has none for a card that's wrong now if
   its steps would make it right again, and `cards` and `label` never have any.
-- A record with no issued card can still be opened by a version from before there were cards.

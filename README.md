@@ -3,7 +3,7 @@
 Spreads a tower's emergency documents across offline drives, so that each team still has a current
 copy after each listed loss. It finds the gaps, previews copies that close them, and updates
 whichever drives are attached. It remembers the rest from when they were last read, until those
-readings expire.
+readings expire. It also prints a card for each team that says where to go.
 
 ## Try it
 
@@ -44,6 +44,39 @@ raising the limit makes an old reading count again.
 | 2 | The command or the tower's files need correcting, and nothing was changed |
 | 3 | A drive, a step, the record or the output failed, or a path was skipped. Standard error says which |
 
+## Cards
+
+`placer cards tower` reads any drives that you give it and exits as `scan` does, but prints only a
+card for each team. `--team NAME` prints just one. Once all three drives above have been updated:
+
+    Card for fire, verified 2027-01-08 UTC
+    SCENARIO     DRIVE  LOCATION         VIA          COPY     DOCUMENTS
+    no loss      red    1F control room  direct       current  floor-plan.txt
+    fire on 12F  red    1F control room  direct       current  floor-plan.txt
+    earthquake   green  24F office       west stairs  current  floor-plan.txt
+
+| COPY | Meaning |
+|-|-|
+| `current` | It matched today's master. The card's date is that of the oldest such reading |
+| `unchecked` | It matched today's master, in a reading that has expired |
+| `stale` | It's outdated, damaged or unreadable, and there's no better one in reach |
+| `none` | No drive in reach has a copy |
+
+Each scenario gives each of the team's documents once, with the best copies first. Among those, each
+row is the drive with the most that's still lacking. A tie goes to the shorter VIA, which is the
+team's open route with the fewest places, and then to the first listed. Below the table, a line such
+as `floor-plan.txt on blue is outdated or damaged.` names each bad copy of the team's documents on a
+drive that it can reach with no loss.
+
+Add `--issue` when you print cards to hand out, and the record remembers them. Whenever one differs,
+below its first line, from the card that its team would get now, `scan` and `update` end with:
+
+    Reprint the card for fire.
+
+`preview` says `After an update, reprint the card for fire.` if that would be so after its steps for
+the attached drives. The line goes when you issue the card again, or when the old one is right again,
+and it changes no step and no exit code. A team that's taken off the list loses its card.
+
 ## The tower's folder
 
 `masters/` holds the current version of each document, and placer keeps `record.json`. You write
@@ -79,13 +112,17 @@ Proved, for the tower as it was listed and the drives as they were read:
 | A drive's used bytes are all of its reading's, a retired document's included. A new reading adds up every file that was found, apart from a leftover draft | Finding all of the files, and the disk's free space |
 | The list of gaps has every document, team and scenario with no current copy in reach, and no others | Printing it |
 | A drive is found to be due for a check exactly when an expired one in the gap's reach held today's master, and it's such a drive | Choosing the first in the listing, and printing it |
+| Under each scenario, a card's rows give each document that the team needs exactly once, and no other. Each drive that they name is in reach, by one of the team's routes that's open | Choosing among drives and routes, and printing the rows |
+| A row is `current` exactly where there's no gap, and its drive's reading has that verified copy. Any other row's drive has the copy that it says, and none in reach has a better one | The card's date, and the lines below its table |
+| A team is found to need a reprint exactly when its issued card differs, below its first line, from the one that it would get | Judging by the drives as the command leaves them, or would, and printing the line |
+| A card is issued only with `--issue`, and after the printing has worked. Reading the record keeps the cards of just the listed teams, and labeling, reading drives and taking steps change none | That what's remembered is what was printed |
 | A step changes only the drive and the file that it was checked for, apart from its draft, and copies no more of that document's master than there was room for | |
 | A new copy takes its name only after it has been flushed, read back and found to match the master's hash | |
 | An update's steps add no copy to the record but those that they wrote and verified. The saved record doesn't vouch for a copy while it's being changed, and a step that fails leaves its copy unverified | Writing `record.json`, and reading it back |
 | A drive that's off the list is dropped as the record is read. A new label starts with no copies, and fits within the listed capacity | |
 | `label --replace` always writes a new label, and every command saves the record, unless it's refused or reports trouble | Passing on the command line's options |
-| The outcome of a scan, preview or update is 3 if any trouble was noted. Otherwise it's 0 if there's no gap and no drive is over its capacity, and 1 if there is. A planned step that isn't done is always noted as trouble | Noting other trouble, and exiting with that code |
-| A refused command writes no record, label or copy. `scan` and `preview` write no file but the record, and only ever flush a drive | |
+| The outcome of `scan`, `preview`, `update` or `cards` is 3 if any trouble was noted. Otherwise it's 0 if there's no gap and no drive is over its capacity, and 1 if there is. A planned step that isn't done is always noted as trouble | Noting other trouble, and exiting with that code |
+| A refused command writes no record, label or copy. `scan`, `preview` and `cards` write no file but the record, and only ever flush a drive | |
 
 Checked at run time before every step, by a check that's proved to run and to mean this:
 - No team loses its last reachable copy of a document that it needs, current or stale, in any scenario.
@@ -95,8 +132,8 @@ That no two drives or documents share a name is also checked at run time, and th
 
 Only tested:
 - The commands as a whole. Random histories revise masters, damage copies, edit the listing, move
-  the clock, relabel drives and attach different ones. The gaps, used bytes and exit codes are checked
-  against the files.
+  the clock, relabel drives, attach different ones and issue cards. The gaps, used bytes, cards,
+  reprint lines and exit codes are checked against the files.
 - That expiry leaves the record as it was.
 - That the copies which a removal relies on are read again just before it.
 - The warnings of full drives and unlisted files, and the reason that's given for each gap.
@@ -118,4 +155,8 @@ Limits:
 - A read-back may come from the computer's cache. To test the drive itself, plug it in again and scan.
 - On FAT and exFAT, a power cut in the instant that a copy is replaced can lose both versions.
 - It can't know if a drive isn't kept where it's listed.
-- A `record.json` from a backup may count copies that have gone since. Scan every drive after restoring one.
+- A `record.json` from a backup may count copies that have gone since. Scan every drive after restoring one,
+  and issue the cards again.
+- It knows that a card was printed, but not that it was handed out. If `cards --issue` is killed just
+  after printing, the cards may not be remembered.
+- A version from before there were cards refuses a record that has an issued one.
