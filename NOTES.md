@@ -1,9 +1,10 @@
 # Notes
 
 ## Open questions about the spec
-- **Should a renamed team be told to reprint?** As the ticket says, a team that's unlisted loses its
-  card, and a new name is a new team. So nothing is said of the paper that its members still hold,
-  until a card is issued under the new name. The alternative is a line such as "Withdraw the card".
+- **Should a last copy be removed from a drive that it's kept off?** The ticket says that update removes
+  such a copy, but the spec says that no step removes a team's last reachable one (rule 2). Where they
+  clash, rule 2 is kept: the copy stays, even if it's stale, and every scan, preview and update
+  reports it and exits with 1. Staff can give the team another drive, or delete the copy by hand.
 
 ## Rules that must always hold
 1. We're only told that we have a document if a drive that we can reach holds a copy that was read
@@ -18,6 +19,8 @@
 7. Our card says `current` exactly where scan finds no gap, and the drive that it names held that
    verified copy.
 8. An issued card that's no longer right never goes unreported by a scan or an update.
+9. A document is never written to a drive that it's kept off.
+10. A copy that's known to be on such a drive never goes unreported by a scan, a preview or an update.
 
 ## Other rules
 - A reading's age is taken at the start of the run, in days of 24 hours, and one that's exactly at the
@@ -37,10 +40,20 @@
 - A replacement needs room for both versions. Without that, the old one goes first if nobody relies
   on it, and otherwise it stays and the gap is reported. The report warns of such a drive in advance,
   from the update that fills it on, supposing that the next version is no larger.
-- A current copy is removed only to make room for a needed one, or to bring a drive within capacity.
+- A current copy is removed only to make room for a needed one, to bring a drive within capacity, or
+  because it's kept off that drive.
+- A name in `keep_off` has to be spelled just as it's listed, and may be repeated.
+- A kept-off copy that nobody relies on is always removed. One that's relied on is first copied to
+  other drives, for which other documents may be moved, but gaps get the room first. While it stays,
+  it can stand in for another copy that's removed.
+- Room on a drive that a document is kept off is no room for its next version, so it doesn't spare
+  another drive the warning that it's full.
+- If a drive can't be read, or a removal fails, a kept-off copy that was there is still reported until
+  the drive is read again. A drive that's labeled with `--replace` is a new one, with no known copies.
 - Files that aren't listed documents are never removed, including copies of a retired document.
   Those in `emergency-documents/` are reported, unless they're hidden.
-- When room is short, plans are ranked by their gaps with no loss, then all gaps, then steps.
+- When room is short, plans are ranked by their gaps with no loss, then all gaps, then kept-off
+  copies that are left, then steps.
 - A gap that an attached drive can close is closed now, even if an absent drive would suit it better.
   The steps for later suppose that a drive that was never read is empty.
 - `update` doesn't ask before it acts, but takes no step if it can't print them. After a failed step,
