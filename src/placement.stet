@@ -212,7 +212,9 @@ pub fn Placement.allows(self, step: Step) -> Bool {
 
   slot = @slot(step.document, step.drive)
   @stocks[step.drive].is_attached and match step.action {
-    :write => slot is not :current(_) and @sizes[step.document] <= @stocks[step.drive].room()
+    :write => slot is not :current(_)
+      and @sizes[step.document] <= @stocks[step.drive].room()
+      and not @tower.is_kept_off(step.document, step.drive)
     :remove =>
       slot is not :empty and not @needs_for(step.document).any(need => @relies_on(need, step.drive))
   }

@@ -37,6 +37,12 @@ test "a write needs room for the new copy beside the old one" {
   expect not allows_on_first(:write, [holding(:stale(2), 4)])
 }
 
+test "a document is neither copied to a drive that it's kept off, nor replaced there" {
+  drive = holding(each(sketch.Held.nothing, sketch.Held.stale(1)))
+  expect not allows_on_first(:write, [SketchedDrive { ..drive, bars: [true, false, false] }])
+  expect allows_on_first(:write, [SketchedDrive { ..drive, bars: [false, true, true] }])
+}
+
 test "a copy is removed only if an attached, current one serves in every scenario" {
   first = holding(each(sketch.Held.current, sketch.Held.stale(1)))
   other = holding(:current)

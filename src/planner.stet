@@ -154,8 +154,11 @@ fn Draft.place(
   document = need.document
   size = @outcome.sizes[document]
   for effort in Effort.all[..=Int(limit)] {
-    drives = @outcome.reach(need)
-      .filter(drive => drive != leaving and may_make_room(@outcome, drive, size, effort, failures))
+    drives = @outcome.reach(need).filter(
+      drive => drive != leaving
+        and may_make_room(@outcome, drive, size, effort, failures)
+        and not @outcome.tower.is_kept_off(document, drive)
+    )
     if drives.is_empty() { continue }
 
     wanted = if leaving is some(drive) {

@@ -49,7 +49,7 @@ test "no gap remains that one more copy would close" (start: Sketch) {
   model = after_plan(start)
   for gap in model.gaps() {
     for at, drive in model.drives {
-      if drive.is_attached and drive.is_reached(gap) {
+      if drive.is_attached and drive.is_reached(gap) and not drive.bars[gap.document] {
         expect model.room(at) < model.documents[gap.document].size
       }
     }

@@ -205,6 +205,9 @@ fn gap_table(found: Survey, open: [Need], why: fn(Need) -> Text) -> Text {
 fn obstacle(placement: Placement, finished: Placement, gap: Need) -> Text {
   reach = placement.reach(gap)
   if reach.is_empty() { return cause(placement, gap) }
+  if reach.all(drive => placement.tower.is_kept_off(gap.document, drive)) {
+    return "{cause(placement, gap)}, and kept off every drive in reach"
+  }
 
   drive = reach.first_where(drive => finished.slot(gap.document, drive) is :current(_))
     else return "{cause(placement, gap)}, and no room found"

@@ -17,6 +17,7 @@ pub data SketchedDrive {
   needs_circuit: Bool = false,
   is_attached: Bool = true,
   has_other_file: Bool = false,
+  bars: [Bool; 3] = [false, false, false],  // whether each document is kept off it
 }
 
 pub type SketchedDrives = List<SketchedDrive> where it.size <= 4
@@ -38,7 +39,12 @@ pub fn Sketch.placement(self) -> Placement {
       if document.teams[team] { teams.push(team) }
     }
 
-    documents.push(Document { file: "document {at}", teams })
+    var keep_off = List<Text>()
+    for number, drive in @drives {
+      if drive.bars[at] { keep_off.push("drive {number}") }
+    }
+
+    documents.push(Document { file: "document {at}", teams, keep_off })
   }
 
   for at, drive in @drives { drives.push(drive.listed("drive {at}")) }
@@ -126,6 +132,7 @@ pub fn Sketch.apply(edit self, step: Step) -> Bool {
   if not @drives[step.drive].is_attached { return false }
   held = @drives[step.drive].held[step.document]
   if step.action == :write {
+    if @drives[step.drive].bars[step.document] { return false }
     if held == :current or @room(step.drive) < @documents[step.document].size { return false }
     @drives[step.drive].held[step.document] = :current
     return true

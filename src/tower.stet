@@ -1,6 +1,10 @@
 // The tower as its staff describe it, and which drives each team can reach after each loss.
 
-pub data Document { file: Text, teams: List<Size> }  // Teams are given by their positions.
+pub data Document {
+  file: Text,
+  teams: List<Size>,          // by their positions
+  keep_off: List<Text> = [],  // the names of the drives that mustn't hold it
+}
 
 // One way for a team to get to a drive. It's open only while everything in `via` is there.
 pub data Route { team: Text, via: List<Text> = [] }
@@ -77,6 +81,10 @@ pub fn Tower.new(
 
 pub spec fn Tower.is_needed(self, document: Size, team: Size) -> Bool {
   document < @documents.size and @documents[document].teams.has(team)
+}
+
+pub fn Tower.is_kept_off(self, document: Size, drive: Size) -> Bool {
+  @documents[document].keep_off.has(@drives[drive].name)
 }
 
 // Returns the documents that the team needs, in listing order.

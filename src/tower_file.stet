@@ -19,7 +19,7 @@ data Listing is Json {
   max_age_days: MaxAgeDays = 365,
 }
 
-data ListedDocument is Json { file: Text, teams: List<Text> }
+data ListedDocument is Json { file: Text, teams: List<Text>, keep_off: List<Text> = [] }
 data ListedRoute is Json { team: Text, via: List<Text> = [] }
 data ListedScenario is Json { name: Text, loses: List<Text> }
 
@@ -50,6 +50,7 @@ spec fn is_as_listed(built: Tower, listing: Listing) -> Bool {
 
 spec fn is_document_for(document: Document, listed: ListedDocument, teams: [Text]) -> Bool {
   document.file == listed.file
+    and document.keep_off == listed.keep_off
     and every team, name in teams { document.teams.has(team) == listed.teams.has(name) }
 }
 
@@ -106,13 +107,14 @@ fn Listing.document(self, listed: ListedDocument) -> Document {
   }
 
   check_listed(subject, listed.teams, "team", @teams)
+  check_listed(subject, listed.keep_off, "drive", @drives.map(drive => drive.name))
 
   var teams = List<Size>()
   for team, name in @teams {
     if listed.teams.has(name) { teams.push(team) }
   }
 
-  Document { file: listed.file, teams }
+  Document { file: listed.file, teams, keep_off: listed.keep_off }
 }
 
 fn Listing.drive(self, listed: ListedDrive) -> Drive {

@@ -42,6 +42,17 @@ test "a misspelled name is refused, wherever it's used" {
     == `"drives[1]": line 8: need isn't allowed here. Did you mean needs?`
 }
 
+fn keeping_off(drives: Str) -> Text { refusal(`"a.csv"`, "\"a.csv\", \"keep_off\": {drives}") }
+
+test "a document can be kept off only a list of listed drives" {
+  expect keeping_off(each("[]", `["red"]`, `["blue", "red", "blue"]`)) == "accepted"
+  expect keeping_off(each("null", `"red"`, "[1]")).contains("keep_off")
+
+  name = each("lobby", "Red", "1F", "")
+  expect keeping_off("[\"red\", \"{name}\"]")
+    == "document \"a.csv\": \"{name}\" isn't a listed drive"
+}
+
 test "names have to be readable and distinct" {
   expect refusal(`"blue"`, `"RED"`) == `there's already a drive named "RED"`
   expect refusal("blackout", "No loss") == `there's already a scenario named "No loss"`

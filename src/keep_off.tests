@@ -1,0 +1,112 @@
+// Documents that are kept off drives, through the real commands. The simulated clock starts on
+// 2027-03-01.
+import server/scenarios { CommandResult, read_file, run_command, write_file }
+import ./main
+
+const plan = "Use the east stairs.\n"
+const contacts = "fire,119\n"
+const old_contacts = "fire,110,old\n"
+
+// The fire team can reach both drives, and the one scenario loses red.
+const listing = `
+  {
+    "teams": ["fire"],
+    "locations": ["1F", "12F"],
+    "documents": [
+      {"file": "plan.txt", "teams": ["fire"], "keep_off": []},
+      {"file": "contacts.csv", "teams": ["fire"], "keep_off": ["red"]}
+    ],
+    "drives": [
+      {"name": "red", "capacity": "10 kB", "location": "1F", "reached_by": [{"team": "fire"}]},
+      {"name": "blue", "capacity": "10 kB", "location": "12F", "reached_by": [{"team": "fire"}]}
+    ],
+    "scenarios": [{"name": "fire on 1F", "loses": ["1F"]}]
+  }
+  `
+
+fn relist(before: Str, after: Str) {
+  text = read_file("t/tower.json") else panic("the listing was written")
+  expect text.contains(before)
+  write_file("t/tower.json", text.replace(before, after))
+}
+
+fn lose_blue_instead() { relist(`1F", "loses": ["1F"]`, `12F", "loses": ["12F"]`) }
+
+fn contacts_on(drive: Str) -> Text? { read_file("{drive}/emergency-documents/contacts.csv") }
+
+// Both drives have just been read. Each holds the plan, and these contacts.
+fn with_contacts(red: Text?, blue: Text?, scene: fn()) {
+  scenarios.run(main.main, autostart: false, () => {
+    write_file("t/tower.json", listing)
+    write_file("t/masters/plan.txt", plan)
+    write_file("t/masters/contacts.csv", contacts)
+    for (drive, held) in [("red", red), ("blue", blue)] {
+      write_file("{drive}/emergency-documents/plan.txt", plan)
+      if held is some(text) { write_file("{drive}/emergency-documents/contacts.csv", text) }
+      expect run_command("label t {drive} {drive}").exit_code == 0
+    }
+
+    expect run_command("scan t red blue").stderr == ""
+    scene()
+  })
+}
+
+test "a document goes to another drive, though the one that it's kept off is emptier"
+    with scenarios {
+  with_contacts(none, none, () => {
+    relist(`{"name": "fire on 1F", "loses": ["1F"]}`, "")
+    expect run_command("update t red blue") == CommandResult {
+      stdout: """
+        DRIVE  LOCATION  STATE     USED             COPIES
+        red    1F        attached  81 B of 10.0 kB  1 current
+        blue   12F       attached  82 B of 10.0 kB  1 current
+
+        1 step for the attached drives:
+        STEP  DOCUMENT      DRIVE  EFFECT
+        copy  contacts.csv  blue   closes 1 gap
+
+        Did 1 of 1 step.
+        No gaps.
+
+        """,
+    }
+
+    expect contacts_on("red") is none and contacts_on("blue") == contacts
+  })
+}
+
+test "a gap says so if its document is kept off every drive in reach" with scenarios {
+  with_contacts(none, contacts, () => {
+    lose_blue_instead()
+    result = run_command("{each("preview", "update")} t {each("red blue", "")}")
+    expect result.exit_code == 1 and contacts_on("red") is none
+    expect result.stdout.ends_with("""
+      DOCUMENT      TEAM  SCENARIO     WHY
+      contacts.csv  fire  fire on 12F  no copy, and kept off every drive in reach
+
+      """)
+  })
+}
+
+test "a gap with no drive in reach, or a full one that may hold it, keeps its reason"
+    with scenarios {
+  with_contacts(none, none, () => {
+    relist(`"loses": ["1F"]`, `"loses": ["1F", "12F"]`)
+    write_file("t/masters/contacts.csv", "c".repeat(10_000))
+    expect run_command("update t red blue").stdout.ends_with("""
+      contacts.csv  fire  no loss     no copy, and no room found
+      contacts.csv  fire  fire on 1F  no drive in reach
+
+      """)
+  })
+}
+
+test "keeping a document off a drive that isn't listed stops the command" with scenarios {
+  with_contacts(contacts, contacts, () => {
+    relist(`["red"]`, `["lobby"]`)
+    expect run_command(each("scan t", "update t red blue")) == CommandResult {
+      exit_code: 2,
+      stderr: "placer: tower.json: document \"contacts.csv\": \"lobby\" isn't a listed drive\n",
+    }
+  })
+}
