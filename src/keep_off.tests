@@ -1,6 +1,6 @@
 // Documents that are kept off drives, through the real commands. The simulated clock starts on
 // 2027-03-01.
-import server/scenarios { CommandResult, read_file, run_command, write_file }
+import server/scenarios { CommandResult, move_clock, read_file, run_command, write_file }
 import ./main
 
 const plan = "Use the east stairs.\n"
@@ -30,6 +30,7 @@ fn relist(before: Str, after: Str) {
   write_file("t/tower.json", text.replace(before, after))
 }
 
+fn lose_nothing() { relist(`{"name": "fire on 1F", "loses": ["1F"]}`, "") }
 fn lose_blue_instead() { relist(`1F", "loses": ["1F"]`, `12F", "loses": ["12F"]`) }
 
 fn contacts_on(drive: Str) -> Text? { read_file("{drive}/emergency-documents/contacts.csv") }
@@ -54,7 +55,7 @@ fn with_contacts(red: Text?, blue: Text?, scene: fn()) {
 test "a document goes to another drive, though the one that it's kept off is emptier"
     with scenarios {
   with_contacts(none, none, () => {
-    relist(`{"name": "fire on 1F", "loses": ["1F"]}`, "")
+    lose_nothing()
     expect run_command("update t red blue") == CommandResult {
       stdout: """
         DRIVE  LOCATION  STATE     USED             COPIES
@@ -108,5 +109,66 @@ test "keeping a document off a drive that isn't listed stops the command" with s
       exit_code: 2,
       stderr: "placer: tower.json: document \"contacts.csv\": \"lobby\" isn't a listed drive\n",
     }
+  })
+}
+
+const red_holds_contacts = "red holds contacts.csv, which is to be kept off it.\n"
+
+test "a scan reports each kept-off copy, in listing order, and exits with 1" with scenarios {
+  with_contacts(contacts, contacts, () => {
+    relist(`"keep_off": []`, `"keep_off": ["red"]`)
+    expect run_command("scan t") == CommandResult {
+      exit_code: 1,
+      stdout: """
+        DRIVE  LOCATION  STATE                     USED             COPIES
+        red    1F        last read 2027-03-01 UTC  90 B of 10.0 kB  2 current
+        blue   12F       last read 2027-03-01 UTC  91 B of 10.0 kB  2 current
+        red holds plan.txt, which is to be kept off it.
+        red holds contacts.csv, which is to be kept off it.
+
+        No gaps.
+
+        """,
+    }
+  })
+}
+
+test "a kept-off copy is reported even if it's stale, or its reading has expired" with scenarios {
+  with_contacts(each(contacts, old_contacts, ""), contacts, () => {
+    move_clock(each(0h, 24h * 400))
+    result = run_command("{each("scan", "preview", "update")} t blue")
+    expect result.exit_code == 1 and result.stdout.count(red_holds_contacts) == 1
+  })
+}
+
+test "the line follows its drive's other lines, and comes before the next drive's" with scenarios {
+  with_contacts(contacts, contacts, () => {
+    relist("10 kB", "90 B")
+    write_file("red/emergency-documents/old.txt", "old")
+    expect run_command("scan t red").stdout.lines()[3..7] == [
+      "red is 3 B over its capacity.",
+      "red holds old.txt, which isn't listed and won't be kept current.",
+      "red holds contacts.csv, which is to be kept off it.",
+      "blue is 1 B over its capacity.",
+    ]
+  })
+}
+
+test "a kept-off copy counts on a card, and makes its exit code 1" with scenarios {
+  with_contacts(contacts, none, () => {
+    lose_blue_instead()
+    printed = run_command("cards t")
+    relist(`["red"]`, "[]")
+    expect printed.exit_code == 1
+      and run_command("cards t") == CommandResult { stdout: printed.stdout }
+  })
+}
+
+test "room on a drive that a document is kept off is no room for its next version" with scenarios {
+  with_contacts(contacts, contacts, () => {
+    lose_nothing()
+    relist(`"blue", "capacity": "10 kB"`, `"blue", "capacity": "91 B"`)
+    expect run_command("scan t").stdout
+      .contains("blue has no room for a new version of contacts.csv")
   })
 }

@@ -214,7 +214,13 @@ fn conclude(found: Survey) -> Outcome {
   for trouble in found.troubles { _ = complain(:trouble, trouble) }
   if not found.troubles.is_empty() { return :trouble }
   is_overfull = found.placement.stocks.any(stock => stock.room() < 0)
-  if is_overfull or not found.placement.gaps().is_empty() { :shortfall } else { :all_well }
+  has_misplaced =
+    found.home.tower.drives.any(drive => not found.misplaced_on(drive.name).is_empty())
+  if is_overfull or has_misplaced or not found.placement.gaps().is_empty() {
+    :shortfall
+  } else {
+    :all_well
+  }
 }
 
 fn complain(outcome: Outcome, message: Str) -> u8 {

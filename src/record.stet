@@ -49,6 +49,12 @@ pub fn Record.owner(self, id: Str) -> Text? {
 
 pub fn Record.reading(self, drive: Str) -> Reading? { (try @drives.get(drive)).reading }
 
+// Whether the drive had a file of this name when it was last read, however long ago that was.
+pub fn Record.knows_of(self, drive: Str, file: Str) -> Bool {
+  entry = @drives.get(drive) else return false
+  entry.reading is some(last) and last.copies.has(file)
+}
+
 pub spec fn Record.seen(self, drive: Str, file: Str) -> Seen? {
   last = try @drives.get(drive)?.reading
   last.copies.get(file)

@@ -43,9 +43,17 @@ pub fn drives(found: Survey) -> Text {
         )
       }
     }
+
+    warnings.add(keep_off_warnings(found, drive.name))
   }
 
   unicode.format_table(rows, []) + warnings
+}
+
+fn keep_off_warnings(found: Survey, name: Str) -> Text {
+  found.misplaced_on(name)
+    .map(document => "{name} holds {document.file}, which is to be kept off it.\n")
+    .join("")
 }
 
 // Returns a line if the drive is too full, and otherwise nothing.
@@ -71,6 +79,7 @@ fn is_hard_to_replace(placement: Placement, document: Size, drive: Size) -> Bool
       and not reach.any(
         other => placement.slot(document, other) is :current(_)
           and bytes <= placement.stocks[other].room()
+          and not placement.tower.is_kept_off(document, other)
       )
   })
 }
@@ -157,7 +166,10 @@ pub fn result(found: Survey, plan: Plan, done: Size) -> Text {
   var progress = ""
   if planned > 0 {
     progress.add("Did {done.with_commas()} of {planned.with_noun("step")}.\n")
-    for drive in 0..placement.stocks.size { progress.add(room_warning(placement, drive)) }
+    for at, drive in placement.tower.drives {
+      progress.add(room_warning(placement, at))
+      progress.add(keep_off_warnings(found, drive.name))
+    }
   }
 
   open = placement.gaps()

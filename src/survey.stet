@@ -351,6 +351,13 @@ pub fn Survey.due_for_check(self, gap: Need) -> Size? {
   @placement.reach(gap).first_where(drive => @is_unchecked(gap.document, drive))
 }
 
+// Returns the documents that are kept off the drive but known to be on it, in listing order.
+pub fn Survey.misplaced_on(self, name: Str) -> List<Document> {
+  @home.tower.documents.filter(
+    document => document.keep_off.has(name) and @home.record.knows_of(name, document.file)
+  )
+}
+
 // Saves the record, and returns whether that worked. It doesn't vouch for the copies that the
 // `pending` steps will change, so it stays true if the run is killed among them.
 pub fn Survey.save(edit self, pending: [Step] = []) -> Bool {
