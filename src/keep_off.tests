@@ -172,3 +172,110 @@ test "room on a drive that a document is kept off is no room for its next versio
       .contains("blue has no room for a new version of contacts.csv")
   })
 }
+
+test "an update removes a kept-off copy" with scenarios {
+  with_contacts(contacts, contacts, () => {
+    expect run_command("update t red blue") == CommandResult {
+      stdout: """
+        DRIVE  LOCATION  STATE     USED             COPIES
+        red    1F        attached  90 B of 10.0 kB  2 current
+        blue   12F       attached  91 B of 10.0 kB  2 current
+        red holds contacts.csv, which is to be kept off it.
+
+        1 step for the attached drives:
+        STEP    DOCUMENT      DRIVE  EFFECT
+        remove  contacts.csv  red    relies on blue
+
+        Did 1 of 1 step.
+        No gaps.
+
+        """,
+    }
+
+    expect contacts_on("red") is none
+    expect run_command("scan t red blue") == CommandResult {
+      stdout: """
+        DRIVE  LOCATION  STATE     USED             COPIES
+        red    1F        attached  81 B of 10.0 kB  1 current
+        blue   12F       attached  91 B of 10.0 kB  2 current
+
+        No gaps.
+
+        """,
+    }
+  })
+}
+
+test "a preview shows that a stale one would be removed, and not replaced" with scenarios {
+  with_contacts(old_contacts, contacts, () => {
+    expect run_command("preview t red blue") == CommandResult {
+      exit_code: 1,
+      stdout: """
+        DRIVE  LOCATION  STATE     USED             COPIES
+        red    1F        attached  94 B of 10.0 kB  1 current, 1 stale
+        blue   12F       attached  91 B of 10.0 kB  2 current
+        red holds contacts.csv, which is to be kept off it.
+
+        1 step for the attached drives:
+        STEP    DOCUMENT      DRIVE  EFFECT
+        remove  contacts.csv  red    relies on blue
+
+        0 gaps now, and none after an update.
+
+        """,
+    }
+
+    expect contacts_on("red") == old_contacts
+  })
+}
+
+test "one on a detached drive is left for later, and the update repeats its line" with scenarios {
+  with_contacts(old_contacts, old_contacts, () => {
+    expect run_command("update t blue") == CommandResult {
+      exit_code: 1,
+      stdout: """
+        DRIVE  LOCATION  STATE                     USED             COPIES
+        red    1F        last read 2027-03-01 UTC  94 B of 10.0 kB  1 current, 1 stale
+        blue   12F       attached                  95 B of 10.0 kB  1 current, 1 stale
+        red holds contacts.csv, which is to be kept off it.
+
+        1 step for the attached drives:
+        STEP     DOCUMENT      DRIVE  EFFECT
+        replace  contacts.csv  blue   closes 2 gaps
+
+        1 step for when more drives are attached:
+        STEP    DOCUMENT      DRIVE  EFFECT
+        remove  contacts.csv  red    relies on blue
+
+        Did 1 of 1 step.
+        red holds contacts.csv, which is to be kept off it.
+        No gaps.
+
+        """,
+    }
+  })
+}
+
+test "a team's only copy is written elsewhere before it's removed" with scenarios {
+  held = each(contacts, old_contacts)
+  with_contacts(held, none, () => {
+    expect run_command("update t red").exit_code == 1 and contacts_on("red") == held
+    expect run_command("update t red blue").exit_code == 0
+    expect contacts_on("red") is none and contacts_on("blue") == contacts
+  })
+}
+
+test "a team's last copy in a scenario stays as it is, and is reported" with scenarios {
+  (held, ending) = each(
+    (contacts, "No gaps.\n"),
+    (old_contacts, "only a stale copy, and kept off every drive in reach\n"),
+  )
+
+  with_contacts(held, contacts, () => {
+    lose_blue_instead()
+    result = run_command("update t red blue")
+    expect result.exit_code == 1 and contacts_on("red") == held
+    expect result.stdout.contains("{red_holds_contacts}\nNothing to do on the attached drives.\n")
+    expect result.stdout.ends_with(ending)
+  })
+}

@@ -75,6 +75,11 @@ pub fn Placement.slot(self, document: Size, drive: Size) -> Slot { @stocks[drive
 
 pub fn Placement.reach(self, need: Need) -> [Size] { @tower.reach[need.team][need.scenario] }
 
+// Whether the drive holds a copy, current or stale, of a document that's kept off it.
+pub fn Placement.is_misplaced(self, document: Size, drive: Size) -> Bool {
+  @slot(document, drive) is not :empty and @tower.is_kept_off(document, drive)
+}
+
 pub spec fn Placement.is_listed(self, need: Need) -> Bool {
   need.document < @tower.documents.size
     and @tower.documents[need.document].teams.has(need.team)

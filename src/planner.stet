@@ -60,6 +60,7 @@ fn without_waste(start: Placement, take draft: Draft) -> Draft {
 
 // Whether the outcome would be as good if this slot were left as it began.
 fn could_stay(start: Placement, outcome: Placement, document: Size, drive: Size) -> Bool {
+  if start.is_misplaced(document, drive) { return false }
   match start.slot(document, drive) {
     :stale(_) => false
     :current(size) =>
@@ -106,11 +107,31 @@ fn retries(gap_count: Size) -> Int { (200_000 / (gap_count + 1)).clamp(3, 60) }
 // A team that lacks a document even when nothing is lost is the worst off.
 fn is_everyday(gap: Need) -> Bool { gap.scenario == tower.no_loss }
 
-data Cost is Ordered { everyday_gaps: Int, gaps: Int, steps: Int }
+data Cost is Ordered { everyday_gaps: Int, gaps: Int, misplaced: Int, steps: Int }
 
 fn cost(draft: Draft, gaps: [Need]) -> Cost {
   open = gaps.filter(gap => not draft.outcome.covers(gap))
-  Cost { everyday_gaps: open.count(is_everyday), gaps: open.size, steps: draft.steps.size }
+  Cost {
+    everyday_gaps: open.count(is_everyday),
+    gaps: open.size,
+    misplaced: evictions(draft.outcome).size,
+    steps: draft.steps.size,
+  }
+}
+
+// Returns the removal of each misplaced copy on an attached drive, whether or not it's allowed yet.
+fn evictions(placement: Placement) -> List<Step> {
+  var steps = List<Step>()
+  for drive, stock in placement.stocks {
+    if not stock.is_attached { continue }
+    for document in 0..placement.sizes.size {
+      if placement.is_misplaced(document, drive) {
+        steps.push(Step { action: :remove, document, drive })
+      }
+    }
+  }
+
+  steps
 }
 
 // How far to go to make room on a drive. Each level includes those before it.
@@ -122,8 +143,16 @@ type Failures = Map<(Size, Effort), Size>
 
 fn attempt(start: Placement, gaps: [Need]) -> Draft {
   var draft = Draft { outcome: start }, failures = Failures()
+
+  // These go first, or a copy that may stay could be taken for the spare one, and removed instead.
+  for step in evictions(start) { _ = draft.offer(step) }
   for gap in gaps {
     if not draft.outcome.covers(gap) { _ = draft.place(gap, :move_copies, none, edit failures) }
+  }
+
+  // Any others need stand-ins, for which they get the room that the gaps have left.
+  for step in evictions(draft.outcome) {
+    draft.move_copy(step.document, step.drive, :move_copies, edit failures)
   }
 
   for drive, stock in start.stocks {
@@ -208,7 +237,7 @@ fn Draft.make_room(
     if is_moving and effort != :move_copies { break }
     for document in removal_order(trial.outcome.stocks[drive]) {
       if is_moving {
-        trial.move_copy(document, drive, edit failures)
+        trial.move_copy(document, drive, :remove_spares, edit failures)
       } else {
         _ = trial.offer(Step { action: :remove, document, drive })
       }
@@ -237,11 +266,11 @@ fn removal_order(stock: Stock) -> List<Size> {
 }
 
 // Gives everyone who relies on this copy another one and then removes it, or else changes nothing.
-fn Draft.move_copy(edit self, document: Size, drive: Size, edit failures: Failures) {
+fn Draft.move_copy(edit self, document: Size, drive: Size, limit: Effort, edit failures: Failures) {
   var trial = copy self
   for need in @outcome.needs_for(document) {
     if not trial.outcome.relies_on(need, drive) { continue }
-    if not trial.place(need, :remove_spares, drive, edit failures) { return }
+    if not trial.place(need, limit, drive, edit failures) { return }
   }
 
   if trial.offer(Step { action: :remove, document, drive }) { self = trial }

@@ -204,3 +204,105 @@ test "a removal waits until the drive with the other copy is attached" {
   expect planned.now.steps.is_empty()
   expect described(planned.later.steps) == ["remove 0 on 0", "write 1 on 0"]
 }
+
+// The first document is kept off this drive.
+fn barring(held: [sketch.Held; 3], capacity: sketch.Room) -> SketchedDrive {
+  SketchedDrive { capacity, held, bars: [true, false, false] }
+}
+
+test "of two kept-off copies that are all a team has, one stays" {
+  first = barring([each(sketch.Held.current, sketch.Held.stale(1)), :nothing, :nothing], 9)
+  expect steps_for([2, 0, 0], [first, barring([:current, :nothing, :nothing], 9)])
+    == ["remove 0 on 0"]
+}
+
+test "the copy that may stay isn't given up for a kept-off one, even to close a gap" {
+  drives: List<SketchedDrive> = [
+    holding([:current, :nothing, :nothing], 3),
+    barring([:current, :nothing, :nothing], 2),
+  ]
+
+  expect steps_for([2, 3, 0], drives) == ["remove 0 on 1"]
+}
+
+test "a gap gets room before the stand-in for a kept-off copy does" {
+  drives: List<SketchedDrive> = [
+    barring([:current, :nothing, :nothing], 2),
+    SketchedDrive { capacity: 3 },
+  ]
+
+  expect steps_for([2, 3, 0], drives) == ["write 1 on 1"]
+}
+
+test "a kept-off copy changes places with another document" {
+  drives: List<SketchedDrive> = [
+    barring([:current, :nothing, :nothing], 5),
+    holding([:nothing, :current, :nothing], 3),
+  ]
+
+  expect steps_for([2, 3, 0], drives)
+    == ["write 1 on 0", "remove 1 on 1", "write 0 on 1", "remove 0 on 0"]
+}
+
+test "a kept-off copy stands in while a full drive's stale one is replaced" {
+  drives: List<SketchedDrive> = [
+    barring([:current, :nothing, :nothing], 2),
+    holding([:stale(2), :nothing, :nothing], 2),
+  ]
+
+  expect steps_for([2, 0, 0], drives) == ["remove 0 on 1", "write 0 on 1", "remove 0 on 0"]
+}
+
+fn Sketch.allows(self, step: Step) -> Bool {
+  var trial = copy self
+  trial.apply(step)
+}
+
+// A kept-off copy stays only if it was relied on, and no free room would change that.
+fn expect_none_left_needlessly(start: Sketch) {
+  model = after_plan(start)
+  for drive, listed in model.drives {
+    for document in 0..3 {
+      if not listed.bars[document] or listed.held[document] == :nothing { continue }
+      var filled = copy model
+      for other in 0..model.drives.size {
+        _ = filled.apply(Step { action: :write, document, drive: other })
+      }
+
+      // Two kept-off copies can each be spare at the start, though one has to stay.
+      var alone = copy start
+      for other, there in start.drives {
+        if other != drive and there.bars[document] { alone.drives[other].held[document] = :nothing }
+      }
+
+      removal = Step { action: :remove, document, drive }
+      expect not alone.allows(removal) and not filled.allows(removal)
+    }
+  }
+
+  expect plan(model.placement()).now.steps.is_empty()
+}
+
+test "no kept-off copy is left that could be removed" (start: Sketch) {
+  expect_none_left_needlessly(start)
+}
+
+test "nor is one left on 2,000 small towers that were filled at random" {
+  var rng = random.new(7)
+  for _ in 0..2000 {
+    var start = random_empty_tower(edit rng)
+    for edit drive in start.drives {
+      drive.is_attached = rng.below(5) > 0
+      for document in 0..3 {
+        drive.bars[document] = rng.below(3) == 0
+        drive.held[document] = match rng.below(5) {
+          0 => :stale(1 + rng.below(5))
+          1 | 2 => :current
+          else => :nothing
+        }
+      }
+    }
+
+    expect_none_left_needlessly(start)
+  }
+}
