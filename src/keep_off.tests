@@ -1,6 +1,8 @@
 // Documents that are kept off drives, through the real commands. The simulated clock starts on
 // 2027-03-01.
-import server/scenarios { CommandResult, move_clock, read_file, run_command, write_file }
+import server/scenarios {
+  CommandResult, main_host, move_clock, power_loss, read_file, remove_file, run_command, write_file,
+}
 import ./main
 
 const plan = "Use the east stairs.\n"
@@ -277,5 +279,53 @@ test "a team's last copy in a scenario stays as it is, and is reported" with sce
     expect result.exit_code == 1 and contacts_on("red") == held
     expect result.stdout.contains("{red_holds_contacts}\nNothing to do on the attached drives.\n")
     expect result.stdout.ends_with(ending)
+  })
+}
+
+test "a kept-off copy is reported while its drive can't be read, until it's seen to be gone"
+    with scenarios {
+  with_contacts(contacts, contacts, () => {
+    main_host().edit_disk(disk => disk.denied = ["red/emergency-documents"])
+    for (command, exit_code) in [("scan t red", 3), ("update t red", 3), ("preview t", 1)] {
+      result = run_command(command)
+      expect result.exit_code == exit_code and result.stdout.contains(red_holds_contacts)
+    }
+
+    main_host().edit_disk(disk => disk.denied = [])
+    remove_file("red/emergency-documents/contacts.csv")
+    expect run_command(each("scan t red", "label t red red --replace")).exit_code == 0
+    expect run_command("scan t").exit_code == 0
+    expect read_file("t/record.json") is some(saved) and not saved.contains("unaccounted")
+  })
+}
+
+test "whatever fails while a kept-off copy is moved, it's gone or still reported" with scenarios {
+  set_time_limit(120s)
+  with_contacts(contacts, none, () => {
+    first = simulate(() => run_command("update t red blue"))
+    power_loss()
+
+    expect contacts_on("red") == contacts or contacts_on("blue") == contacts
+    if contacts_on("red") is not none {
+      remembered = run_command("scan t")
+      expect first.exit_code != 0 and remembered.exit_code == 1
+      expect remembered.stdout.contains(red_holds_contacts)
+    }
+
+    expect run_command("update t red blue").exit_code == 0
+    power_loss()
+    expect contacts_on("red") is none and contacts_on("blue") == contacts
+  })
+}
+
+test "after a failed update, a scan doesn't rely on a removal that was never synced"
+    with scenarios {
+  set_time_limit(120s)
+  with_contacts(contacts, contacts, () => {
+    remove_file("red/emergency-documents/plan.txt")
+    _ = simulate(except: [:power_loss], () => run_command("update t red blue"))
+    result = run_command("scan t red blue")
+    power_loss()
+    expect result.stdout.contains(red_holds_contacts) == (contacts_on("red") is not none)
   })
 }

@@ -25,6 +25,30 @@ pub fn Reading.has_expired(self, now: Moment, max_age_days: Int) -> Bool {
 pub data Entry {
   id: Text,  // matches the label on the drive itself
   reading: Reading? = none,
+  unaccounted: List<Text> = [],  // files that a failure took out of the reading
+}
+
+// An empty `unaccounted` is left out, since an earlier version refuses a record that has that key.
+pub Entry is Json { omits_defaults = true }
+
+pub fn Entry.knows_of(self, file: Str) -> Bool {
+  @unaccounted.has(file) or (@reading is some(last) and last.copies.has(file))
+}
+
+pub fn Entry.note_read(edit self, take reading: Reading) {
+  @reading = reading
+  @unaccounted = []
+}
+
+// Keeps what's left of the reading. A failure doesn't show that a private copy has gone, since the
+// drive may only be unreadable, and a removal that wasn't flushed can be undone.
+pub fn Entry.note_failed(edit self, take left: Reading?) {
+  if @reading is some(last) {
+    @unaccounted += last.copies.keys()
+      .filter(file => not (left is some(kept) and kept.copies.has(file)))
+  }
+
+  @reading = left
 }
 
 pub data Record {
@@ -49,10 +73,9 @@ pub fn Record.owner(self, id: Str) -> Text? {
 
 pub fn Record.reading(self, drive: Str) -> Reading? { (try @drives.get(drive)).reading }
 
-// Whether the drive had a file of this name when it was last read, however long ago that was.
+// Whether the drive had a file of this name when it could last be read, however long ago that was.
 pub fn Record.knows_of(self, drive: Str, file: Str) -> Bool {
-  entry = @drives.get(drive) else return false
-  entry.reading is some(last) and last.copies.has(file)
+  @drives.get(drive) is some(entry) and entry.knows_of(file)
 }
 
 pub spec fn Record.seen(self, drive: Str, file: Str) -> Seen? {

@@ -14,6 +14,7 @@ pub fn drives(found: Survey) -> Text {
     reading = found.home.record.reading(drive.name) else {
       state = if found.home.record.drives.has(drive.name) { "not verified" } else { "not labeled" }
       rows.push([drive.name, drive.location, state])
+      warnings.add(keep_off_warnings(found, drive.name))
       continue
     }
 

@@ -72,7 +72,7 @@ pub fn take_stock(take opened: Office, paths: [Path]) -> Survey {
     root = roots.swap_remove(name) else panic("each drive is read once")
     found = volume.inspect(root, home.tower.documents) catch e {
       troubles.push(given_up(name, e))
-      home.record.drives[name].reading = none
+      home.record.drives[name].note_failed(none)
       continue
     }
 
@@ -80,7 +80,7 @@ pub fn take_stock(take opened: Office, paths: [Path]) -> Survey {
       troubles.push("a copy on \"{name}\" can't be read: {failure}")
     }
 
-    home.record.drives[name].reading = found.reading
+    home.record.drives[name].note_read(found.reading)
     attached[name] = Attached { root, unlisted: found.unlisted }
   }
 
@@ -446,7 +446,7 @@ pub fn Survey.note_failed(edit self, step: Step) {
     none
   }
 
-  @home.record.drives[name].reading = after
+  @home.record.drives[name].note_failed(after)
   @placement = placement_of(@home, @masters, @attached)
 }
 

@@ -120,7 +120,8 @@ pub fn inspect(root: io.Folder, documents: [Document]) -> Inspection {
   }
 
   // After a kill, or a copy by hand, what was read may so far be only in the system's memory.
-  if not verified.is_empty() {
+  // So may the absence of a copy that was removed.
+  if not verified.is_empty() or root.exists(copies_folder) {
     root.sync_all(verified + [copies_folder, ""]) catch io.Error {
       reason: :read_only | :unsupported,
       ..,

@@ -71,6 +71,15 @@ test "a copy that was just made by hand survives a power cut once it has been ve
   expect io.read_text("drive/emergency-documents/plan") == "version 1"
 }
 
+test "a copy that was just deleted by hand stays gone after a power cut, once it's been missed" {
+  io.make_folders("drive/emergency-documents")
+  io.save("drive/emergency-documents/plan", "version 1")
+  io.remove("drive/emergency-documents/plan", durable: false)
+  _ = inspect(io.Folder.open_to_edit("drive"), plan_only)
+  Disk.restart(each(0..10))
+  expect not io.exists("drive/emergency-documents/plan")
+}
+
 test "a write-protected drive can still be verified, but not one that fails to sync" {
   root = drive_with([("emergency-documents/plan", "version 1")])
   Disk.sync_yielding.answer_next(:failed(each(:read_only, :unsupported)))
