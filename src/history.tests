@@ -26,6 +26,10 @@ fn printed_gaps(result: CommandResult) -> List<world.Need> {
   rows_after("WHY", result).map(row => world.Need { file: row[0], team: row[1], scenario: row[2] })
 }
 
+fn keep_off_lines(text: Str) -> List<Text> {
+  text.lines().filter(line => line.ends_with("kept off it.")).map(line => "{line}")
+}
+
 fn changed_paths(before: Files, after: Files) -> List<Text> {
   Set.of(before.keys() + after.keys()).keys().filter(path => before.get(path) != after.get(path))
 }
@@ -58,17 +62,20 @@ fn is_overfull(tower: World) -> Bool {
 fn expect_warnings(tower: World, result: CommandResult) {
   masters = Map.of(tower.documents.keys(), file => (file, master(file)))
   for need in tower.needs() {
-    var holders = List<Text>(), has_room = false
+    var full = List<Text>(), has_room = false
     for name, memory in tower.remembered {
       if tower.is_expired(memory) { continue }
       if tower.reaches(need, name) and memory.copies.get(need.file) == masters[need.file] {
-        holders.push(name)
-        if memory.bytes + masters[need.file].size <= tower.drives[name].capacity { has_room = true }
+        if memory.bytes + masters[need.file].size > tower.drives[name].capacity {
+          full.push(name)
+        } else if not tower.is_kept_off(need.file, name) {
+          has_room = true
+        }
       }
     }
 
     expect has_room
-      or holders.all(
+      or full.all(
         name => result.stdout.contains("\n{name} has no room")
           or result.stdout.contains("\n{name} is ")
       )
@@ -92,6 +99,9 @@ fn run(edit tower: World, command: Str, attached: [Text]) -> CommandResult {
     expect row[3] == "{memory.bytes} B of {tower.drives[name].capacity} B"
   }
 
+  (opening, closing) = result.stdout.cut_text("\nDid ")
+  expect keep_off_lines(opening) == tower.keep_off_lines()
+
   // Staff are only sent to fetch a drive that isn't there.
   for row in rows_after("WHY", result) {
     (_, some(name)) = row[3].cut_text("waiting for ") else continue
@@ -100,17 +110,22 @@ fn run(edit tower: World, command: Str, attached: [Text]) -> CommandResult {
 
   // A drive is due for a check only if that could close the gap.
   for row in rows_after("WHY", result) {
-    if tower.due_for_check(world.Need { file: row[0], team: row[1], scenario: row[2] })
-        is some(name) {
+    gap = world.Need { file: row[0], team: row[1], scenario: row[2] }
+    if tower.due_for_check(gap) is some(name) {
       expect row[3] == "{name} is due for a check"
     } else {
       expect not row[3].contains("due for a check")
+      reach = tower.drives.keys().filter(name => tower.reaches(gap, name))
+      is_barred = not reach.is_empty() and reach.all(name => tower.is_kept_off(gap.file, name))
+      expect row[3].ends_with(", and kept off every drive in reach")
+        == (is_barred and command != "scan")
     }
   }
 
   // The warnings and the exit code go by how they were left.
   tower.remember(files_now(), attached)
   expect_warnings(tower, result)
+  if closing is some(text) { expect keep_off_lines(text) == tower.keep_off_lines() }
   expect_outcome(tower, attached, result)
   if command != "preview" { expect printed_reprints(result) == tower.reprints() }
   result
@@ -118,7 +133,8 @@ fn run(edit tower: World, command: Str, attached: [Text]) -> CommandResult {
 
 fn expect_outcome(tower: World, attached: [Text], result: CommandResult) {
   skipped = attached.count(folder => not tower.labeled.values().has(folder))
-  is_short = is_overfull(tower) or not tower.gaps().is_empty()
+  is_short =
+    is_overfull(tower) or not tower.gaps().is_empty() or not tower.keep_off_lines().is_empty()
   expect result.stderr.lines().size == skipped
   expect result.exit_code == if skipped > 0 { 3 } else if is_short { 1 } else { 0 }
 }
@@ -138,7 +154,13 @@ fn expect_no_harm(tower: World, attached: [Text], before: Files, after: Files) {
   for name, folder in tower.labeled {
     if not attached.has(folder) { continue }
     expect bytes_in(after, folder) <= max(tower.drives[name].capacity, bytes_in(before, folder))
-    for file, _ in tower.documents { own_copies[copy_path(folder, file)] = master(file) }
+    for file, _ in tower.documents {
+      path = copy_path(folder, file)
+      own_copies[path] = master(file)
+      if tower.is_kept_off(file, name) and after.has(path) {
+        expect after.get(path) == before.get(path)
+      }
+    }
   }
 
   // A run that's cut short may leave its draft, which was counted above.
@@ -181,6 +203,24 @@ fn preview(edit tower: World, attached: [Text]) -> CommandResult {
   result
 }
 
+// A kept-off copy stays only for a team that has no current one on another attached drive.
+fn expect_no_spare_kept_off_copy(tower: World, attached: [Text], files: Files) {
+  in_hand = tower.labeled.keys().filter(name => attached.has(tower.labeled[name]))
+  for (file, name) in tower.keep_off {
+    if not tower.documents.has(file) or not in_hand.has(name) { continue }
+    if not files.has(copy_path(tower.labeled[name], file)) { continue }
+
+    others = in_hand.filter(
+      other => other != name and files.get(copy_path(tower.labeled[other], file)) == master(file)
+    )
+    expect tower.needs().any(
+      need => need.file == file
+        and tower.reaches(need, name)
+        and not others.any(other => tower.reaches(need, other))
+    )
+  }
+}
+
 fn update(edit tower: World, attached: [Text]) {
   before = files_now()
   result = run(edit tower, "update", attached)
@@ -188,11 +228,14 @@ fn update(edit tower: World, attached: [Text]) {
   expect printed_gaps(result) == tower.gaps()
   expect_no_harm(tower, attached, before, after)
   expect not after.keys().any(is_draft)
+  expect_no_spare_kept_off_copy(tower, attached, after)
 
   // No gap is left that one more copy would close.
   for gap in tower.gaps() {
     for name, folder in tower.labeled {
-      if attached.has(folder) and tower.reaches(gap, name) {
+      if attached.has(folder)
+          and tower.reaches(gap, name)
+          and not tower.is_kept_off(gap.file, name) {
         expect bytes_in(after, folder) + master(gap.file).size > tower.drives[name].capacity
       }
     }
@@ -317,6 +360,10 @@ test "whatever fails in an update late in a history, it does no harm and hides n
     remembered = run_command("scan t")
     expect_every_real_gap(tower, remembered)
     expect_no_false_promise(tower, remembered)
+
+    // Each kept-off copy that's really there is still reported.
+    tower.remember(files_now(), attached)
+    expect tower.keep_off_lines().all(line => remembered.stdout.contains(line))
 
     // No issued card is forgotten, and each is reported if it has changed.
     now = card_bodies(run_command("cards t"))

@@ -40,7 +40,8 @@ pub data World {
   rng: Rng,
   documents: Map<Text, List<Text>> = Map(),  // the teams for each listed file
   drives: Map<Text, Drive> = Map(),
-  labeled: Map<Text, Text> = Map(),  // the folder that has each drive's label
+  keep_off: Set<(Text, Text)> = Set(),  // each file and drive
+  labeled: Map<Text, Text> = Map(),     // the folder that has each drive's label
   remembered: Map<Text, Memory> = Map(),
   issued: Map<Text, Lines> = Map(),  // each team's card, below its first line
   hour: Int = 0,                     // how far the clock has been moved
@@ -54,6 +55,8 @@ pub fn World.new(seed: Int) -> World {
   for file in file_names {
     world.list_document(file)
     world.revise(file)
+    name = world.pick(drive_names)
+    if world.one_in(3) { world.keep_off.add((file, name)) }
   }
 
   write_file("t/tower.json", world.listing())
@@ -92,7 +95,7 @@ fn World.list_drive(edit self, name: Str) {
 pub fn World.change(edit self) {
   (file, name, folder) = (@pick(file_names), @pick(drive_names), @pick(folders))
   path = copy_path(folder, file)
-  match @rng.below(9) {
+  match @rng.below(10) {
     0 | 1 => @revise(file)
     2 => if read_file(path) is some(text) { write_file(path, "!{text[1..]}") }
     3 => if read_file(path) is not none { remove_file(path) }
@@ -101,6 +104,8 @@ pub fn World.change(edit self) {
     6 if @documents.size > 1 and @one_in(3) => _ = @documents.swap_remove(file)
     6 => @list_document(file)
     7 if @one_in(2) => _ = @drives.swap_remove(name)
+    8 if @one_in(3) => _ = @keep_off.add((file, name))
+    8 => _ = @keep_off.swap_remove((file, name))
     else => @list_drive(name)
   }
 
@@ -143,7 +148,11 @@ pub fn World.change_time(edit self) {
 fn quoted(names: [Text]) -> Text { "[{names.map(name => "'{name}'").join(", ")}]" }
 
 fn World.listing(self) -> Text {
-  documents = @documents.map((file, needing) => "\{'file': '{file}', 'teams': {quoted(needing)}}")
+  documents = @documents.map((file, needing) => {
+    barred = @drives.keys().filter(name => @is_kept_off(file, name))
+    "\{'file': '{file}', 'teams': {quoted(needing)}, 'keep_off': {quoted(barred)}}"
+  })
+
   drives = @drives.map((name, drive) => drive.listing(name))
   losses = scenario_names[1..].map(lost => {
     // A scenario can't name a drive that's off the list.
@@ -197,6 +206,23 @@ pub fn World.reaches(self, need: Need, name: Str) -> Bool {
   }
 
   drive.access[need.team] == :direct or (drive.access[need.team] == :by_stairs and lost != "stairs")
+}
+
+pub fn World.is_kept_off(self, file: Str, name: Str) -> Bool { @keep_off.has((file, name)) }
+
+// Returns the line for each kept-off copy, going by each drive as it was last seen.
+pub fn World.keep_off_lines(self) -> List<Text> {
+  var lines = List<Text>()
+  for name, _ in @drives {
+    memory = @remembered.get(name) else continue
+    for file, _ in @documents {
+      if @is_kept_off(file, name) and memory.copies.has(file) {
+        lines.push("{name} holds {file}, which is to be kept off it.")
+      }
+    }
+  }
+
+  lines
 }
 
 // Returns what the team would really find, whatever the record says.
