@@ -116,10 +116,47 @@ def check_update(attached, expired=()):
         assert sum(file.stat().st_size for file in Path(name).rglob("*") if file.is_file()) <= capacity
 
 
+def kept_off_copies():
+    paths = {(name, document["file"]): Path(name, "emergency-documents", document["file"])
+             for name in capacities for document in documents if name in document.get("keep_off", [])}
+    return {place: path.read_bytes() for place, path in paths.items() if path.exists()}
+
+
+def has_to_stay(name, file, is_crowded):
+    """Whether a team that reaches this copy has no other that's current, or with room, can't have one."""
+    document = next(document for document in documents if document["file"] == file)
+    master = Path("tower/masters", file).read_bytes()
+    copies = {other: Path(other, "emergency-documents", file) for other in capacities if other != name}
+    stand_ins = {other for other, copy in copies.items() if copy.exists() and copy.read_bytes() == master}
+    if not is_crowded:
+        stand_ins |= capacities.keys() - document["keep_off"]
+    return any(team in document["teams"] and name in within and not within & stand_ins
+               for (team, _), within in reach.items())
+
+
+def check_keep_off(is_crowded):
+    write_listing()
+    before, gaps, without_any = kept_off_copies(), unmet_needs(True), unmet_needs(False)
+    scanned = run("scan", "tower")
+    done = run("update", "tower", *capacities)
+
+    after = kept_off_copies()
+    print(f"{len(before)} kept-off copies before, {len(after)} after")
+    assert after.items() <= before.items()
+    assert all(has_to_stay(name, file, is_crowded) for name, file in after)
+    assert reported_gaps(done) == unmet_needs(True) <= gaps and unmet_needs(False) <= without_any
+    for text, copies in [(scanned.stdout, before), (done.stdout.split("\nDid ")[-1], after)]:
+        assert re.findall(r"(?m)^(.*) holds (.*), which is to be kept off it\.$", text) == list(copies)
+
+
+def write_listing():
+    Path("tower/tower.json").write_text(json.dumps({
+        "teams": teams, "locations": floors, "facilities": stairs + circuits,
+        "documents": documents, "drives": drives, "scenarios": scenarios}))
+
+
 Path("tower/masters").mkdir(parents=True)
-Path("tower/tower.json").write_text(json.dumps({
-    "teams": teams, "locations": floors, "facilities": stairs + circuits,
-    "documents": documents, "drives": drives, "scenarios": scenarios}))
+write_listing()
 for document in documents:
     revise(document)
 for name in capacities:
@@ -139,3 +176,11 @@ for name in in_drawer:
     record["drives"][name]["reading"]["at"] = "2019-03-01T09:00:00Z"
 Path("tower/record.json").write_text(json.dumps(record))
 check_update([name for name in capacities if name not in in_drawer], in_drawer)
+
+# Half of the documents are now to be kept off a fifth of the drives.
+for document in rng.sample(documents, DOCUMENT_COUNT // 2):
+    document["keep_off"] = rng.sample(list(capacities), 10)
+check_keep_off(is_crowded=True)
+for drive in drives:
+    drive["capacity"] = "1 GB"
+check_keep_off(is_crowded=False)
