@@ -205,9 +205,13 @@ fn conclude(found: Survey) -> Outcome {
   }
 
   spec is_within_capacity = every stock in found.placement.stocks { stock.used <= stock.capacity }
+  spec is_private = every drive in found.home.tower.drives {
+    every document in found.home.tower.documents { not found.is_misplaced(document, drive.name) }
+  }
 
   // The exit code is 0 exactly when all is well, and a failure outranks a shortfall.
-  claim (result.exit_code == 0) == (found.troubles.is_empty() and is_covered and is_within_capacity)
+  claim (result.exit_code == 0)
+    == (found.troubles.is_empty() and is_covered and is_within_capacity and is_private)
   claim (result.exit_code == 3) == (not found.troubles.is_empty())
   claim result.exit_code is 0 | 1 | 3
 

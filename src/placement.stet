@@ -196,6 +196,11 @@ pub fn Placement.allows(self, step: Step) -> Bool {
   // A drive that isn't attached is never changed.
   claim if result { stock.is_attached }
 
+  // A private document is never written where it mustn't be.
+  claim if result and step.action == :write {
+    not @tower.documents[step.document].keep_off.has(@tower.drives[step.drive].name)
+  }
+
   // The old copy stays until the new one is verified, so both have to fit.
   claim if result and step.action == :write {
     stock.other_bytes + stock.slots.sum(slot => slot.size()) + @sizes[step.document]

@@ -43,6 +43,10 @@ pub fn Entry.note_read(edit self, take reading: Reading) {
 // Keeps what's left of the reading. A failure doesn't show that a private copy has gone, since the
 // drive may only be unreadable, and a removal that wasn't flushed can be undone.
 pub fn Entry.note_failed(edit self, take left: Reading?) {
+  claim every file: Text {
+    if (old self).knows_of(file) { @knows_of(file) }
+  }
+
   if @reading is some(last) {
     @unaccounted += last.copies.keys()
       .filter(file => not (left is some(kept) and kept.copies.has(file)))
@@ -97,9 +101,18 @@ pub spec fn Record.adds_nothing_to(self, other: Record) -> Bool {
   }
 }
 
+pub spec fn Record.forgets_nothing_of(self, other: Record) -> Bool {
+  every drive: Text {
+    every file: Text {
+      if other.knows_of(drive, file) { @knows_of(drive, file) }
+    }
+  }
+}
+
 // Stops vouching for a copy, though it still takes up room.
 pub fn Record.distrust(edit self, drive: Str, file: Str) {
   claim not @vouches_for(drive, file) and @adds_nothing_to(old self)
+  claim @forgets_nothing_of(old self)
 
   edit entry = @drives.get(drive) else return
   edit reading = entry.reading else return

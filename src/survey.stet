@@ -56,6 +56,17 @@ pub fn take_stock(take opened: Office, paths: [Path]) -> Survey {
     }
   }
 
+  // A copy is forgotten only if its drive has been read again.
+  claim if succeeds {
+    every name: Text {
+      every file: Text {
+        if opened.record.knows_of(name, file) {
+          result.attached.has(name) or result.home.record.knows_of(name, file)
+        }
+      }
+    }
+  }
+
   var home = opened, attached = Map<Text, Attached>(), troubles = List<Text>()
   masters = home.read_masters()
   var roots = identify(home, paths, edit troubles)
@@ -67,6 +78,14 @@ pub fn take_stock(take opened: Office, paths: [Path]) -> Survey {
     invariant every done, drive in attached { has_label(drive.root, done, old opened) }
     invariant every done, drive in attached {
       is_fresh(home.record.drives.get(done)?.reading, drive.root)
+    }
+
+    invariant every drive: Text {
+      every file: Text {
+        if (old opened).record.knows_of(drive, file) {
+          attached.has(drive) or home.record.knows_of(drive, file)
+        }
+      }
     }
 
     root = roots.swap_remove(name) else panic("each drive is read once")
@@ -351,8 +370,23 @@ pub fn Survey.due_for_check(self, gap: Need) -> Size? {
   @placement.reach(gap).first_where(drive => @is_unchecked(gap.document, drive))
 }
 
+pub spec fn Survey.is_misplaced(self, document: Document, name: Str) -> Bool {
+  document.keep_off.has(name) and @home.record.knows_of(name, document.file)
+}
+
 // Returns the documents that are kept off the drive but known to be on it, in listing order.
 pub fn Survey.misplaced_on(self, name: Str) -> List<Document> {
+  claim every document: Document {
+    result.has(document) == (@home.tower.documents.has(document) and @is_misplaced(document, name))
+  }
+
+  // However old the reading is, and whatever state the copy is in, it isn't overlooked.
+  claim every document in @home.tower.documents {
+    if document.keep_off.has(name) and @home.record.seen(name, document.file) is not none {
+      result.has(document)
+    }
+  }
+
   @home.tower.documents.filter(
     document => document.keep_off.has(name) and @home.record.knows_of(name, document.file)
   )
@@ -371,6 +405,7 @@ pub fn Survey.save(edit self, pending: [Step] = []) -> Bool {
   }
 
   claim before Office.save_record(_, written) { identical(written.cards, start.home.record.cards) }
+  claim before Office.save_record(_, written) { written.forgets_nothing_of(start.home.record) }
 
   claim if result {
     last Office.save_record(_, written) returned _
@@ -433,6 +468,7 @@ pub fn Survey.note_failed(edit self, step: Step) {
   spec start = old self
   claim not @home.record.vouches_for(start.drive_name(step), start.file_name(step))
   claim @home.record.adds_nothing_to(start.home.record)
+  claim @home.record.forgets_nothing_of(start.home.record)
 
   name = @drive_name(step)
   before = @home.record.reading(name) else panic("an attached drive has been read")

@@ -29,6 +29,21 @@ spec fn is_accounted_for(known: Record, start: Survey) -> Bool {
   }
 }
 
+// Whether each copy that was known of at the start still is, unless it has been removed since.
+spec fn forgets_only_removed(known: Record, start: Survey) -> Bool {
+  every drive: Text {
+    every file: Text {
+      not start.home.record.knows_of(drive, file)
+        or known.knows_of(drive, file)
+        or any volume.remove_copy(root, removed) returned _ {
+          start.attached.has(drive)
+            and root.handle == start.attached[drive].root.handle
+            and removed == file
+        }
+    }
+  }
+}
+
 // Returns how many steps were done. After a failure it goes on with those that are still safe.
 pub fn carry_out(edit found: Survey, steps: [Step]) -> Size {
   spec start = old found
@@ -48,6 +63,10 @@ pub fn carry_out(edit found: Survey, steps: [Step]) -> Size {
   claim before office.Office.save_record(_, saved) { is_accounted_for(saved, start) }
   claim after take_step returned _ { office.Office.save_record called }
 
+  // Whatever fails, a copy that may still be there isn't forgotten.
+  claim forgets_only_removed(found.home.record, start)
+  claim before office.Office.save_record(_, saved) { forgets_only_removed(saved, start) }
+
   // No issued card is forgotten, even if the run is killed.
   claim identical(found.home.record.cards, start.home.record.cards)
   claim before office.Office.save_record(_, saved) {
@@ -61,6 +80,7 @@ pub fn carry_out(edit found: Survey, steps: [Step]) -> Size {
 
       // This is what keeps the final save true.
       invariant is_accounted_for(found.home.record, start)
+      invariant forgets_only_removed(found.home.record, start)
 
       if step.action == :remove { recheck_stand_ins(edit found, step) }
       if take_step(edit found, step) { done += 1 }
@@ -83,6 +103,7 @@ fn recheck_stand_ins(edit found: Survey, removal: Step) {
   spec start = old found
   claim has_same_drives(found, start)
   claim found.home.record.adds_nothing_to(start.home.record)
+  claim found.home.record.forgets_nothing_of(start.home.record)
 
   file = found.file_name(removal)
   for drive in 0..found.placement.stocks.size {
@@ -129,6 +150,9 @@ fn take_step(edit found: Survey, step: Step) -> Bool {
       and file == document.file
   }
 
+  // Whatever was planned, no document is written to a drive that it's kept off.
+  claim before volume.write_copy(_, _, _, _) { not document.keep_off.has(drive.name) }
+
   // An allowed step is always tried, and counts as done only if it worked.
   claim if start.placement.allows(step) { change_drive called }
   claim result == (volume.write_copy returned _ or volume.remove_copy returned _)
@@ -142,6 +166,7 @@ fn take_step(edit found: Survey, step: Step) -> Bool {
   claim result == (Survey.note_done called)
   claim has_same_drives(found, start)
   claim is_accounted_for(found.home.record, start)
+  claim forgets_only_removed(found.home.record, start)
   claim if start.placement.allows(step) and not result {
     not found.home.record.vouches_for(drive.name, document.file)
   }
