@@ -39,8 +39,8 @@ raising the limit makes an old reading count again.
 
 | Exit code | Meaning |
 |-|-|
-| 0 | There are no gaps |
-| 1 | There's a gap, or a drive is over its capacity |
+| 0 | All is well |
+| 1 | There's a gap, or a drive is over its capacity or holds a document that's kept off it |
 | 2 | The command or the tower's files need correcting, and nothing was changed |
 | 3 | A drive, a step, the record or the output failed, or a path was skipped. Standard error says which |
 
@@ -75,7 +75,28 @@ below its first line, from the card that its team would get now, `scan` and `upd
 
 `preview` says `After an update, reprint the card for fire.` if that would be so after its steps for
 the attached drives. The line goes when you issue the card again, or when the old one is right again,
-and it changes no step and no exit code. A team that's taken off the list loses its card.
+and it changes no step and no exit code. A team that's taken off the list loses its card. So does a
+renamed team, whose card has to be issued again.
+
+## Keeping a document off a drive
+
+To keep a private document off some drives, name them in its `keep_off` in `tower.json`:
+
+    {"file": "contacts.csv", "teams": ["first aid"], "keep_off": ["red"]}
+
+It's then never copied to those drives, or replaced there. While a drive's last reading has such a
+copy, even an expired reading, the exit code is 1, and `scan`, `preview` and `update` say:
+
+    red holds contacts.csv, which is to be kept off it.
+
+`update` removes the copy, whether it's current or stale, after copying the document to other drives
+if a team relies on it. Attach those drives too: the `remove` step names them. Until the copy is
+gone, it counts for gaps and cards like any other.
+
+**A team's last reachable copy in a scenario is never removed,** even from such a drive. It stays and
+is reported until you give that team another drive with room, or delete it yourself and scan the
+drive. That's so in the example, where first aid can reach only red after a fire on 12F. Once the copy
+is deleted, `preview` and `update` give the gap as `no copy, and kept off every drive in reach`.
 
 ## The tower's folder
 
@@ -86,7 +107,7 @@ and it changes no step and no exit code. A team that's taken off the list loses 
 |-|-|
 | `teams`, `locations` | Names. Each name has to be listed before it's used, so that typos are caught |
 | `facilities` | Optional names of anything else that can be lost, such as stairwells and circuits |
-| `documents` | For each, its `file` in `masters/` and the `teams` that need it |
+| `documents` | For each, its `file` in `masters/`, the `teams` that need it, and any drives to `keep_off` |
 | `drives` | For each, its `name`, `location`, `capacity` (as in `"16 GB"`), any facilities that it `needs`, and the routes that it's `reached_by` |
 | `scenarios` | For each, its `name` and the locations, facilities and drives that it `loses` |
 | `max_age_days` | Optional. How many days a detached drive's reading counts for, from 1 to 36500. Without it, 365 |
@@ -103,7 +124,7 @@ Proved, for the tower as it was listed and the drives as they were read:
 
 | What's proved | Where the proof stops, and tests take over |
 |-|-|
-| Every document, team, drive, route and loss in `tower.json` is taken as listed, and so is `max_age_days` | Decoding the JSON, the default of 365 days, reading a size such as `"16 GB"`, and refusing a misspelled or unusable name |
+| Every document, team, drive, route and loss in `tower.json` is taken as listed, and so are `keep_off` and `max_age_days` | Decoding the JSON, the default of 365 days, reading a size such as `"16 GB"`, and refusing a misspelled or unusable name |
 | A team counts as reaching a drive exactly when the scenario spares the drive, its location, what it needs, and one of that team's routes | |
 | A drive counts as attached only if it has the label that's recorded for its name, and was read in this run | Reading the label, noticing a clone or a folder inside another, and reading every drive that was given |
 | Each hash in a new reading is that of the file with the document's name on that drive, and each master's is that of its file | Spelling the file's path, working out its SHA-256, and flushing the copy |
@@ -117,31 +138,34 @@ Proved, for the tower as it was listed and the drives as they were read:
 | A team is found to need a reprint exactly when its issued card differs, below its first line, from the one that it would get | Judging by the drives as the command leaves them, or would, and printing the line |
 | A card is issued only with `--issue`, and after the printing has worked. Reading the record keeps the cards of just the listed teams, and labeling, reading drives and taking steps change none | That what's remembered is what was printed |
 | A step changes only the drive and the file that it was checked for, apart from its draft, and copies no more of that document's master than there was room for | |
+| A copy is found to be on a drive that it's kept off exactly when the record knows of it, as it does of any in the last reading, even an expired one | Printing the line, and planning the removal |
+| Reading drives and taking steps forget a known copy only if its drive was read again, or its removal worked | |
 | A new copy takes its name only after it has been flushed, read back and found to match the master's hash | |
 | An update's steps add no copy to the record but those that they wrote and verified. The saved record doesn't vouch for a copy while it's being changed, and a step that fails leaves its copy unverified | Writing `record.json`, and reading it back |
 | A drive that's off the list is dropped as the record is read. A new label starts with no copies, and fits within the listed capacity | |
 | `label --replace` always writes a new label, and every command saves the record, unless it's refused or reports trouble | Passing on the command line's options |
-| The outcome of `scan`, `preview`, `update` or `cards` is 3 if any trouble was noted. Otherwise it's 0 if there's no gap and no drive is over its capacity, and 1 if there is. A planned step that isn't done is always noted as trouble | Noting other trouble, and exiting with that code |
+| The outcome of `scan`, `preview`, `update` or `cards` is 3 if any trouble was noted. Otherwise it's 0 if there's no gap, no drive over its capacity and no known kept-off copy, and 1 if there is. A planned step that isn't done is always noted as trouble | Noting other trouble, and exiting with that code |
 | A refused command writes no record, label or copy. `scan`, `preview` and `cards` write no file but the record, and only ever flush a drive | |
 
 Checked at run time before every step, by a check that's proved to run and to mean this:
 - No team loses its last reachable copy of a document that it needs, current or stale, in any scenario.
 - A new copy fits within the drive's capacity, beside the old one and everything else there.
+- No document is written to a drive that it's kept off.
 
 That no two drives or documents share a name is also checked at run time, and the proofs rely on it.
 
 Only tested:
 - The commands as a whole. Random histories revise masters, damage copies, edit the listing, move
   the clock, relabel drives, attach different ones and issue cards. The gaps, used bytes, cards,
-  reprint lines and exit codes are checked against the files.
+  reprint lines, kept-off copies and exit codes are checked against the files.
 - That expiry leaves the record as it was.
 - That the copies which a removal relies on are read again just before it.
 - The warnings of full drives and unlisted files, and the reason that's given for each gap.
 - Surviving kills, power cuts, failing disks and two runs at once, in simulation.
 - The choice of steps. It's a search, so "no room found" doesn't prove that no arrangement exists. It
   matches an exhaustive search on 500 small towers with empty drives, but can miss a way to rearrange
-  full ones. With 200 documents, 20 teams, 30 scenarios and 50 crowded drives, it takes up to about
-  half a minute.
+  full ones, and so leave a gap or a kept-off copy. With 200 documents, 20 teams, 30 scenarios and 50
+  crowded drives, it takes up to about half a minute.
 
 Limits:
 - A detached drive counts by its last reading until that expires, even if it has failed since, or its
@@ -159,4 +183,7 @@ Limits:
   and issue the cards again.
 - It knows that a card was printed, but not that it was handed out. If `cards --issue` is killed just
   after printing, the cards may not be remembered.
-- A version from before there were cards refuses a record that has an issued one.
+- `keep_off` covers only the file with the document's name in `emergency-documents/`. Removing it is an
+  ordinary deletion, so a recovery tool may still find its contents.
+- A version from before there were cards refuses a record that has an issued one. One from before
+  `keep_off` may refuse a record that was saved after a drive failed, until that drive is read again.
