@@ -120,7 +120,9 @@ are refused, as are names in the form of a short name, such as `FLOORP~1.PDF`.
 
 ## What's proved, and what isn't
 
-Proved, for the tower as it was listed and the drives as they were read:
+The proofs are about the tower as it was listed and the drives as they were read. A *reading* is what
+placer found on a drive, and a *draft* is a new copy that doesn't have its name yet. That readings and
+cards come back from `record.json` just as they were saved is only tested.
 
 | What's proved | Where the proof stops, and tests take over |
 |-|-|
@@ -138,13 +140,13 @@ Proved, for the tower as it was listed and the drives as they were read:
 | A team is found to need a reprint exactly when its issued card differs, below its first line, from the one that it would get | Judging by the drives as the command leaves them, or would, and printing the line |
 | A card is issued only with `--issue`, and after the printing has worked. Reading the record keeps the cards of just the listed teams, and labeling, reading drives and taking steps change none | That what's remembered is what was printed |
 | A step changes only the drive and the file that it was checked for, apart from its draft, and copies no more of that document's master than there was room for | |
-| A copy is found to be on a drive that it's kept off exactly when the record knows of it, as it does of any in the last reading, even an expired one | Printing the line, and planning the removal |
-| Reading drives and taking steps forget a known copy only if its drive was read again, or its removal worked | |
+| Every kept-off copy that's in the record is found, even if its reading has expired. The record can lack a copy that placer has seen or written: see the limits below | Printing the line, planning the removal, and dropping the line once the copy has gone |
+| A failed read or a failed step never drops a copy from the record | |
 | A new copy takes its name only after it has been flushed, read back and found to match the master's hash | |
-| An update's steps add no copy to the record but those that they wrote and verified. The saved record doesn't vouch for a copy while it's being changed, and a step that fails leaves its copy unverified | Writing `record.json`, and reading it back |
+| An update's steps add no copy to the record but those that they wrote and verified. A copy isn't recorded as verified while it's being changed, or after its step has failed | |
 | A drive that's off the list is dropped as the record is read. A new label starts with no copies, and fits within the listed capacity | |
-| `label --replace` always writes a new label, and every command saves the record, unless it's refused or reports trouble | Passing on the command line's options |
-| The outcome of `scan`, `preview`, `update` or `cards` is 3 if any trouble was noted. Otherwise it's 0 if there's no gap, no drive over its capacity and no known kept-off copy, and 1 if there is. A planned step that isn't done is always noted as trouble | Noting other trouble, and exiting with that code |
+| `label --replace` always writes a new label, and every command saves the record, unless it's refused or reports a failure | Passing on the command line's options |
+| The outcome of `scan`, `preview`, `update` or `cards` is 3 if any failure was noted. Otherwise it's 0 if there's no gap, no drive over its capacity and no known kept-off copy, and 1 if there is. A planned step that isn't done is always noted as a failure | Noting other failures, and exiting with that code |
 | A refused command writes no record, label or copy. `scan`, `preview` and `cards` write no file but the record, and only ever flush a drive | |
 
 Checked at run time before every step, by a check that's proved to run and to mean this:
@@ -185,5 +187,9 @@ Limits:
   after printing, the cards may not be remembered.
 - `keep_off` covers only the file with the document's name in `emergency-documents/`. Removing it is an
   ordinary deletion, so a recovery tool may still find its contents.
+- Exit code 0 doesn't show that a detached drive has no kept-off copy. The record lacks one whose
+  document wasn't listed when the drive was last read, one that a killed update wrote, and any on a drive
+  that was renamed or labeled with `--replace`. Run `update` with the drive attached after any of those.
+  That also removes a killed update's draft, which may hold the document and is never reported.
 - A version from before there were cards refuses a record that has an issued one. One from before
   `keep_off` may refuse a record that was saved after a drive failed, until that drive is read again.
