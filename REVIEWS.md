@@ -62,3 +62,72 @@ Each was seen. Most follow from a rule or a limit in NOTES.md or README.md, but 
   `cards` exits with 1 for a kept-off copy, and gives no reason.
 - **Should a folder inside a labeled drive be refused?** With blue's folder inside red,
   `update t red/blue` writes contacts.csv there, and so onto red, and exits with 0.
+
+## 2027-01-08, a second look (30f73b7)
+
+The code hasn't changed, so the bugs and questions above are still open. This review tried what that one
+didn't, on the release build:
+- Denied permissions on a drive, a copy, a label, other folders and the tower's folder. Also a write cut
+  short, closed output, a repeated JSON key, two towers on one drive, and 200,000 files with 64 descriptors.
+- 3,645 runs of a seven-step update, each with an error or a kill injected at a file system call. None
+  lost a last copy, overfilled the tight drive, left a false `current` on a card or hid the kept-off copy.
+  The next update always finished the job.
+- 4,000 random histories with only some drives attached, revised masters and expired readings. Previews
+  and their reprint lines matched the updates, and updating one drive at a time always settled. Unless a
+  reading had expired, the steps for later were just those that an update of every drive then took.
+- 30,000 histories of revising masters on tight drives. With no gap or warning of a full drive beforehand,
+  an update of every drive left no gap, and "no room found" was never said where an attached drive had room.
+- About 30 large towers of other shapes, with one drive attached and with all. Real FAT drives are still untried.
+
+### Bugs
+Neither loses data or gives a false "all is well".
+
+1. **A system's own trash folder makes a good drive count for nothing.**
+   - Input: one team needs plan.pdf, and red holds the only copy, which is current. On red, make
+     `.Trashes/501` unreadable to the user, leaving `.Trashes` readable. Run `scan t red`, then `cards t`.
+   - Right: "No gaps", exit code 0 and a `current` row, as when all of `.Trashes` is unreadable. NOTES.md
+     says that an operating system's own unreadable folders are left out.
+   - Seen: `nothing on "red" counts, because it can't be read: "red/.Trashes/501": access is denied`, and
+     exit code 3. The card then says `none`, and no update writes to red. The scan and the card are the
+     same for `.TemporaryItems/folders.501`, Linux's `.Trash-1000` and Windows's `$RECYCLE.BIN/S-1-5-21-1`.
+     So another user who moves a file to the trash can put a drive that keeps permissions out of use.
+2. **Updating one drive takes 76 s, at the size for which README.md says "up to about half a minute".**
+   - Input: the tower that this Python describes. Sizes and capacities are in bytes, each drive is reached
+     directly by its four teams, and each scenario loses the drives in one list. Update all 50 drives,
+     give the revised masters new contents of their new sizes, and run `update t d0`.
+
+         g = random.Random(5)
+         teams = [f"t{i}" for i in range(20)]
+         docs = {f"{i}.pdf": (g.randint(100, 8000), g.sample(teams, g.randint(1, 20))) for i in range(200)}
+         total = sum(size for size, _ in docs.values())
+         drives = {f"d{i}": (int(total * .23 * g.uniform(.5, 1.5)) + 100, g.sample(teams, 4)) for i in range(50)}
+         losses = [g.sample(list(drives), 12) for _ in range(30)]
+         revised = {file: g.randint(100, 8000) for file in g.sample(list(docs), 66)}
+
+   - Right: about half a minute at most. The slowest run of `test/large.py 200` took 31 s on this machine.
+   - Seen: 76 s on an idle machine, for 16 steps on d0, and 79 s for `preview`. `scan` takes 0.02 s.
+     Another such tower took 62 s, though most were near README.md's figure or under it.
+
+### For the owner to decide
+Each was seen, and follows from a rule or a limit in NOTES.md or README.md, but could hurt.
+- **Should a master that has been cut short replace every good copy?** Truncate plan.pdf to one byte, and
+  `update` overwrites it on all attached drives and exits with 0. Only an empty master is refused.
+- **Should a copied label be noticed?** Copying red's files onto blue by hand also copies its label. Then
+  `update t blue` takes blue for red, writes a document there that's kept off blue, and exits with 0. The
+  card says that red is `current`, though the real red has the old version. The only sign is the name
+  in the report.
+- **Should a drive that's known to be failing go on counting?** If red's label can't be read, `scan t red`
+  exits with 3 but says "No gaps". The next `scan t` exits with 0, and the card still sends the team to red.
+- **Should another tower's drive be named as such?** `label` says only `is already labeled "red". To label
+  it afresh, add --replace`. After that, `update` overwrites the first tower's plan.pdf with the second's,
+  and the first tower's card still says `current`.
+- **Should a retired document be reported on a detached drive?** Its line appears only while the drive is
+  attached, and never on a card, so a team can take the old file for a current one.
+- **Should a new copy keep the old one's permissions?** Under `umask 077`, a copy that everyone could read
+  is replaced by one that only its owner can, and counts as current. Under 022, a private one becomes public.
+- **Should an update try another drive after a failed write?** With red write-protected and blue roomy,
+  each `update t red blue` picks red, fails, and leaves gaps that blue could close. It does exit with 3.
+- **Should "no room found" be said when checking a drive would make room?** Red and blue (`4500 B` each)
+  hold plan.pdf (3,000 bytes). Team a reaches both, team b reaches blue, and both need it. Team a also needs
+  contacts.csv (2,000 bytes). Once blue has expired, `preview t red` says "no room found" for contacts.csv,
+  with no steps for later, yet `update t red blue` closes every gap.
