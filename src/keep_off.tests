@@ -329,3 +329,67 @@ test "after a failed update, a scan doesn't rely on a removal that was never syn
     expect result.stdout.contains(red_holds_contacts) == (contacts_on("red") is not none)
   })
 }
+
+// Scans red while the contacts are off the list, and then lists them again.
+fn scan_red_without_contacts() -> CommandResult {
+  entry = `{"file": "contacts.csv", "teams": ["fire"], "keep_off": ["red"]}`
+  (before, some(after)) = listing.cut_text(entry) else panic("the contacts are listed")
+  write_file("t/tower.json", "{before.trim_end().trim_suffix(",")}{after}")
+  result = run_command("scan t red")
+  write_file("t/tower.json", listing)
+  result
+}
+
+test "a kept-off copy is reported even if it wasn't listed when its drive was read" with scenarios {
+  was_listed_earlier = each(false, true)
+  with_contacts(if was_listed_earlier { contacts } else { none }, contacts, () => {
+    write_file("red/emergency-documents/contacts.csv", contacts)
+    unlisted = scan_red_without_contacts()
+    expect unlisted.exit_code == 0
+    expect unlisted.stdout.contains("red holds contacts.csv, which isn't listed")
+
+    expect run_command("scan t") == CommandResult {
+      exit_code: 1,
+      stdout: """
+        DRIVE  LOCATION  STATE                     USED             COPIES
+        red    1F        last read 2027-03-01 UTC  90 B of 10.0 kB  1 current
+        blue   12F       last read 2027-03-01 UTC  91 B of 10.0 kB  2 current
+        red holds contacts.csv, which is to be kept off it.
+
+        No gaps.
+
+        """,
+    }
+
+    expect run_command("cards t") == CommandResult {
+      exit_code: 1,
+      stdout: """
+        Card for fire, verified 2027-03-01 UTC
+        SCENARIO    DRIVE  LOCATION  VIA     COPY     DOCUMENTS
+        no loss     blue   12F       direct  current  plan.txt, contacts.csv
+        fire on 1F  blue   12F       direct  current  plan.txt, contacts.csv
+
+        """,
+    }
+  })
+}
+
+test "its line outlasts expiry and a failed read, and goes with the copy" with scenarios {
+  with_contacts(contacts, contacts, () => {
+    _ = scan_red_without_contacts()
+    move_clock(each(0h, 24h * 400))
+    if each(false, true) {
+      main_host().edit_disk(disk => disk.denied = ["red/emergency-documents"])
+      expect run_command("scan t red").exit_code == 3
+      main_host().edit_disk(disk => disk.denied = [])
+    }
+
+    for command in ["scan", "preview", "update"] {
+      result = run_command("{command} t blue")
+      expect result.exit_code == 1 and result.stdout.count(red_holds_contacts) == 1
+    }
+
+    expect run_command("update t red blue").exit_code == 0 and contacts_on("red") is none
+    expect run_command("scan t").exit_code == 0
+  })
+}
