@@ -393,3 +393,24 @@ test "its line outlasts expiry and a failed read, and goes with the copy" with s
     expect run_command("scan t").exit_code == 0
   })
 }
+
+test "whatever was listed when a drive was read, its kept-off copies are those that a new reading finds"
+    with scenarios {
+  set_time_limit(120s)
+  names = ["café.csv", "Café.CSV", "cafe\u{301}.csv", "other.csv"]
+  (held, listed_then, listed_now) = (each(names), each(names), each(names[..2]))
+  ignores_case = each(false, true)
+  with_contacts(none, none, () => {
+    main_host().edit_disk(disk => disk.ignores_case = ignores_case)
+    for name in names { write_file("t/masters/{name}", contacts) }
+    write_file("red/emergency-documents/{held}", contacts)
+    relist("contacts.csv", listed_then)
+    expect run_command("scan t red").stderr == ""
+
+    relist(listed_then, listed_now)
+    line = "red holds {listed_now}, which is to be kept off it.\n"
+    is_there = held == listed_now or (ignores_case and held != "other.csv")
+    expect ["scan t", "scan t red"].map(command => run_command(command).stdout.contains(line))
+      == [is_there, is_there]
+  })
+}

@@ -3,7 +3,7 @@ import io
 import ./fingerprint { Fingerprint }
 import ./office { Office, Refusal }
 import ./placement { Need, Placement, Slot, Step, Stock }
-import ./record { Reading, Seen }
+import ./record { Entry, Reading, Seen }
 import ./tower { Document, Drive }
 import ./volume
 
@@ -33,6 +33,14 @@ spec fn is_fresh(reading: Reading?, root: io.Folder) -> Bool {
   }
 }
 
+spec fn knows_all_found(entry: Entry?, root: io.Folder) -> Bool {
+  any volume.inspect(inspected, _) returned found {
+    inspected.handle == root.handle and entry is some(kept) and every file: Text {
+      kept.knows_of(file) == (found.reading.copies.has(file) or found.unlisted.has(file))
+    }
+  }
+}
+
 pub fn take_stock(take opened: Office, paths: [Path]) -> Survey {
   claim if succeeds {
     result.home.tower == opened.tower
@@ -46,6 +54,13 @@ pub fn take_stock(take opened: Office, paths: [Path]) -> Survey {
   claim if succeeds {
     every name, drive in result.attached {
       has_label(drive.root, name, opened) and is_fresh(result.home.record.reading(name), drive.root)
+    }
+  }
+
+  // The record knows of just the files that were found there, whether or not they're listed.
+  claim if succeeds {
+    every name, drive in result.attached {
+      knows_all_found(result.home.record.drives.get(name), drive.root)
     }
   }
 
@@ -78,6 +93,10 @@ pub fn take_stock(take opened: Office, paths: [Path]) -> Survey {
     invariant every done, drive in attached { has_label(drive.root, done, old opened) }
     invariant every done, drive in attached {
       is_fresh(home.record.drives.get(done)?.reading, drive.root)
+    }
+
+    invariant every done, drive in attached {
+      knows_all_found(home.record.drives.get(done), drive.root)
     }
 
     invariant every drive: Text {

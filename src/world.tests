@@ -32,7 +32,12 @@ pub data Drive { capacity: Int, location: Text, needs_circuit: Bool, access: Map
 pub data Need { file: Text, team: Text, scenario: Text }
 
 // What a drive held at the end of the last command that it was attached for.
-pub data Memory { copies: Map<Text, Text>, bytes: Int, hour: Int }
+pub data Memory {
+  copies: Map<Text, Text>,  // of the documents that were listed then
+  names: List<Text>,        // of every document there, listed or not
+  bytes: Int,
+  hour: Int,
+}
 
 pub type Lines = List<List<Text>>  // the cells of each line
 
@@ -216,7 +221,7 @@ pub fn World.keep_off_lines(self) -> List<Text> {
   for name, _ in @drives {
     memory = @remembered.get(name) else continue
     for file, _ in @documents {
-      if @is_kept_off(file, name) and memory.copies.has(file) {
+      if @is_kept_off(file, name) and memory.names.has(file) {
         lines.push("{name} holds {file}, which is to be kept off it.")
       }
     }
@@ -345,6 +350,7 @@ pub fn World.remember(edit self, files: Files, attached: [Text]) {
       if files.get(copy_path(folder, file)) is some(text) { copies[file] = text }
     }
 
-    @remembered[name] = Memory { copies, bytes: bytes_in(files, folder), hour: @hour }
+    names = file_names.filter(file => files.has(copy_path(folder, file)))
+    @remembered[name] = Memory { copies, names, bytes: bytes_in(files, folder), hour: @hour }
   }
 }
