@@ -21,6 +21,7 @@
 8. An issued card that's no longer right never goes unreported by a scan or an update.
 9. A document is never written to a drive that it's kept off.
 10. A copy that's known to be on such a drive never goes unreported by a scan, a preview or an update.
+    That includes any that the drive's last reading found, whether or not its document was listed then.
 
 ## Other rules
 - A reading's age is taken at the start of the run, in days of 24 hours, and one that's exactly at the
@@ -50,6 +51,10 @@
   another drive the warning that it's full.
 - If a drive can't be read, or a removal fails, a kept-off copy that was there is still reported until
   the drive is read again. A drive that's labeled with `--replace` is a new one, with no known copies.
+- A copy whose document wasn't listed when its drive was last read counts for no gap or card until the
+  drive is read again, and the drive's used bytes stay as they were read.
+- On a drive that ignores case, a file is reported as a kept-off copy even if its name differs from the
+  document's in case, in how an accent is encoded, or in spaces at its ends.
 - Files that aren't listed documents are never removed, including copies of a retired document.
   Those in `emergency-documents/` are reported, unless they're hidden.
 - When room is short, plans are ranked by their gaps with no loss, then all gaps, then kept-off

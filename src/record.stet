@@ -1,5 +1,6 @@
 // What's remembered about each drive between runs, since most are never attached at the same time.
 import json { Json }
+import unicode
 
 // A file that was found under a document's name. It has no hash if it couldn't be verified.
 pub data Seen { size: Size, sha256: Text? }
@@ -25,19 +26,28 @@ pub fn Reading.has_expired(self, now: Moment, max_age_days: Int) -> Bool {
 pub data Entry {
   id: Text,  // matches the label on the drive itself
   reading: Reading? = none,
-  unaccounted: List<Text> = [],  // files that a failure took out of the reading
+  // files that weren't listed, or that a failure took out of the reading
+  unaccounted: List<Text> = [],
+  ignores_case: Bool = false,
 }
 
-// An empty `unaccounted` is left out, since an earlier version refuses a record that has that key.
+// Defaults are left out, since an earlier version refuses a record that has those keys.
 pub Entry is Json { omits_defaults = true }
 
 pub fn Entry.knows_of(self, file: Str) -> Bool {
   @unaccounted.has(file) or (@reading is some(last) and last.copies.has(file))
 }
 
-pub fn Entry.note_read(edit self, take reading: Reading) {
+// An unlisted file isn't verified, but its name is kept, as it may later be kept off this drive.
+pub fn Entry.note_read(
+  edit self,
+  take reading: Reading,
+  take unlisted: List<Text>,
+  ignores_case: Bool,
+) {
   @reading = reading
-  @unaccounted = []
+  @unaccounted = unlisted
+  @ignores_case = ignores_case
 }
 
 // Keeps what's left of the reading. A failure doesn't show that a private copy has gone, since the
@@ -80,6 +90,21 @@ pub fn Record.reading(self, drive: Str) -> Reading? { (try @drives.get(drive)).r
 // Whether the drive had a file of this name when it could last be read, however long ago that was.
 pub fn Record.knows_of(self, drive: Str, file: Str) -> Bool {
   @drives.get(drive) is some(entry) and entry.knows_of(file)
+}
+
+// A drive that ignores case, as FAT does, holds each of its files under other spellings too.
+// Returns the `name_key` of each file that's known to be on such a drive, and nothing for any other
+// drive.
+pub fn Record.name_keys(self, drive: Str) -> Set<Text> {
+  claim every file: Text {
+    if @knows_of(drive, file) and @drives[drive].ignores_case { result.has(unicode.name_key(file)) }
+  }
+
+  entry = @drives.get(drive) else return Set()
+  if not entry.ignores_case { return Set() }
+  var files = copy entry.unaccounted
+  if entry.reading is some(last) { files += last.copies.keys() }
+  Set.of(files.map(file => unicode.name_key(file)))
 }
 
 pub spec fn Record.seen(self, drive: Str, file: Str) -> Seen? {

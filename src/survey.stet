@@ -1,5 +1,6 @@
 // Reads the attached drives, and joins what it finds to what's remembered of the others.
 import io
+import unicode
 import ./fingerprint { Fingerprint }
 import ./office { Office, Refusal }
 import ./placement { Need, Placement, Slot, Step, Stock }
@@ -118,7 +119,7 @@ pub fn take_stock(take opened: Office, paths: [Path]) -> Survey {
       troubles.push("a copy on \"{name}\" can't be read: {failure}")
     }
 
-    home.record.drives[name].note_read(found.reading)
+    home.record.drives[name].note_read(found.reading, found.unlisted, found.ignores_case)
     attached[name] = Attached { root, unlisted: found.unlisted }
   }
 
@@ -390,7 +391,9 @@ pub fn Survey.due_for_check(self, gap: Need) -> Size? {
 }
 
 pub spec fn Survey.is_misplaced(self, document: Document, name: Str) -> Bool {
-  document.keep_off.has(name) and @home.record.knows_of(name, document.file)
+  document.keep_off.has(name)
+    and (@home.record.knows_of(name, document.file)
+      or @home.record.name_keys(name).has(unicode.name_key(document.file)))
 }
 
 // Returns the documents that are kept off the drive but known to be on it, in listing order.
@@ -406,8 +409,10 @@ pub fn Survey.misplaced_on(self, name: Str) -> List<Document> {
     }
   }
 
+  keys = @home.record.name_keys(name)
   @home.tower.documents.filter(
-    document => document.keep_off.has(name) and @home.record.knows_of(name, document.file)
+    document => document.keep_off.has(name)
+      and (@home.record.knows_of(name, document.file) or keys.has(unicode.name_key(document.file)))
   )
 }
 

@@ -78,7 +78,12 @@ pub fn bytes_used(root: io.Folder) -> Size {
 
 fn copy_path(file: Str) -> Text { "{copies_folder}/{file}" }
 
-pub data Inspection { reading: Reading, unreadable: List<io.Error>, unlisted: List<Text> }
+pub data Inspection {
+  reading: Reading,
+  unreadable: List<io.Error>,
+  unlisted: List<Text>,
+  ignores_case: Bool,
+}
 
 // Whether each hash is that of the file that has the document's name on this drive.
 spec fn has_true_hashes(copies: Map<Text, Seen>, root: io.Folder) -> Bool {
@@ -132,6 +137,7 @@ pub fn inspect(root: io.Folder, documents: [Document]) -> Inspection {
     reading: measure(root, copies),
     unreadable,
     unlisted: unlisted_names(root, documents),
+    ignores_case: is_same_file(root, label_file, label_file.upper_ascii()),
   }
 }
 
@@ -172,17 +178,16 @@ fn unlisted_names(root: io.Folder, documents: [Document]) -> List<Text> {
   if not root.exists(copies_folder) { return [] }
   listed = Map.of(documents, document => (unicode.name_key(document.file), document.file))
   root.list_names(copies_folder).filter(name => {
-    is_listed = listed.get(unicode.name_key(name)) is some(file) and is_same_copy(root, name, file)
+    is_listed = listed.get(unicode.name_key(name)) is some(file)
+      and is_same_file(root, copy_path(name), copy_path(file))
     not is_listed and not name.starts_with(".")
   })
 }
 
 // Only the drive knows whether two spellings name one file.
-fn is_same_copy(root: io.Folder, first: Str, second: Str) -> Bool {
+fn is_same_file(root: io.Folder, first: Str, second: Str) -> Bool {
   if first == second { return true }
-  root.stat(copy_path(first)) is some(one)
-    and root.stat(copy_path(second)) is some(other)
-    and one.is_same_file(other)
+  root.stat(first) is some(one) and root.stat(second) is some(other) and one.is_same_file(other)
 }
 
 // Looks again after a step on this file has failed. Whatever now has its name isn't vouched for,
