@@ -635,3 +635,20 @@ test "whatever sizes the record has, it's used or refused, and never panics" wit
     expect run_command("preview t").exit_code == if is_possible { 1 } else { 2 }
   })
 }
+
+test "a trash folder that's denied doesn't put a good drive out of use" with scenarios {
+  folder =
+    each(".Trashes/501", ".TemporaryItems/folders.501", ".Trash-1000", "$RECYCLE.BIN/S-1-5-21-1")
+  with_labeled_drives(() => {
+    copy_by_hand()
+    write_file("a/{folder}/old.txt", "old")
+    main_host().run_function(() => file_details.chmod(system.any_path("a/{folder}"), 0))
+
+    scanned = run_command("scan t a b")
+    expect scanned.stderr == ""
+      and scanned.exit_code == 0
+      and scanned.stdout.ends_with("No gaps.\n")
+    printed = run_command("cards t --team fire")
+    expect printed.exit_code == 0 and printed.stdout.count("current  plan.pdf") == 3
+  })
+}
