@@ -22,6 +22,7 @@
 9. A document is never written to a drive that it's kept off.
 10. A copy that's known to be on such a drive never goes unreported by a scan, a preview or an update.
     That includes any that the drive's last reading found, whether or not its document was listed then.
+11. Being denied a system's own folder never costs a drive its coverage.
 
 ## Other rules
 - A reading's age is taken at the start of the run, in days of 24 hours, and one that's exactly at the
@@ -35,8 +36,11 @@
   first such drive in the listing "is due for a check", even if a step for that gap failed.
 - One stale copy can't stand in for another, so two full drives can keep each other from being updated.
 - Capacity covers every file on the drive. If the disk has less room than is listed, that applies.
-  Only an operating system's own unreadable folders, such as `lost+found`, are left out, and a draft
-  that a killed update left behind, which the next update removes before it writes to that drive.
+  Only what's denied in a system's own folders, at any depth, is left out, and a draft that a killed
+  update left behind, which the next update removes before it writes to that drive.
+- A system's own folders are these, at the drive's top: `lost+found`, `System Volume Information`,
+  `.Trash`, `.Trashes`, `.Trash-` followed by digits, `.Spotlight-V100`, `.fseventsd`, `.TemporaryItems`,
+  `.DocumentRevisions-V100` and `$RECYCLE.BIN`. Only the last may be in any case.
 - A stale copy is replaced even if that closes no gap, and even if someone edited it on the drive.
 - A replacement needs room for both versions. Without that, the old one goes first if nobody relies
   on it, and otherwise it stays and the gap is reported. The report warns of such a drive in advance,
@@ -66,8 +70,8 @@
 - `preview` exits by the gaps as they are now, and not as they would be after an update.
 - What's current is decided by the masters as they were at the start of the run. A master that's
   missing, empty or a symbolic link stops the run. No link on a drive is followed either.
-- Nothing counts on a drive whose label can be read but whose folders can't, until they can again.
-  Two folders with one label stop the run.
+- Nothing counts on a drive whose label can be read but whose folders can't, until they can again,
+  unless it's only a system's own that are denied. Two folders with one label stop the run.
 - If a new label can't be written, the name's old drive is still forgotten, and a retry needs `--replace`.
 - A drive that holds the tower's folder, or another drive that was given, stops the run.
 - A drive that's renamed, or taken off the list, is forgotten by the next command that isn't refused,
