@@ -414,3 +414,62 @@ test "whatever was listed when a drive was read, its kept-off copies are those t
       == [is_there, is_there]
   })
 }
+
+fn any_order(items: [Text]) -> Text {
+  var left = copy items, chosen = List<Text>()
+  while not left.is_empty() { chosen.push(left.remove(each(0..left.size))) }
+  chosen.join(", ")
+}
+
+// Red and blue each have room for one document of 100 bytes.
+fn tight_listing() -> Text {
+  teams = any_order([`"fire"`, `"aid"`])
+  documents = any_order([
+    `{"file": "contacts.csv", "teams": ["fire", "aid"], "keep_off": ["red"]}`,
+    `{"file": "plan.txt", "teams": ["fire"]}`,
+  ])
+
+  drives = any_order([
+    `{"name": "red", "location": "1F", "capacity": "200 B", "reached_by": [{"team": "fire"}, {"team": "aid"}]}`,
+    `{"name": "blue", "location": "1F", "capacity": "200 B", "reached_by": [{"team": "fire"}]}`,
+    `{"name": "green", "location": "1F", "capacity": "10 kB", "reached_by": [{"team": "aid"}]}`,
+  ])
+
+  """
+    \{"teams": [{teams}], "locations": ["1F"], "documents": [{documents}], "drives": [{drives}],
+     "scenarios": []}
+    """
+}
+
+test "the kept-off copy makes way for a gap, and the permitted one stays, in any listing order"
+    with scenarios {
+  scenarios.run(main.main, autostart: false, () => {
+    private = "fire,0119\n".repeat(10)
+    write_file("t/tower.json", tight_listing())
+    write_file("t/masters/contacts.csv", private)
+    write_file("t/masters/plan.txt", "Go east..\n".repeat(10))
+    write_file("green/mine", "")
+    for drive in ["red", "blue"] {
+      write_file("{drive}/emergency-documents/contacts.csv", private)
+    }
+
+    for drive in ["red", "blue", "green"] {
+      expect run_command("label t {drive} {drive}").exit_code == 0
+    }
+
+    result = run_command("update t red blue green")
+    expect result.exit_code == 0
+    expect result.stdout.contains("""
+      3 steps for the attached drives:
+      STEP    DOCUMENT      DRIVE  EFFECT
+      copy    contacts.csv  green  stands in for a removed copy
+      remove  contacts.csv  red    relies on
+      """)
+    expect result.stdout.contains("copy    plan.txt      red    closes 1 gap\n\nDid 3 of 3 steps.")
+    expect contacts_on("red") is none and contacts_on("blue") == private
+
+    again = run_command("update t red blue green")
+    expect again.exit_code == 0
+    expect again.stdout.ends_with("Nothing to do on the attached drives.\n\nNo gaps.\n")
+  })
+}
