@@ -306,3 +306,78 @@ test "nor is one left on 2,000 small towers that were filled at random" {
     expect_none_left_needlessly(start)
   }
 }
+
+// The first document has both a kept-off copy and a permitted one, and no drive has much room.
+fn random_tight_tower(edit rng: random.Rng) -> Sketch {
+  sizes = [1 + rng.below(3), 1 + rng.below(3), 1 + rng.below(3)]
+  ways = [sketch.Access.direct, :direct, :closed, :by_stairs]
+  var drives = List<SketchedDrive>()
+  for at in 0..3 + rng.below(2) {
+    var drive = SketchedDrive {
+      capacity: rng.below(4),
+      access: [ways[rng.below(4)], ways[rng.below(4)]],
+    }
+
+    for document in 0..3 {
+      is_given = document == 0 and at < 2
+      drive.bars[document] = if is_given { at == 0 } else { rng.below(6) == 0 }
+      if is_given or rng.below(4) == 0 {
+        drive.held[document] = :current
+        drive.capacity += sizes[document]
+      }
+    }
+
+    drives.push(drive)
+  }
+
+  rng.shuffle(edit drives)
+  var start = sketch.of_sizes(sizes, drives)
+  for edit document in start.documents {
+    if rng.below(2) == 0 { document.teams[rng.below(2)] = false }
+  }
+
+  start
+}
+
+fn Sketch.has_kept_off_copy(self, document: Size) -> Bool {
+  @drives.any(drive => drive.bars[document] and drive.held[document] != :nothing)
+}
+
+// Tries every series of safe steps, for one that leaves no gap and no kept-off copy.
+fn could_end_well(start: Sketch) -> Bool {
+  var seen = Set.of([start]), waiting: List<Sketch> = [start]
+  while waiting.pop() is some(model) {
+    if model.gaps().is_empty()
+        and not [0, 1, 2].any(document => model.has_kept_off_copy(document)) {
+      return true
+    }
+
+    for slot in 0..3 * model.drives.size {
+      for action in placement.Action.all {
+        var next = copy model
+        if next.apply(Step { action, document: slot % 3, drive: slot / 3 }) and seen.add(next) {
+          waiting.push(next)
+        }
+      }
+    }
+  }
+
+  false
+}
+
+test "on 5,000 tight towers, no permitted copy is given up for a kept-off one if all could end well" {
+  set_time_limit(120s)
+  var rng = random.new(7)
+  for _ in 0..5000 {
+    start = random_tight_tower(edit rng)
+    model = after_plan(start)
+    for document in 0..3 {
+      if not model.has_kept_off_copy(document) { continue }
+      for at, drive in start.drives {
+        was_removed =
+          drive.held[document] != :nothing and model.drives[at].held[document] == :nothing
+        if was_removed and not drive.bars[document] { expect not could_end_well(start) }
+      }
+    }
+  }
+}
