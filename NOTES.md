@@ -49,7 +49,7 @@
   because it's kept off that drive.
 - A name in `keep_off` has to be spelled just as it's listed, and may be repeated.
 - A kept-off copy that nobody relies on is always removed. One that's relied on is first copied to
-  other drives, for which other documents may be moved, but gaps get the room first. While it stays,
+  other drives, for which other documents may be moved, but not at the cost of a gap. While it stays,
   it can stand in for another copy that's removed.
 - Room on a drive that a document is kept off is no room for its next version, so it doesn't spare
   another drive the warning that it's full.

@@ -80,7 +80,7 @@ fn search(start: Placement) -> Draft {
   var best = attempt(start, gaps), rng = random.new(1)
   if best.steps.is_empty() { return best }
 
-  var best_cost = cost(best, gaps)
+  var best_cost = cost(best, gaps), best_order = copy gaps
   for round in 0..retries(gaps.size) {
     if best_cost.gaps == 0 { break }
     rng.shuffle(edit gaps)
@@ -95,14 +95,45 @@ fn search(start: Placement) -> Draft {
     if draft_cost < best_cost {
       best = draft
       best_cost = draft_cost
+      best_order = copy gaps
     }
+  }
+
+  with_early_evictions(start, best_order, best)
+}
+
+// A draft can trap a kept-off copy, by taking the room for its stand-in or by removing a permitted
+// copy. So this tries again, and first evicts those that were left.
+fn with_early_evictions(start: Placement, gaps: [Need], take found: Draft) -> Draft {
+  left = evictions(found.outcome)
+  if left.is_empty() { return found }
+  all_first = attempt(start, gaps, left)
+  if cost(all_first, gaps) < cost(found, gaps) { return all_first }
+
+  // Some may cost a gap, so each that outlasted a permitted copy gets a try of its own.
+  trapped =
+    left.filter(step => all_first.steps.has(step) and found.removes_permitted(step.document))
+  work = gaps.size + left.sum(step => start.needs_for(step.document).size)
+  var best = found, early = List<Step>()
+  for step in trapped.first_items(retries(work)) {
+    early.push(step)
+    draft = attempt(start, gaps, early)
+    if cost(draft, gaps) < cost(best, gaps) { best = draft } else { _ = early.pop() }
   }
 
   best
 }
 
+fn Draft.removes_permitted(self, document: Size) -> Bool {
+  @steps.any(
+    step => step.action == :remove
+      and step.document == document
+      and not @outcome.tower.is_kept_off(document, step.drive)
+  )
+}
+
 // A large tower gets fewer tries, which keeps its search to seconds.
-fn retries(gap_count: Size) -> Int { (200_000 / (gap_count + 1)).clamp(3, 60) }
+fn retries(need_count: Size) -> Int { (200_000 / (need_count + 1)).clamp(3, 60) }
 
 // A team that lacks a document even when nothing is lost is the worst off.
 fn is_everyday(gap: Need) -> Bool { gap.scenario == tower.no_loss }
@@ -141,19 +172,20 @@ type Effort = use_free_room | remove_spares | move_copies
 // drive again for every gap. It can go out of date, so each attempt starts a new one.
 type Failures = Map<(Size, Effort), Size>
 
-fn attempt(start: Placement, gaps: [Need]) -> Draft {
+// The `early` evictions get room for their stand-ins before the gaps get any.
+fn attempt(start: Placement, gaps: [Need], early: [Step] = []) -> Draft {
   var draft = Draft { outcome: start }, failures = Failures()
 
   // These go first, or a copy that may stay could be taken for the spare one, and removed instead.
   for step in evictions(start) { _ = draft.offer(step) }
+  draft.evict(early, edit failures)
+  failures = Failures()  // Those evictions have made new room.
   for gap in gaps {
     if not draft.outcome.covers(gap) { _ = draft.place(gap, :move_copies, none, edit failures) }
   }
 
   // Any others need stand-ins, for which they get the room that the gaps have left.
-  for step in evictions(draft.outcome) {
-    draft.move_copy(step.document, step.drive, :move_copies, edit failures)
-  }
+  draft.evict(evictions(draft.outcome), edit failures)
 
   for drive, stock in start.stocks {
     if not stock.is_attached { continue }
@@ -162,6 +194,13 @@ fn attempt(start: Placement, gaps: [Need]) -> Draft {
   }
 
   draft
+}
+
+// Removes each of these copies for which stand-ins can be found.
+fn Draft.evict(edit self, removals: [Step], edit failures: Failures) {
+  for step in removals {
+    @move_copy(step.document, step.drive, :move_copies, edit failures)
+  }
 }
 
 // Takes the step if the rules allow it, and returns whether they do.

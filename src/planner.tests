@@ -381,3 +381,21 @@ test "on 5,000 tight towers, no permitted copy is given up for a kept-off one if
     }
   }
 }
+
+test "one kept-off copy goes ahead of the gaps, though another can't without costing one" {
+  drives: List<SketchedDrive> = [
+    barring([:current, :nothing, :nothing], 2),
+    SketchedDrive { ..holding([:current, :nothing, :nothing], 2), access: [:direct, :closed] },
+    SketchedDrive { capacity: 2, access: [:closed, :direct] },
+    SketchedDrive {
+      ..holding([:nothing, :nothing, :current], 1),
+      access: [:direct, :closed],
+      bars: [false, false, true],
+    },
+  ]
+
+  var start = sketch.of_sizes([2, 2, 1], drives)
+  for document in [1, 2] { start.documents[document].teams = [true, false] }
+  expect described(plan(start.placement()).now.steps)
+    == ["write 0 on 2", "remove 0 on 0", "write 1 on 0"]
+}
