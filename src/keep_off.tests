@@ -175,6 +175,20 @@ test "room on a drive that a document is kept off is no room for its next versio
   })
 }
 
+test "the warning of a full drive passes over a document that's kept off it" with scenarios {
+  with_contacts(contacts, none, () => {
+    relist(`"keep_off": ["red"]`, `"keep_off": ["blue"]`)
+    relist(`"keep_off": []`, `"keep_off": ["red", "blue"]`)
+    relist(`"red", "capacity": "10 kB"`, `"red", "capacity": "90 B"`)
+    expect run_command("scan t").stdout.lines().filter(line => line.contains("no room"))
+      == ["red has no room for a new version of contacts.csv beside the old one."]
+
+    // Now only the plan, which is kept off red, wouldn't fit twice.
+    relist("90 B", "99 B")
+    expect not run_command("scan t").stdout.contains("no room")
+  })
+}
+
 test "an update removes a kept-off copy" with scenarios {
   with_contacts(contacts, contacts, () => {
     expect run_command("update t red blue") == CommandResult {
