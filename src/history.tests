@@ -58,28 +58,40 @@ fn is_overfull(tower: World) -> Bool {
   tower.remembered.any((name, memory) => memory.bytes > tower.drives[name].capacity)
 }
 
-// If none of a team's current copies has room for a new version beside it, the staff are told.
-fn expect_warnings(tower: World, result: CommandResult) {
+// If none of a team's permitted current copies has room for a new version beside it, the staff are
+// told of each such drive, by the first such document. They get no other warning of that kind.
+fn expect_warnings(tower: World, text: Str) {
   masters = Map.of(tower.documents.keys(), file => (file, master(file)))
+  var first_stuck = Map<Text, Text>()
   for need in tower.needs() {
     var full = List<Text>(), has_room = false
     for name, memory in tower.remembered {
-      if tower.is_expired(memory) { continue }
+      if tower.is_expired(memory) or tower.is_kept_off(need.file, name) { continue }
       if tower.reaches(need, name) and memory.copies.get(need.file) == masters[need.file] {
         if memory.bytes + masters[need.file].size > tower.drives[name].capacity {
           full.push(name)
-        } else if not tower.is_kept_off(need.file, name) {
+        } else {
           has_room = true
         }
       }
     }
 
-    expect has_room
-      or full.all(
-        name => result.stdout.contains("\n{name} has no room")
-          or result.stdout.contains("\n{name} is ")
-      )
+    if has_room { continue }
+    for name in full { _ = first_stuck.get_or_insert(name, need.file) }
   }
+
+  var warnings = List<Text>()
+  for name, drive in tower.drives {
+    file = first_stuck.get(name) else continue
+    if tower.remembered[name].bytes > drive.capacity {
+      expect text.contains("\n{name} is ")
+    } else {
+      warnings.push("{name} has no room for a new version of {file} beside the old one.")
+    }
+  }
+
+  expect text.lines().filter(line => line.contains(" has no room ")).map(line => "{line}")
+    == warnings
 }
 
 // Runs a scan, a preview or an update, and checks all that they have in common.
@@ -101,6 +113,7 @@ fn run(edit tower: World, command: Str, attached: [Text]) -> CommandResult {
 
   (opening, closing) = result.stdout.cut_text("\nDid ")
   expect keep_off_lines(opening) == tower.keep_off_lines()
+  expect_warnings(tower, opening)
 
   // Staff are only sent to fetch a drive that isn't there.
   for row in rows_after("WHY", result) {
@@ -124,7 +137,7 @@ fn run(edit tower: World, command: Str, attached: [Text]) -> CommandResult {
 
   // The warnings and the exit code go by how they were left.
   tower.remember(files_now(), attached)
-  expect_warnings(tower, result)
+  expect_warnings(tower, closing else opening)
   if closing is some(text) { expect keep_off_lines(text) == tower.keep_off_lines() }
   expect_outcome(tower, attached, result)
   if command != "preview" { expect printed_reprints(result) == tower.reprints() }

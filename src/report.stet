@@ -73,6 +73,11 @@ fn room_warning(placement: Placement, drive: Size) -> Text {
 
 // Whether a team that uses this copy has no current one with room for the next version beside it.
 fn is_hard_to_replace(placement: Placement, document: Size, drive: Size) -> Bool {
+  // Staff are never asked to make room for a document that won't be written there.
+  claim if result {
+    not placement.tower.documents[document].keep_off.has(placement.tower.drives[drive].name)
+  }
+
   :current(bytes) = placement.slot(document, drive) else return false
   bytes > placement.stocks[drive].room() and placement.needs_for(document).any(need => {
     reach = placement.reach(need)
