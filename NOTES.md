@@ -52,7 +52,8 @@
   other drives, for which other documents may be moved, but not at the cost of a gap. While it stays,
   it can stand in for another copy that's removed.
 - Room on a drive that a document is kept off is no room for its next version, so it doesn't spare
-  another drive the warning that it's full.
+  another drive the warning that it's full. That warning names the first listed document that lacks
+  room, and never one that's kept off the drive.
 - If a drive can't be read, or a removal fails, a kept-off copy that was there is still reported until
   the drive is read again. A drive that's labeled with `--replace` is a new one, with no known copies.
 - A copy whose document wasn't listed when its drive was last read counts for no gap or card until the

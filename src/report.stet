@@ -78,6 +78,7 @@ fn is_hard_to_replace(placement: Placement, document: Size, drive: Size) -> Bool
     not placement.tower.documents[document].keep_off.has(placement.tower.drives[drive].name)
   }
 
+  if placement.tower.is_kept_off(document, drive) { return false }
   :current(bytes) = placement.slot(document, drive) else return false
   bytes > placement.stocks[drive].room() and placement.needs_for(document).any(need => {
     reach = placement.reach(need)
