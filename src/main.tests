@@ -102,7 +102,7 @@ test "a damaged record or listing stops the command" with scenarios {
 
 test "a document whose name is special on Windows stops the command" with scenarios {
   with_labeled_drives(() => {
-    file = each("Aux.v2.pdf", "FLOORP~1.PDF")
+    file = each("Aux.v2.pdf", "FLOORP~1.PDF", "COM¹.txt", "ConOut$.v2.pdf")
     write_file("t/tower.json", listing.replace("plan.pdf", file))
     write_file("t/masters/{file}", "plan 1")
     expect run_command(each("scan t", "update t a b"))
