@@ -75,6 +75,27 @@ test "a name that Windows takes for a device is refused" {
   expect_unusable("{device}{each("", ".pdf", ".v2.pdf", " .pdf", "   .a.b")}")
 }
 
+const windows_devices = `
+  con prn aux nul conin$ conout$
+  com0 com1 com2 com3 com4 com5 com6 com7 com8 com9 com¹ com² com³
+  lpt0 lpt1 lpt2 lpt3 lpt4 lpt5 lpt6 lpt7 lpt8 lpt9 lpt¹ lpt² lpt³
+  `
+
+test "of all that begin like a device, just the names that Windows reserves are refused" {
+  beginning = each("Con", "Prn", "Aux", "Nul", "ConIn", "ConOut", "Com", "Lpt")
+  endings = "0123456789⁰¹²³⁴⁹₁½$".char_list().map(c => "{c}")
+  stem = "{beginning}{each(endings + ["", "¹¹", "1²", "$1"])}"
+  for spelling in [stem, stem.upper_ascii(), stem.lower_ascii()] {
+    for extension in ["", ".txt", " .v2.pdf"] {
+      if windows_devices.words().has(stem.lower_ascii()) {
+        expect_unusable("{spelling}{extension}")
+      } else {
+        expect refusal("a.csv", "{spelling}{extension}") == "accepted"
+      }
+    }
+  }
+}
+
 test "a name in the form of a short name is refused" {
   stem = each("FLOORP~1", "a~0", "~1", "a~123456", "a~b~2", "a b~1", "避難経路図面~1")
   expect_unusable("{stem}{each("", ".a", ".PDF", ".図面集", ".~1")}")
