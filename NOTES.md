@@ -80,9 +80,10 @@
 - Names can't differ only in case. If a drive and a place share a name, a scenario that names it
   loses both.
 - A document's file name has to be valid on FAT, and can't begin with a dot. Its part before the
-  first dot, ignoring case and trailing spaces, can't be CON, PRN, AUX, NUL, COM0 to COM9 or LPT0 to
-  LPT9. Nor can it have the form of a short name: at most eight characters (not bytes) that end in
-  `~` and digits, and then nothing, or one dot and one to three characters.
+  first dot, ignoring case and trailing spaces, can't be CON, PRN, AUX, NUL, `CONIN$` or `CONOUT$`, or
+  COM or LPT followed by one of 0 to 9, ¹, ² and ³. Nor can it have the form of a short name: at most
+  eight characters (not bytes) that end in `~` and digits, and then nothing, or one dot and one to
+  three characters.
 - A second run on the same tower waits for the first.
 - `cards` saves what it read, as `scan` does. It exits by the whole tower's gaps, even with `--team`,
   whose name has to be spelled just as it's listed.

@@ -175,10 +175,10 @@ fn is_portable(file: Str) -> Bool {
 fn is_device_name(file: Str) -> Bool {
   stem = file.cut('.').0.trim_end().upper_ascii()
   if (stem.strip_prefix("COM") else stem.strip_prefix("LPT")) is some(number) {
-    return number.size == 1 and number[0].is_digit()
+    return (number.size == 1 and number[0].is_digit()) or number is "¹" | "²" | "³"
   }
 
-  stem is "CON" | "PRN" | "AUX" | "NUL"
+  stem is "CON" | "PRN" | "AUX" | "NUL" | "CONIN$" | "CONOUT$"
 }
 
 // Windows gives a long name an alias such as FLOORP~1.PDF, so this one could open another file.
