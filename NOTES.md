@@ -1,16 +1,15 @@
 # Notes
 
 ## Open questions about the spec
-- **Should a last copy be removed from a drive that it's kept off?** The ticket says that update removes
-  such a copy, but the spec says that no step removes a team's last reachable one (rule 2). Where they
-  clash, rule 2 is kept: the copy stays, even if it's stale, and every scan, preview and update
-  reports it and exits with 1. Staff can give the team another drive, or delete the copy by hand.
+- **Should a gap wait for a detached drive, if closing it now leaves a kept-off copy as a last one?**
+  Today it doesn't wait, since gaps rank first. So an update of only some drives can remove a permitted
+  copy and keep the private one, where an update of all of them would have done the opposite.
 
 ## Rules that must always hold
 1. We're only told that we have a document if a drive that we can reach holds a copy that was read
    and found to match the current master, in a reading that hasn't expired.
 2. No step takes away our last reachable copy in any listed scenario, even if it fails halfway.
-   Nor does expiry ever cost us that copy.
+   Nor does expiry ever cost us that copy, and it stays even on a drive that it's kept off.
 3. Nothing is written that would put a drive over its capacity, even for a moment.
 4. Every gap that remains is reported, by document, team and scenario.
 5. Looking changes no drive, and an update touches nothing but its own copies on our own drives.

@@ -85,13 +85,14 @@ To keep a private document off some drives, name them in its `keep_off` in `towe
     {"file": "contacts.csv", "teams": ["first aid"], "keep_off": ["red"]}
 
 It's then never copied to those drives, or replaced there. While a drive's last reading has such a
-copy, even an expired reading, the exit code is 1, and `scan`, `preview` and `update` say:
+copy, the exit code is 1, even if that reading has expired or the document wasn't listed then, and
+`scan`, `preview` and `update` say:
 
     red holds contacts.csv, which is to be kept off it.
 
 `update` removes the copy, whether it's current or stale, after copying the document to other drives
 if a team relies on it. Attach those drives too: the `remove` step names them. Until the copy is
-gone, it counts for gaps and cards like any other.
+gone, it counts for gaps and cards like any other, provided that it was listed when the drive was read.
 
 **A team's last reachable copy in a scenario is never removed,** even from such a drive. It stays and
 is reported until you give that team another drive with room, or delete it yourself and scan the
@@ -140,7 +141,9 @@ cards come back from `record.json` just as they were saved is only tested.
 | A team is found to need a reprint exactly when its issued card differs, below its first line, from the one that it would get | Judging by the drives as the command leaves them, or would, and printing the line |
 | A card is issued only with `--issue`, and after the printing has worked. Reading the record keeps the cards of just the listed teams, and labeling, reading drives and taking steps change none | That what's remembered is what was printed |
 | A step changes only the drive and the file that it was checked for, apart from its draft, and copies no more of that document's master than there was room for | |
+| Once a drive has been read, the record knows of just the copies and the unlisted files that the reading found | Listing `emergency-documents/`, and telling whether the drive ignores case |
 | Every kept-off copy that's in the record is found, even if its reading has expired. The record can lack a copy that placer has seen or written: see the limits below | Printing the line, planning the removal, and dropping the line once the copy has gone |
+| A drive is never found to lack room for a new version of a document that's kept off it | Which other document the warning names, and printing it |
 | A failed read or a failed step never drops a copy from the record | |
 | A new copy takes its name only after it has been flushed, read back and found to match the master's hash | |
 | An update's steps add no copy to the record but those that they wrote and verified. A copy isn't recorded as verified while it's being changed, or after its step has failed | |
@@ -163,11 +166,13 @@ Only tested:
 - That expiry leaves the record as it was.
 - That the copies which a removal relies on are read again just before it.
 - The warnings of full drives and unlisted files, and the reason that's given for each gap.
+- That being denied a system's own folder, such as a trash folder, doesn't stop a drive from counting.
 - Surviving kills, power cuts, failing disks and two runs at once, in simulation.
 - The choice of steps. It's a search, so "no room found" doesn't prove that no arrangement exists. It
   matches an exhaustive search on 500 small towers with empty drives, but can miss a way to rearrange
-  full ones, and so leave a gap or a kept-off copy. With 200 documents, 20 teams, 30 scenarios and 50
-  crowded drives, it takes up to about half a minute.
+  full ones, and so leave a gap or a kept-off copy. On 5,000 small, tight towers, it never gives up a
+  permitted copy for a kept-off one where safe steps could have left no gap and no kept-off copy. With
+  200 documents, 20 teams, 30 scenarios and 50 crowded drives, it usually takes half a minute or less.
 
 Limits:
 - A detached drive counts by its last reading until that expires, even if it has failed since, or its
@@ -187,9 +192,20 @@ Limits:
   after printing, the cards may not be remembered.
 - `keep_off` covers only the file with the document's name in `emergency-documents/`. Removing it is an
   ordinary deletion, so a recovery tool may still find its contents.
-- Exit code 0 doesn't show that a detached drive has no kept-off copy. The record lacks one whose
-  document wasn't listed when the drive was last read, one that a killed update wrote, and any on a drive
-  that was renamed or labeled with `--replace`. Run `update` with the drive attached after any of those.
+- Exit code 0 doesn't show that a detached drive has no kept-off copy. The record lacks one that a killed
+  update wrote, any on a drive that was renamed or labeled with `--replace`, and one that wasn't listed
+  when an earlier version last read its drive. Run `update` with the drive attached after any of those.
   That also removes a killed update's draft, which may hold the document and is never reported.
-- A version from before there were cards refuses a record that has an issued one. One from before
-  `keep_off` may refuse a record that was saved after a drive failed, until that drive is read again.
+- A kept-off copy may have no removal among the steps for later, if its drive's last read failed or its
+  document wasn't listed then. Run `preview` with that drive attached, to see which others it needs.
+- A copied label makes one drive pass for another, so never copy a whole drive by hand. Label the new
+  drive and update it. If a label was copied, give that drive its own with `label --replace`.
+- `label --replace` takes over another tower's drive. Check whose a labeled drive is before you use it.
+- A master that's cut short is still taken as current. Open each changed master before an update.
+- A retired document is reported only while its drive is attached. Scan each drive, and delete it by hand.
+- A new copy doesn't keep the old one's permissions. If they matter, set them again after an update.
+- After a failed write, `update` tries no other drive in its place. Run it again without the failing drive.
+- "No room found" may change once expired drives are checked. Attach those and update before adding room.
+- The largest towers can take longer than half a minute: updating one drive of such a tower has taken
+  91 seconds. Let it finish, or use `scan` if you only need the gaps.
+- An earlier version may refuse a record that this one has saved, so use the same version everywhere.
