@@ -80,6 +80,8 @@ pub fn rows(listed: Tower, grades: Grades, team: Size, scenario: Size) -> List<R
 
       invariant every document in lacking { has_none_above(rank, grades, reach, document) }
       invariant every row in found { is_best(row, grades, reach) }
+
+      // No row so far sends the team to a lost drive, or along a lost route.
       invariant every row in found {
         if row.source is :copies(earlier, _) { is_safe(earlier, listed, team, scenario) }
       }
