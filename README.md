@@ -18,7 +18,7 @@ Build it with `stet release -o out/placer`. Here, three folders stand in for mou
 
     placer scan tower usb1 usb2      # read these drives, and list the gaps
     placer preview tower usb1 usb2   # also show the steps that would close them
-    placer update tower usb1 usb2    # show the steps, and take them
+    placer update tower usb1 usb2    # show the steps, and take them without asking
 
 The update ends with what's left, which `placer update tower usb3` then closes:
 
@@ -209,3 +209,6 @@ Limits:
 - The largest towers can take longer than half a minute: updating one drive of such a tower has taken
   91 seconds. Let it finish, or use `scan` if you only need the gaps.
 - An earlier version may refuse a record that this one has saved, so use the same version everywhere.
+- A gap that an attached drive can close doesn't wait for a detached one, even if that would suit it
+  better, and even if closing it leaves a kept-off copy as a team's last one. A later update may not
+  undo that. So after changing `keep_off`, update with all of the drives attached.
