@@ -7,6 +7,7 @@ import server/scenarios {
   CommandResult, check_concurrent, main_host, power_loss, read_file, run_command, start_command,
   write_file,
 }
+import ./commands { edit_listing, refusal }
 import ./main
 import ./record { Record }
 
@@ -170,7 +171,7 @@ test "an unlisted team is refused, and nothing is saved" with scenarios {
   with_covered_tower(() => {
     (name, before) = (each("cleaners", "Fire"), read_file("t/record.json"))
     expect run_command("cards t usb --team {name} --issue")
-      == CommandResult { exit_code: 2, stderr: "placer: \"{name}\" isn't a listed team\n" }
+      == refusal("\"{name}\" isn't a listed team")
     expect read_file("t/record.json") == before
   })
 }
@@ -190,11 +191,6 @@ test "the drives are read and remembered as in a scan, and an unreadable copy is
 
 fn saved_record() -> Text { read_file("t/record.json") else panic("it was written") }
 fn issued() -> Map<Text, Text> { json.decode<Record>(saved_record()).cards }
-
-fn edit_listing(old_text: Str, new_text: Str) {
-  expect listing.contains(old_text)
-  write_file("t/tower.json", listing.replace(old_text, new_text))
-}
 
 test "issuing prints the same cards, and only that remembers them" with scenarios {
   with_covered_tower(() => {

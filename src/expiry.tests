@@ -3,6 +3,7 @@ import file_details
 import server/scenarios {
   CommandResult, main_host, move_clock, read_file, remove_file, run_command, write_file,
 }
+import ./commands { copy_on, edit_listing, refusal }
 import ./main
 
 // The fire team can reach both drives, and each scenario loses one.
@@ -75,11 +76,6 @@ test "reading a drive gives it a new date, and gives no other drive one" with sc
   })
 }
 
-fn edit_listing(old_text: Str, new_text: Str) {
-  listing = read_file("t/tower.json") else panic("it was written")
-  write_file("t/tower.json", listing.replace(old_text, new_text))
-}
-
 test "an expired drive that leaves no gap doesn't change the exit code" with scenarios {
   with_filled_drives(() => {
     edit_listing(`"loses": ["1F"]`, `"loses": []`)
@@ -100,8 +96,8 @@ test "a last copy stays when its reading has expired, though it's in the way" wi
     move_clock(24h * 400)
     result = run_command(each("update t", "update t r", "update t b"))
     expect result.exit_code == 1 and not result.stdout.contains("remove")
-    expect read_file("r/emergency-documents/plan.txt") == plan
-    expect read_file("b/emergency-documents/plan.txt") == plan
+    expect copy_on("r", "plan.txt") == plan
+    expect copy_on("b", "plan.txt") == plan
   })
 }
 
@@ -281,9 +277,6 @@ test "a reading at either end of the calendar has expired, and keeps its date" w
 test "a limit of no days stops the command" with scenarios {
   with_filled_drives(() => {
     list(["plan.txt"], 0)
-    expect run_command("scan t") == CommandResult {
-      exit_code: 2,
-      stderr: "placer: tower.json: \"max_age_days\": must be 1 to 36500\n",
-    }
+    expect run_command("scan t") == refusal(`tower.json: "max_age_days": must be 1 to 36500`)
   })
 }

@@ -1,18 +1,10 @@
 // Draws whole histories through the real commands, and checks what they print against the files.
 import server/scenarios { CommandResult, power_loss, run_command }
+import ./commands {
+  Files, Lines, bytes_in, cells_of, copy_path, files_on_drives, master, rows_after,
+}
 import ./main
-import ./world { Files, Lines, World, bytes_in, copy_path, files_now, master }
-
-fn cells_of(text: Str) -> Lines {
-  text.lines()
-    .map(row => row.split_text("  ").map(cell => "{cell.trim()}").filter(cell => cell != ""))
-}
-
-// Returns the cells of each row that follows the header with this ending.
-fn rows_after(header: Str, result: CommandResult) -> List<List<Text>> {
-  (rows, _) = (result.stdout.cut_text("{header}\n").1 else "").cut_text("\n\n")
-  cells_of(rows).filter(row => not row.any(cell => cell.contains("print the card for ")))
-}
+import ./world { World }
 
 // Returns the teams that are named by lines with this beginning, which have to come last.
 fn printed_reprints(result: CommandResult, beginning: Str = "Reprint") -> List<Text> {
@@ -22,8 +14,13 @@ fn printed_reprints(result: CommandResult, beginning: Str = "Reprint") -> List<T
   lines.map(line => "{line.trim_prefix(prefix).trim_suffix(".")}")
 }
 
+// Any reprint lines follow the last gap, with no blank line between.
+fn gap_table(result: CommandResult) -> Lines {
+  rows_after("WHY", result).filter(row => not row.any(cell => cell.contains("print the card for ")))
+}
+
 fn printed_gaps(result: CommandResult) -> List<world.Need> {
-  rows_after("WHY", result).map(row => world.Need { file: row[0], team: row[1], scenario: row[2] })
+  gap_table(result).map(row => world.Need { file: row[0], team: row[1], scenario: row[2] })
 }
 
 fn keep_off_lines(text: Str) -> List<Text> {
@@ -35,10 +32,10 @@ fn changed_paths(before: Files, after: Files) -> List<Text> {
 }
 
 fn label(edit tower: World, name: Str, folder: Str) {
-  before = files_now()
+  before = files_on_drives()
   is_repeat = tower.labeled.get(name) == folder and tower.one_in(2)
   result = run_command("label t {name} {folder} {if is_repeat { "" } else { "--replace" }}")
-  changed = changed_paths(before, files_now())
+  changed = changed_paths(before, files_on_drives())
   label_size = `{"drive":"","id":""}`.size + name.size + 36 + 1  // with a UUID and a newline
   if not is_repeat and bytes_in(before, folder) + label_size > tower.drives[name].capacity {
     expect result.exit_code == 2 and changed.is_empty()
@@ -97,7 +94,7 @@ fn expect_warnings(tower: World, text: Str) {
 // Runs a scan, a preview or an update, and checks all that they have in common.
 fn run(edit tower: World, command: Str, attached: [Text]) -> CommandResult {
   tower.keep_drives(tower.drives.keys())
-  tower.remember(files_now(), attached)
+  tower.remember(files_on_drives(), attached)
   result = run_command("{command} t {attached.join(" ")}")
 
   // The drives are listed as they were found.
@@ -116,13 +113,13 @@ fn run(edit tower: World, command: Str, attached: [Text]) -> CommandResult {
   expect_warnings(tower, opening)
 
   // Staff are only sent to fetch a drive that isn't there.
-  for row in rows_after("WHY", result) {
+  for row in gap_table(result) {
     (_, some(name)) = row[3].cut_text("waiting for ") else continue
     expect not (tower.labeled.get(name) is some(folder) and attached.has(folder))
   }
 
   // A drive is due for a check only if that could close the gap.
-  for row in rows_after("WHY", result) {
+  for row in gap_table(result) {
     gap = world.Need { file: row[0], team: row[1], scenario: row[2] }
     if tower.due_for_check(gap) is some(name) {
       expect row[3] == "{name} is due for a check"
@@ -136,7 +133,7 @@ fn run(edit tower: World, command: Str, attached: [Text]) -> CommandResult {
   }
 
   // The warnings and the exit code go by how they were left.
-  tower.remember(files_now(), attached)
+  tower.remember(files_on_drives(), attached)
   expect_warnings(tower, closing else opening)
   if closing is some(text) { expect keep_off_lines(text) == tower.keep_off_lines() }
   expect_outcome(tower, attached, result)
@@ -183,14 +180,14 @@ fn expect_no_harm(tower: World, attached: [Text], before: Files, after: Files) {
 }
 
 fn scan(edit tower: World, attached: [Text]) {
-  before = files_now()
+  before = files_on_drives()
   result = run(edit tower, "scan", attached)
   expect printed_gaps(result) == tower.gaps()
-  expect files_now() == before
+  expect files_on_drives() == before
 }
 
 fn cards(edit tower: World, attached: [Text]) {
-  before = files_now()
+  before = files_on_drives()
   tower.keep_drives(tower.drives.keys())
   tower.remember(before, attached)
   teams: List<Text> = if tower.one_in(2) { [tower.pick(world.teams)] } else { world.teams }
@@ -205,14 +202,14 @@ fn cards(edit tower: World, attached: [Text]) {
   expect result.stdout.split_text("\n\n").map(cells_of)
     == teams.map(team => cells_of(tower.heading(team)) + tower.card(team))
   expect_outcome(tower, attached, result)
-  expect files_now() == before
+  expect files_on_drives() == before
 }
 
 fn preview(edit tower: World, attached: [Text]) -> CommandResult {
-  before = files_now()
+  before = files_on_drives()
   result = run(edit tower, "preview", attached)
   expect result.stdout.contains("\n{tower.gaps().size.with_noun("gap")} now")
-  expect files_now() == before
+  expect files_on_drives() == before
   result
 }
 
@@ -235,9 +232,9 @@ fn expect_no_spare_kept_off_copy(tower: World, attached: [Text], files: Files) {
 }
 
 fn update(edit tower: World, attached: [Text]) {
-  before = files_now()
+  before = files_on_drives()
   result = run(edit tower, "update", attached)
-  after = files_now()
+  after = files_on_drives()
   expect printed_gaps(result) == tower.gaps()
   expect_no_harm(tower, attached, before, after)
   expect not after.keys().any(is_draft)
@@ -326,7 +323,7 @@ fn await_removal(edit tower: World) -> List<Text> {
 }
 
 fn expect_every_real_gap(tower: World, result: CommandResult) {
-  (files, printed) = (files_now(), printed_gaps(result))
+  (files, printed) = (files_on_drives(), printed_gaps(result))
   for need in tower.needs() {
     expect printed.has(need) or tower.copies_in_reach(files, need).has(master(need.file))
   }
@@ -334,7 +331,7 @@ fn expect_every_real_gap(tower: World, result: CommandResult) {
 
 // An issued card that promises a copy which isn't really there is reported.
 fn expect_no_false_promise(tower: World, result: CommandResult) {
-  (files, reported) = (files_now(), printed_reprints(result))
+  (files, reported) = (files_on_drives(), printed_reprints(result))
   for team, card in tower.issued {
     for row in card {
       if reported.has(team) or row.get(4) != "current" { continue }
@@ -359,23 +356,23 @@ test "whatever fails in an update late in a history, it does no harm and hides n
     attached = await_removal(edit tower)
     issued = card_bodies(run_command("cards t --issue"))
     for team in world.teams { tower.issued[team] = tower.card(team) }
-    before = files_now()
+    before = files_on_drives()
     result = simulate(() => run_command("update t {attached.join(" ")}"))
     if result.stdout.contains("\nDid ") {
       expect_every_real_gap(tower, result)
       expect_no_false_promise(tower, result)
     }
 
-    expect_no_harm(tower, attached, before, files_now())
+    expect_no_harm(tower, attached, before, files_on_drives())
 
     power_loss()
-    expect_no_harm(tower, attached, before, files_now())
+    expect_no_harm(tower, attached, before, files_on_drives())
     remembered = run_command("scan t")
     expect_every_real_gap(tower, remembered)
     expect_no_false_promise(tower, remembered)
 
     // Each kept-off copy that's really there is still reported.
-    tower.remember(files_now(), attached)
+    tower.remember(files_on_drives(), attached)
     expect tower.keep_off_lines().all(line => remembered.stdout.contains(line))
 
     // No issued card is forgotten, and each is reported if it has changed.
@@ -384,10 +381,10 @@ test "whatever fails in an update late in a history, it does no harm and hides n
 
     // The next update clears up, and reports exactly what's left.
     next = run_command("update t {attached.join(" ")}")
-    tower.remember(files_now(), attached)
+    tower.remember(files_on_drives(), attached)
     expect next.stderr == "" and printed_gaps(next) == tower.gaps()
     expect printed_reprints(next) == tower.reprints()
-    expect_no_harm(tower, attached, before, files_now())
-    expect not files_now().keys().any(is_draft)
+    expect_no_harm(tower, attached, before, files_on_drives())
+    expect not files_on_drives().keys().any(is_draft)
   })
 }

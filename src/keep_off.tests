@@ -3,6 +3,7 @@
 import server/scenarios {
   CommandResult, main_host, move_clock, power_loss, read_file, remove_file, run_command, write_file,
 }
+import ./commands { copy_on, edit_listing, refusal }
 import ./main
 
 const plan = "Use the east stairs.\n"
@@ -26,16 +27,13 @@ const listing = `
   }
   `
 
-fn relist(before: Str, after: Str) {
-  text = read_file("t/tower.json") else panic("the listing was written")
-  expect text.contains(before)
-  write_file("t/tower.json", text.replace(before, after))
+fn lose_nothing() { edit_listing(`{"name": "fire on 1F", "loses": ["1F"]}`, "") }
+
+fn lose_blue_instead() {
+  edit_listing(`1F", "loses": ["1F"]`, `12F", "loses": ["12F"]`)
 }
 
-fn lose_nothing() { relist(`{"name": "fire on 1F", "loses": ["1F"]}`, "") }
-fn lose_blue_instead() { relist(`1F", "loses": ["1F"]`, `12F", "loses": ["12F"]`) }
-
-fn contacts_on(drive: Str) -> Text? { read_file("{drive}/emergency-documents/contacts.csv") }
+fn contacts_on(drive: Str) -> Text? { copy_on(drive, "contacts.csv") }
 
 // Both drives have just been read. Each holds the plan, and these contacts.
 fn with_contacts(red: Text?, blue: Text?, scene: fn()) {
@@ -94,7 +92,7 @@ test "a gap says so if its document is kept off every drive in reach" with scena
 test "a gap with no drive in reach, or a full one that may hold it, keeps its reason"
     with scenarios {
   with_contacts(none, none, () => {
-    relist(`"loses": ["1F"]`, `"loses": ["1F", "12F"]`)
+    edit_listing(`"loses": ["1F"]`, `"loses": ["1F", "12F"]`)
     write_file("t/masters/contacts.csv", "c".repeat(10_000))
     expect run_command("update t red blue").stdout.ends_with("""
       contacts.csv  fire  no loss     no copy, and no room found
@@ -106,11 +104,9 @@ test "a gap with no drive in reach, or a full one that may hold it, keeps its re
 
 test "keeping a document off a drive that isn't listed stops the command" with scenarios {
   with_contacts(contacts, contacts, () => {
-    relist(`["red"]`, `["lobby"]`)
-    expect run_command(each("scan t", "update t red blue")) == CommandResult {
-      exit_code: 2,
-      stderr: "placer: tower.json: document \"contacts.csv\": \"lobby\" isn't a listed drive\n",
-    }
+    edit_listing(`["red"]`, `["lobby"]`)
+    expect run_command(each("scan t", "update t red blue"))
+      == refusal(`tower.json: document "contacts.csv": "lobby" isn't a listed drive`)
   })
 }
 
@@ -118,7 +114,7 @@ const red_holds_contacts = "red holds contacts.csv, which is to be kept off it.\
 
 test "a scan reports each kept-off copy, in listing order, and exits with 1" with scenarios {
   with_contacts(contacts, contacts, () => {
-    relist(`"keep_off": []`, `"keep_off": ["red"]`)
+    edit_listing(`"keep_off": []`, `"keep_off": ["red"]`)
     expect run_command("scan t") == CommandResult {
       exit_code: 1,
       stdout: """
@@ -145,7 +141,7 @@ test "a kept-off copy is reported even if it's stale, or its reading has expired
 
 test "the line follows its drive's other lines, and comes before the next drive's" with scenarios {
   with_contacts(contacts, contacts, () => {
-    relist("10 kB", "90 B")
+    edit_listing("10 kB", "90 B")
     write_file("red/emergency-documents/old.txt", "old")
     expect run_command("scan t red").stdout.lines()[3..7] == [
       "red is 3 B over its capacity.",
@@ -160,7 +156,7 @@ test "a kept-off copy counts on a card, and makes its exit code 1" with scenario
   with_contacts(contacts, none, () => {
     lose_blue_instead()
     printed = run_command("cards t")
-    relist(`["red"]`, "[]")
+    edit_listing(`["red"]`, "[]")
     expect printed.exit_code == 1
       and run_command("cards t") == CommandResult { stdout: printed.stdout }
   })
@@ -169,7 +165,7 @@ test "a kept-off copy counts on a card, and makes its exit code 1" with scenario
 test "room on a drive that a document is kept off is no room for its next version" with scenarios {
   with_contacts(contacts, contacts, () => {
     lose_nothing()
-    relist(`"blue", "capacity": "10 kB"`, `"blue", "capacity": "91 B"`)
+    edit_listing(`"blue", "capacity": "10 kB"`, `"blue", "capacity": "91 B"`)
     expect run_command("scan t").stdout
       .contains("blue has no room for a new version of contacts.csv")
   })
@@ -177,14 +173,14 @@ test "room on a drive that a document is kept off is no room for its next versio
 
 test "the warning of a full drive passes over a document that's kept off it" with scenarios {
   with_contacts(contacts, none, () => {
-    relist(`"keep_off": ["red"]`, `"keep_off": ["blue"]`)
-    relist(`"keep_off": []`, `"keep_off": ["red", "blue"]`)
-    relist(`"red", "capacity": "10 kB"`, `"red", "capacity": "90 B"`)
+    edit_listing(`"keep_off": ["red"]`, `"keep_off": ["blue"]`)
+    edit_listing(`"keep_off": []`, `"keep_off": ["red", "blue"]`)
+    edit_listing(`"red", "capacity": "10 kB"`, `"red", "capacity": "90 B"`)
     expect run_command("scan t").stdout.lines().filter(line => line.contains("no room"))
       == ["red has no room for a new version of contacts.csv beside the old one."]
 
     // Now only the plan, which is kept off red, wouldn't fit twice.
-    relist("90 B", "99 B")
+    edit_listing("90 B", "99 B")
     expect not run_command("scan t").stdout.contains("no room")
   })
 }
@@ -418,10 +414,10 @@ test "whatever was listed when a drive was read, its kept-off copies are those t
     main_host().edit_disk(disk => disk.ignores_case = ignores_case)
     for name in names { write_file("t/masters/{name}", contacts) }
     write_file("red/emergency-documents/{held}", contacts)
-    relist("contacts.csv", listed_then)
+    edit_listing("contacts.csv", listed_then)
     expect run_command("scan t red").stderr == ""
 
-    relist(listed_then, listed_now)
+    edit_listing(listed_then, listed_now)
     line = "red holds {listed_now}, which is to be kept off it.\n"
     is_there = held == listed_now or (ignores_case and held != "other.csv")
     expect ["scan t", "scan t red"].map(command => run_command(command).stdout.contains(line))

@@ -4,6 +4,7 @@ import server/scenarios {
   CommandResult, check_concurrent, main_host, power_loss, read_file, remove_file, run_command,
   write_file,
 }
+import ./commands { bytes_in, copy_on, edit_listing, files_on_drives, gap_rows, refusal }
 
 // The fire team can reach both drives, though not the upper one without the stairs. The medical
 // team can reach only the upper one.
@@ -50,10 +51,6 @@ fn with_labeled_drives(scene: fn()) {
   })
 }
 
-fn refusal(message: Str) -> CommandResult {
-  CommandResult { exit_code: 2, stderr: "placer: {message}\n" }
-}
-
 test "labeling a drive again changes nothing" with scenarios {
   with_labeled_drives(() => {
     before = (read_file("a/placer-label.json"), read_file("t/record.json"))
@@ -92,7 +89,7 @@ test "a damaged record or listing stops the command" with scenarios {
     expect damaged.exit_code == 2 and damaged.stderr.starts_with("placer: record.json is damaged")
     expect read_file("t/record.json") == "\{"
 
-    write_file("t/tower.json", listing.replace(`"loses": ["1F"]`, `"loses": ["B1"]`))
+    edit_listing(`"loses": ["1F"]`, `"loses": ["B1"]`)
     expect run_command("label t lower a")
       == refusal(`tower.json: scenario "flood": "B1" isn't a listed location, facility or drive`)
     remove_file("t/tower.json")
@@ -103,7 +100,7 @@ test "a damaged record or listing stops the command" with scenarios {
 test "a document whose name is special on Windows stops the command" with scenarios {
   with_labeled_drives(() => {
     file = each("Aux.v2.pdf", "FLOORP~1.PDF", "COM¹.txt", "ConOut$.v2.pdf")
-    write_file("t/tower.json", listing.replace("plan.pdf", file))
+    edit_listing("plan.pdf", file)
     write_file("t/masters/{file}", "plan 1")
     expect run_command(each("scan t", "update t a b"))
       == refusal("tower.json: document \"{file}\": not every drive can hold a file of that name")
@@ -114,14 +111,6 @@ fn copy_by_hand() {
   write_file("a/emergency-documents/plan.pdf", "plan 1")
   write_file("b/emergency-documents/plan.pdf", "plan 1")
   write_file("b/emergency-documents/contacts.csv", "contacts 1")
-}
-
-// Returns the rows of the gap table, with their cells separated by slashes.
-fn gaps_in(result: CommandResult) -> List<Text> {
-  (_, rows) = result.stdout.cut_text("WHY\n")
-  (rows else "").lines().map(
-    row => row.split_text("  ").map(cell => cell.trim()).filter(cell => cell != "").join(" / ")
-  )
 }
 
 test "a scan lists the drives and every gap" with scenarios {
@@ -152,13 +141,13 @@ test "a scan lists the drives and every gap" with scenarios {
 test "a detached drive counts once it's been read, and until the master changes" with scenarios {
   with_labeled_drives(() => {
     copy_by_hand()
-    expect gaps_in(run_command("scan t a")).size == 4
+    expect gap_rows(run_command("scan t a")).size == 4
     expect run_command("scan t b").exit_code == 0
 
     remembered = run_command("scan t")
     expect remembered.exit_code == 0 and remembered.stdout.count("last read") == 2
     write_file("t/masters/contacts.csv", "contacts 2")
-    expect gaps_in(run_command("scan t")).size == 3
+    expect gap_rows(run_command("scan t")).size == 3
   })
 }
 
@@ -184,7 +173,7 @@ test "a copy that has decayed, gone or become unreadable stops counting" with sc
     }
 
     expect run_command("scan t b").exit_code == exit_code
-    expect gaps_in(run_command("scan t")) == ["plan.pdf / fire / flood / {why}"]
+    expect gap_rows(run_command("scan t")) == ["plan.pdf / fire / flood / {why}"]
   })
 }
 
@@ -199,7 +188,7 @@ test "nothing counts on a drive that can't be read, or that has been replaced" w
     }
 
     expect run_command("scan t a").exit_code == 3
-    expect gaps_in(run_command("scan t")) == ["plan.pdf / fire / no stairs / no copy"]
+    expect gap_rows(run_command("scan t")) == ["plan.pdf / fire / no stairs / no copy"]
   })
 }
 
@@ -208,13 +197,13 @@ test "a drive that's off the list is forgotten by the next command" with scenari
     copy_by_hand()
     expect run_command("scan t a b").exit_code == 0
 
-    write_file("t/tower.json", listing.replace("lower", "lobby"))
+    edit_listing("lower", "lobby")
     next = each("scan t", "preview t", "update t", "label t lobby c", "label t upper b")
     expect run_command(next).stderr == ""
 
     // A new drive of that name has no copies, and the old one's label is no longer valid.
     write_file("t/tower.json", listing)
-    expect gaps_in(run_command("scan t")) == ["plan.pdf / fire / no stairs / no copy"]
+    expect gap_rows(run_command("scan t")) == ["plan.pdf / fire / no stairs / no copy"]
     expect run_command("scan t a").stderr.contains("no valid label")
   })
 }
@@ -249,11 +238,6 @@ test "an overfull drive is reported" with scenarios {
     result = run_command("scan t a b")
     expect result.exit_code == 1 and result.stdout.contains("lower is 69 B over its capacity.\n")
   })
-}
-
-fn files_on_drives() -> List<(Text, List<u8>)> {
-  files = main_host().edit_disk(disk => disk.files.map((path, contents) => (path, contents)))
-  files.filter(((path, _)) => not path.starts_with("t/")).sorted()
 }
 
 test "a preview shows the steps for now and for later, and changes no drive" with scenarios {
@@ -291,9 +275,9 @@ test "a preview shows the steps for now and for later, and changes no drive" wit
 
 test "a preview says why a gap can't be closed" with scenarios {
   with_labeled_drives(() => {
-    write_file("t/tower.json", listing.replace(`"loses": ["1F"]`, `"loses": ["12F"]`))
+    edit_listing(`"loses": ["1F"]`, `"loses": ["12F"]`)
     write_file("t/masters/plan.pdf", "x".repeat(1000))
-    expect gaps_in(run_command("preview t a b")) == [
+    expect gap_rows(run_command("preview t a b")) == [
       "plan.pdf / fire / no stairs / no copy, and no room found",
       "plan.pdf / fire / flood / no copy, and no room found",
       "contacts.csv / medical / flood / no drive in reach",
@@ -308,7 +292,7 @@ const large_contacts = "c".repeat(1500)
 // it.
 fn with_crowded_drive(scene: fn()) {
   with_labeled_drives(() => {
-    write_file("t/tower.json", listing.replace(`, {"name": "flood", "loses": ["1F"]}`, ""))
+    edit_listing(`, {"name": "flood", "loses": ["1F"]}`, "")
     write_file("t/masters/plan.pdf", large_plan)
     write_file("t/masters/contacts.csv", large_contacts)
     write_file("b/emergency-documents/plan.pdf", large_plan)
@@ -332,17 +316,16 @@ test "a preview names the drives that a removal relies on" with scenarios {
 }
 
 fn copies_on_drives() -> List<Text> {
-  copies = files_on_drives().filter(((path, _)) => path.contains("emergency-documents/"))
-  copies.map(
-    ((path, contents)) => "{path.replace("emergency-documents/", "")}: {contents.utf8_lossy()}"
-  )
+  files = files_on_drives()
+  paths = files.keys().filter(path => path.contains("emergency-documents/")).sorted()
+  paths.map(path => "{path.replace("emergency-documents/", "")}: {files[path]}")
 }
 
 test "drives can be updated one at a time, wherever they're mounted" with scenarios {
   with_labeled_drives(() => {
     first = run_command("update t a")
     expect first.exit_code == 1 and first.stdout.contains("\nDid 1 of 1 step.\n4 gaps:\n")
-    expect gaps_in(first)[0] == "plan.pdf / fire / flood / no copy, waiting for upper"
+    expect gap_rows(first)[0] == "plan.pdf / fire / flood / no copy, waiting for upper"
 
     main_host().run_function(() => io.rename("b", "d"))
     second = run_command("update t d")
@@ -395,23 +378,16 @@ test "if the new copy of a move can't be written, the old one stays" with scenar
       `placer: skipped a step for "contacts.csv" on "upper", which an earlier failure ruled out`,
     ]
 
-    expect gaps_in(result)[0] == "plan.pdf / fire / no stairs / no copy, as the update failed"
+    expect gap_rows(result)[0] == "plan.pdf / fire / no stairs / no copy, as the update failed"
     expect copies_on_drives() == ["b/plan.pdf: {large_plan}"]
-    expect gaps_in(run_command("scan t")).size == 3
+    expect gap_rows(run_command("scan t")).size == 3
   })
-}
-
-fn copy_on(drive: Str, file: Str) -> Text? { read_file("{drive}/emergency-documents/{file}") }
-
-fn bytes_on(drive: Str) -> Int {
-  files_on_drives()
-    .sum(((path, contents)) => if path.starts_with("{drive}/") { contents.size } else { 0 })
 }
 
 // The record alone, with no drive attached, never credits a copy that isn't there. This is for the
 // towers without the flood.
 fn expect_honest_record() {
-  gaps = gaps_in(run_command("scan t"))
+  gaps = gap_rows(run_command("scan t"))
   plan = read_file("t/masters/plan.pdf")
   for (is_met, need) in [
     (
@@ -439,7 +415,7 @@ test "whatever fails during a move and a replacement, no last copy is lost" with
     expect copy_on("a", "plan.pdf") == large_plan or copy_on("b", "plan.pdf") == large_plan
     expect copy_on("b", "contacts.csv") == "contacts 0"
       or copy_on("b", "contacts.csv") == large_contacts
-    expect bytes_on("a") <= 1000 and bytes_on("b") <= 2000
+    expect bytes_in(files_on_drives(), "a") <= 1000 and bytes_in(files_on_drives(), "b") <= 2000
     expect_honest_record()
     if first.exit_code == 0 { expect run_command("scan t").exit_code == 0 }
 
@@ -469,21 +445,16 @@ test "whatever fails while a drive is renamed, its copies aren't credited to its
     power_loss()
 
     expect run_command("label t upper a --replace").exit_code == 0
-    expect gaps_in(run_command("scan t a")).has("plan.pdf / fire / no stairs / no copy")
+    expect gap_rows(run_command("scan t a")).has("plan.pdf / fire / no stairs / no copy")
   })
 }
 
 // Each drive is too full for the contacts, and each one's plan is spare as long as the other stays.
 fn with_two_spare_copies(scene: fn()) {
   with_crowded_drive(() => {
-    text = read_file("t/tower.json") else panic("the listing was written")
-    write_file(
-      "t/tower.json",
-      text
-        .replace(`, "via": ["stairs"]`, "")
-        .replace("1 kB", "2 kB")
-        .replace(`[{"team": "fire"}]`, `[{"team": "fire"}, {"team": "medical"}]`),
-    )
+    edit_listing(`, "via": ["stairs"]`, "")
+    edit_listing("1 kB", "2 kB")
+    edit_listing(`[{"team": "fire"}]`, `[{"team": "fire"}, {"team": "medical"}]`)
     write_file("a/emergency-documents/plan.pdf", large_plan)
     scene()
   })
@@ -507,23 +478,24 @@ test "two commands at once act as if one ran after the other" (second: Concurren
 test "a retired document's copy stays, and takes up room even on a detached drive" with scenarios {
   with_crowded_drive(() => {
     expect run_command("scan t a b").stdout.contains("663 B of 2.0 kB")
-    write_file("t/tower.json", listing.replace(`{"file": "plan.pdf", "teams": ["fire"]},`, ""))
+    write_file("t/tower.json", listing)  // This brings back the flood.
+    edit_listing(`{"file": "plan.pdf", "teams": ["fire"]},`, "")
 
     result = run_command(each("update t", "update t a b"))
     expect result.stdout.contains("663 B of 2.0 kB")
-    expect gaps_in(result)[0] == "contacts.csv / medical / no loss / no copy, and no room found"
+    expect gap_rows(result)[0] == "contacts.csv / medical / no loss / no copy, and no room found"
     expect copies_on_drives() == ["b/plan.pdf: {large_plan}"]
   })
 }
 
 test "a disk that's smaller than its listed capacity isn't overfilled" with scenarios {
   with_labeled_drives(() => {
-    write_file("t/tower.json", listing.replace("2 kB", "2 GB"))
+    edit_listing("2 kB", "2 GB")
     write_file("t/masters/contacts.csv", "c".repeat(50_000))
     main_host().edit_disk(disk => disk.free_bytes = 40_000)
     result = run_command("update t a b")
     expect result.exit_code == 1
-    expect gaps_in(result)[0] == "contacts.csv / medical / no loss / no copy, and no room found"
+    expect gap_rows(result)[0] == "contacts.csv / medical / no loss / no copy, and no room found"
   })
 }
 
@@ -537,7 +509,7 @@ test "a drive that's too full to replace a last copy is reported ahead of time" 
     )
 
     write_file("t/masters/plan.pdf", "q".repeat(600))
-    expect gaps_in(run_command("update t a b"))[0]
+    expect gap_rows(run_command("update t a b"))[0]
       == "plan.pdf / fire / no loss / only a stale copy, and no room found"
     expect copy_on("a", "plan.pdf") == large_plan
   })
@@ -551,7 +523,7 @@ test "a drive inside another is refused, since a copy on one would fill both" wi
     expect run_command("label t upper a/inner").exit_code == 0
 
     result = run_command("update t a a/inner")
-    expect bytes_on("a") <= 1000
+    expect bytes_in(files_on_drives(), "a") <= 1000
     expect result == refusal(`"a/inner" is inside "a", so they can't be two drives`)
   })
 }
@@ -574,7 +546,7 @@ test "a successor that was given the old drive's label still starts afresh" with
     write_file("c/placer-label.json", read_file("a/placer-label.json") else panic("it's labeled"))
 
     expect run_command("label t lower c --replace").exit_code == 0
-    expect gaps_in(run_command("scan t")) == ["plan.pdf / fire / no stairs / no copy"]
+    expect gap_rows(run_command("scan t")) == ["plan.pdf / fire / no stairs / no copy"]
     expect run_command("scan t a c").stderr.starts_with(`placer: skipped "a", which has no valid`)
   })
 }
@@ -593,14 +565,14 @@ test "two full drives are warned of, though each has the other's copy" with scen
     expect run_command("scan t a b").stdout.contains(lower_is_tight)
 
     write_file("t/masters/plan.pdf", "q".repeat(600))
-    expect gaps_in(run_command("update t a b"))[0]
+    expect gap_rows(run_command("update t a b"))[0]
       == "plan.pdf / fire / no loss / only a stale copy, and no room found"
   })
 }
 
 test "a gap isn't said to wait for a drive that's already attached" with scenarios {
   with_crowded_drive(() => {
-    expect gaps_in(run_command(each("preview t b", "update t b")))
+    expect gap_rows(run_command(each("preview t b", "update t b")))
       .has("contacts.csv / medical / no loss / no copy, until other drives make room on upper")
   })
 }

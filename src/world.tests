@@ -2,7 +2,8 @@
 // files themselves, and calls none of the program's code.
 import random { Rng }
 import time
-import server/scenarios { main_host, move_clock, read_file, remove_file, write_file }
+import server/scenarios { move_clock, read_file, remove_file, write_file }
+import ./commands { Files, Lines, bytes_in, copy_path, files_on_drives, master }
 
 pub const folders: List<Text> = ["a", "b", "c", "d"]
 pub const drive_names: List<Text> = ["red", "blue", "green"]
@@ -11,20 +12,6 @@ pub const teams: List<Text> = ["fire", "medical"]
 
 // Each scenario but the first is named for the one thing that it loses.
 const scenario_names: List<Text> = ["no loss", "stairs", "circuit", "1F", "red"]
-
-pub type Files = Map<Text, Text>  // contents, by path
-
-pub fn files_now() -> Files {
-  all = main_host().edit_disk(disk => disk.files.map((path, bytes) => (path, bytes.utf8_lossy())))
-  Map.of_pairs(all.filter(((path, _)) => not path.starts_with("t/")))
-}
-
-pub fn copy_path(folder: Str, file: Str) -> Text { "{folder}/emergency-documents/{file}" }
-pub fn master(file: Str) -> Text { read_file("t/masters/{file}") else panic("it was written") }
-
-pub fn bytes_in(files: Files, folder: Str) -> Int {
-  files.map((path, text) => if path.starts_with("{folder}/") { text.size } else { 0 }).sum()
-}
 
 type Access = closed | direct | by_stairs
 
@@ -38,8 +25,6 @@ pub data Memory {
   bytes: Int,
   hour: Int,
 }
-
-pub type Lines = List<List<Text>>  // the cells of each line
 
 pub data World {
   rng: Rng,
@@ -132,7 +117,7 @@ pub fn World.crowd(edit self) {
   }
 
   excess = [0, 1, 50, 100][@rng.below(4)]
-  @drives[full].capacity = bytes_in(files_now(), @labeled[full]) - excess
+  @drives[full].capacity = bytes_in(files_on_drives(), @labeled[full]) - excess
   write_file("t/tower.json", @listing())
 }
 
