@@ -1,13 +1,13 @@
 // Cards, through the real commands. The simulated clock starts on 2027-03-01.
-import codec
 import file_details
 import json
-import sha256
 import server/scenarios {
   CommandResult, check_concurrent, main_host, power_loss, read_file, run_command, start_command,
   write_file,
 }
-import ./commands { edit_listing, refusal }
+import ./commands {
+  File, Remembered, edit_listing, refusal, saved_record, write_label, write_record,
+}
 import ./main
 import ./record { Record }
 
@@ -40,43 +40,28 @@ const listing = `
   }
   `
 
-data File { name: Text, text: Text }
-
 const plan = File { name: "plan.txt", text: "Use the east stairs.\n" }
 const contacts = File { name: "contacts.csv", text: "fire,119\n" }
 const aed = File { name: "aed.txt", text: "The AED is on 12F.\n" }
 
-// One drive's entry, as a record from before there were cards has it.
-fn entry(name: Str, date: Str, held: [File]) -> Text {
-  copies = held.map(file => {
-    hash = codec.hex(sha256.sha256(file.text))
-    "'{file.name}': \{'size': {file.text.size}, 'sha256': '{hash}'}"
-  })
-
-  """
-    '{name}': \{'id': '{name} id', 'reading': \{'at': '{date}T09:00:00Z',
-      'copies': \{{copies.join(", ")}}, 'other_bytes': {57 + name.size}, 'disk_bytes': 1000000}}
-    """
-}
-
-fn with_record(entries: [Text], scene: fn()) {
+fn with_record(drives: [Remembered], scene: fn()) {
   scenarios.run(main.main, autostart: false, files: [("t/tower.json", listing)], () => {
     for file in [plan, contacts, aed] { write_file("t/masters/{file.name}", file.text) }
-    write_file("t/record.json", "\{'drives': \{{entries.join(", ")}}}".replace("'", `"`))
+    write_record(drives)
     scene()
   })
 }
 
 // There are no gaps. Blue is at usb, with all three documents on it.
 fn with_covered_tower(scene: fn()) {
-  entries = [
-    entry("red", "2026-11-02", [plan, contacts]),
-    entry("blue", "2026-12-01", [plan, contacts, aed]),
-    entry("green", "2026-10-15", [plan]),
+  drives = [
+    Remembered { name: "red", date: "2026-11-02", held: [plan, contacts] },
+    Remembered { name: "blue", date: "2026-12-01", held: [plan, contacts, aed] },
+    Remembered { name: "green", date: "2026-10-15", held: [plan] },
   ]
 
-  with_record(entries, () => {
-    write_file("usb/placer-label.json", `{"drive":"blue","id":"blue id"}`.pad_end(61))
+  with_record(drives, () => {
+    write_label("usb", "blue")
     for file in [plan, contacts, aed] {
       write_file("usb/emergency-documents/{file.name}", file.text)
     }
@@ -86,13 +71,13 @@ fn with_covered_tower(scene: fn()) {
 }
 
 test "each team's card says where to go in each scenario" with scenarios {
-  entries = [
-    entry("red", "2026-11-02", [plan, contacts]),
-    entry("blue", "2026-12-01", [plan, aed]),
-    entry("green", "2026-10-15", [plan, contacts]),
+  drives = [
+    Remembered { name: "red", date: "2026-11-02", held: [plan, contacts] },
+    Remembered { name: "blue", date: "2026-12-01", held: [plan, aed] },
+    Remembered { name: "green", date: "2026-10-15", held: [plan, contacts] },
   ]
 
-  with_record(entries, () => {
+  with_record(drives, () => {
     expect run_command("cards t") == CommandResult {
       stdout: """
         Card for fire, verified 2026-10-15 UTC
@@ -119,13 +104,17 @@ test "each team's card says where to go in each scenario" with scenarios {
 
 test "a card falls back on unchecked and stale copies, and names the bad ones" with scenarios {
   old_contacts = File { ..contacts, text: "fire,110\n" }
-  entries = [
-    entry("red", "2026-11-02", [plan, old_contacts]),
-    entry("blue", "1920-03-01", [File { ..plan, text: "Use the lift.\n" }, contacts]),
-    entry("green", "2026-10-15", [old_contacts]),
+  drives = [
+    Remembered { name: "red", date: "2026-11-02", held: [plan, old_contacts] },
+    Remembered {
+      name: "blue",
+      date: "1920-03-01",
+      held: [File { ..plan, text: "Use the lift.\n" }, contacts],
+    },
+    Remembered { name: "green", date: "2026-10-15", held: [old_contacts] },
   ]
 
-  with_record(entries, () => {
+  with_record(drives, () => {
     expect run_command(`cards t --team "first aid"`) == CommandResult {
       exit_code: 1,
       stdout: """
@@ -154,7 +143,7 @@ test "a card falls back on unchecked and stale copies, and names the bad ones" w
 }
 
 test "a card with no current row has no date" with scenarios {
-  with_record([entry("red", "1920-03-01", [plan])], () => {
+  with_record([Remembered { name: "red", date: "1920-03-01", held: [plan] }], () => {
     expect run_command("cards t --team fire").stdout == """
       Card for fire
       SCENARIO         DRIVE  LOCATION  VIA     COPY       DOCUMENTS
@@ -189,7 +178,6 @@ test "the drives are read and remembered as in a scan, and an unreadable copy is
   })
 }
 
-fn saved_record() -> Text { read_file("t/record.json") else panic("it was written") }
 fn issued() -> Map<Text, Text> { json.decode<Record>(saved_record()).cards }
 
 test "issuing prints the same cards, and only that remembers them" with scenarios {
@@ -399,7 +387,7 @@ test "expiry calls for a reprint, and reading the drive again takes that back" w
 
 test "a bad copy calls for a reprint, even if it leaves no gap and no row names it" with scenarios {
   with_issued_cards(() => {
-    write_file("g/placer-label.json", `{"drive":"green","id":"green id"}`)
+    write_label("g", "green")
     write_file("g/emergency-documents/plan.txt", "Use the lift.\n")
     result = run_command("scan t g")
     expect result.exit_code == 0

@@ -1,5 +1,7 @@
 // Helpers for every test that runs the real commands on a simulated machine. The tower's folder is
 // t, and any other folder may be a drive.
+import codec
+import sha256
 import server/scenarios { CommandResult, main_host, read_file, write_file }
 
 // Replaces each occurrence in tower.json as it is now, so that edits add up. There has to be one.
@@ -10,6 +12,40 @@ pub fn edit_listing(old_text: Str, new_text: Str) {
 }
 
 pub fn master(file: Str) -> Text { read_file("t/masters/{file}") else panic("it was written") }
+
+pub data File { name: Text, text: Text }
+
+// A drive that an earlier run read on this date, and found to hold these copies and its label.
+pub data Remembered { name: Text, date: Text, held: List<File> }
+
+// An id has the length of a real one, so that a label takes up as much room.
+fn label_id(name: Str) -> Text { name.pad_end(36, '0') }
+fn label_text(name: Str) -> Text { "\{\"drive\":\"{name}\",\"id\":\"{label_id(name)}\"}\n" }
+
+// Gives the folder the label that `write_record` records for this name.
+pub fn write_label(folder: Str, name: Str) {
+  write_file("{folder}/placer-label.json", label_text(name))
+}
+
+// Spells out a record in its earliest format, so that the tests also show that it still opens.
+pub fn write_record(drives: [Remembered]) {
+  entries = drives.map(drive => {
+    copies = drive.held.map(file => {
+      hash = codec.hex(sha256.sha256(file.text))
+      "'{file.name}': \{'size': {file.text.size}, 'sha256': '{hash}'}"
+    })
+
+    """
+      '{drive.name}': \{'id': '{label_id(drive.name)}', 'reading': \{
+        'at': '{drive.date}T09:00:00Z', 'copies': \{{copies.join(", ")}},
+        'other_bytes': {label_text(drive.name).size}, 'disk_bytes': 1000000}}
+      """
+  })
+
+  write_file("t/record.json", "\{'drives': \{{entries.join(", ")}}}".replace("'", `"`))
+}
+
+pub fn saved_record() -> Text { read_file("t/record.json") else panic("it was written") }
 
 pub fn copy_path(folder: Str, file: Str) -> Text { "{folder}/emergency-documents/{file}" }
 pub fn copy_on(folder: Str, file: Str) -> Text? { read_file(copy_path(folder, file)) }

@@ -3,7 +3,7 @@ import file_details
 import server/scenarios {
   CommandResult, main_host, move_clock, read_file, remove_file, run_command, write_file,
 }
-import ./commands { copy_on, edit_listing, refusal }
+import ./commands { File, Remembered, copy_on, edit_listing, refusal, write_label, write_record }
 import ./main
 
 // The fire team can reach both drives, and each scenario loses one.
@@ -101,35 +101,17 @@ test "a last copy stays when its reading has expired, though it's in the way" wi
   })
 }
 
-const red_id = "11111111-1111-4111-8111-111111111111"
-const blue_id = "22222222-2222-4222-8222-222222222222"
+const only_the_plan: List<File> = [File { name: "plan.txt", text: plan }]
 
-const seen_plan =
-  `{"size": 21, "sha256": "8dd50ee1beb7e36a21fbb2c17bb17a9ec7963c05db29d5d3e20a48f73120540f"}`
+// Has the record say that red was last read on this date, and blue on 2020-09-01.
+fn date_readings(red_date: Str, on_red: [File] = only_the_plan, on_blue: [File] = only_the_plan) {
+  write_record([
+    Remembered { name: "red", date: red_date, held: on_red },
+    Remembered { name: "blue", date: "2020-09-01", held: on_blue },
+  ])
 
-const seen_contacts =
-  `{"size": 9, "sha256": "11cd7dc793c782de7353d1273fdd8f9910b31f1255cd38997d2ac21a334a9a65"}`
-
-const seen_old_contacts =
-  `{"size": 7, "sha256": "1be6179147edbd9fb33b3d427e3171c435a898f7eef647ac371b296395db2abb"}`
-
-const only_the_plan = "\"plan.txt\": {seen_plan}"
-
-// Writes a record as an earlier run might have. Blue was read on 2020-09-01.
-fn remember(red_date: Str, on_red: Str = only_the_plan, on_blue: Str = only_the_plan) {
-  write_file(
-    "t/record.json",
-    """
-      \{"drives": \{
-        "red": \{"id": "{red_id}", "reading": \{"at": "{red_date}T09:00:00Z",
-          "copies": \{{on_red}}, "other_bytes": 60, "disk_bytes": 1000000}},
-        "blue": \{"id": "{blue_id}", "reading": \{"at": "2020-09-01T09:00:00Z",
-          "copies": \{{on_blue}}, "other_bytes": 61, "disk_bytes": 1000000}}}}
-      """,
-  )
-
-  write_file("r/placer-label.json", "\{\"drive\":\"red\",\"id\":\"{red_id}\"}\n")
-  write_file("b/placer-label.json", "\{\"drive\":\"blue\",\"id\":\"{blue_id}\"}\n")
+  write_label("r", "red")
+  write_label("b", "blue")
 }
 
 test "a gap names the first expired drive in its reach that held today's master" with scenarios {
@@ -137,10 +119,11 @@ test "a gap names the first expired drive in its reach that held today's master"
     list(["1F~12F.txt", "com10.csv"])
     write_file("t/masters/1F~12F.txt", plan)
     write_file("t/masters/com10.csv", "fire,119\n")
-    remember(
+    floors = File { name: "1F~12F.txt", text: plan }
+    date_readings(
       "2019-03-01",
-      on_red: "\"1F~12F.txt\": {seen_plan}, \"com10.csv\": {seen_old_contacts}",
-      on_blue: "\"1F~12F.txt\": {seen_plan}, \"com10.csv\": {seen_contacts}",
+      on_red: [floors, File { name: "com10.csv", text: "fire,1\n" }],
+      on_blue: [floors, File { name: "com10.csv", text: "fire,119\n" }],
     )
 
     expect run_command("scan t") == CommandResult {
@@ -182,7 +165,7 @@ test "a gap names the first expired drive in its reach that held today's master"
 test "a reading from the future has expired, even under the highest limit" with scenarios {
   with_filled_drives(() => {
     list(["plan.txt"], 36_500)
-    remember("2099-03-01")
+    date_readings("2099-03-01")
     expect run_command("preview t") == CommandResult {
       exit_code: 1,
       stdout: """
@@ -208,7 +191,7 @@ test "a reading from the future has expired, even under the highest limit" with 
 test "an update fills the attached drive, and leaves the expired one to be checked" with scenarios {
   with_filled_drives(() => {
     list(["plan.txt"], 90)
-    remember("2019-03-01")
+    date_readings("2019-03-01")
     remove_file("b/emergency-documents/plan.txt")
     expect run_command("update t b") == CommandResult {
       exit_code: 1,
@@ -249,7 +232,7 @@ test "an update fills the attached drive, and leaves the expired one to be check
 test "a drive that's due for a check is the whole reason, even if the update failed"
     with scenarios {
   with_filled_drives(() => {
-    remember("2019-03-01")
+    date_readings("2019-03-01")
     remove_file("b/emergency-documents/plan.txt")
     main_host().run_function(() => file_details.chmod("b/emergency-documents", 0o555))
     result = run_command("update t b")
@@ -267,7 +250,7 @@ test "a reading at either end of the calendar has expired, and keeps its date" w
   with_filled_drives(() => {
     date = each("0000-01-01", "9999-12-31")
     list(["plan.txt"], 36_500)
-    remember(date)
+    date_readings(date)
     for _ in 0..2 {
       expect run_command("scan t").stdout.contains("expired, last read {date} UTC")
     }

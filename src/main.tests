@@ -4,7 +4,9 @@ import server/scenarios {
   CommandResult, check_concurrent, main_host, power_loss, read_file, remove_file, run_command,
   write_file,
 }
-import ./commands { bytes_in, copy_on, edit_listing, files_on_drives, gap_rows, refusal }
+import ./commands {
+  bytes_in, copy_on, edit_listing, files_on_drives, gap_rows, refusal, saved_record,
+}
 
 // The fire team can reach both drives, though not the upper one without the stairs. The medical
 // team can reach only the upper one.
@@ -581,8 +583,7 @@ test "a record whose sizes add up to more than any drive is refused" with scenar
   with_labeled_drives(() => {
     copy_by_hand()
     expect run_command("scan t a b").exit_code == 0
-    saved = read_file("t/record.json") else panic("it was saved")
-    damaged = saved.replace(`"other_bytes": 63`, "\"other_bytes\": {(1 << 56) - 1}")
+    damaged = saved_record().replace(`"other_bytes": 63`, "\"other_bytes\": {(1 << 56) - 1}")
     write_file("t/record.json", damaged.replace("plan.pdf", "retired.pdf"))
 
     result = run_command("scan t")
