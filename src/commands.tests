@@ -61,6 +61,13 @@ pub fn files_on_drives() -> Files {
   )
 }
 
+// Returns a line such as "a/plan.pdf: plan 1" for each copy, in order of their paths.
+pub fn copies_on_drives() -> List<Text> {
+  files = files_on_drives()
+  paths = files.keys().filter(path => path.contains("emergency-documents/")).sorted()
+  paths.map(path => "{path.replace("emergency-documents/", "")}: {files[path]}")
+}
+
 pub fn bytes_in(files: Files, folder: Str) -> Int {
   files.map((path, text) => if path.starts_with("{folder}/") { text.size } else { 0 }).sum()
 }

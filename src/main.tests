@@ -1,87 +1,18 @@
 // These tests run the real main on a simulated machine.
 import file_details
+import io
+import system
 import server/scenarios {
   CommandResult, check_concurrent, main_host, power_loss, read_file, remove_file, run_command,
   write_file,
 }
 import ./commands {
-  bytes_in, copy_on, edit_listing, files_on_drives, gap_rows, refusal, saved_record,
+  bytes_in, copies_on_drives, copy_on, edit_listing, files_on_drives, gap_rows, refusal,
+  saved_record,
 }
-
-// The fire team can reach both drives, though not the upper one without the stairs. The medical
-// team can reach only the upper one.
-const listing = `
-  {
-    "teams": ["fire", "medical"],
-    "locations": ["1F", "12F"],
-    "facilities": ["stairs"],
-    "documents": [
-      {"file": "plan.pdf", "teams": ["fire"]},
-      {"file": "contacts.csv", "teams": ["medical"]}
-    ],
-    "drives": [
-      {"name": "lower", "location": "1F", "capacity": "1 kB", "reached_by": [{"team": "fire"}]},
-      {"name": "upper", "location": "12F", "capacity": "2 kB",
-       "reached_by": [{"team": "fire", "via": ["stairs"]}, {"team": "medical"}]}
-    ],
-    "scenarios": [{"name": "no stairs", "loses": ["stairs"]}, {"name": "flood", "loses": ["1F"]}]
-  }
-  `
-
-// The tower's folder is t, and there are three drives at a, b and c.
-fn with_blank_drives(scene: fn()) {
-  scenarios.run(
-    main,
-    autostart: false,
-    files: [
-      ("t/tower.json", listing),
-      ("t/masters/plan.pdf", "plan 1"),
-      ("t/masters/contacts.csv", "contacts 1"),
-      ("a/mine", "a"),
-      ("b/mine", "b"),
-      ("c/mine", "c"),
-    ],
-    scene,
-  )
-}
-
-fn with_labeled_drives(scene: fn()) {
-  with_blank_drives(() => {
-    expect run_command("label t lower a") == CommandResult { stdout: "Labeled \"lower\".\n" }
-    expect run_command("label t upper b").exit_code == 0
-    scene()
-  })
-}
-
-test "labeling a drive again changes nothing" with scenarios {
-  with_labeled_drives(() => {
-    before = (read_file("a/placer-label.json"), read_file("t/record.json"))
-    expect run_command("label t lower a").exit_code == 0
-    expect (read_file("a/placer-label.json"), read_file("t/record.json")) == before
-  })
-}
-
-test "a label or a name is only taken over with --replace" with scenarios {
-  with_labeled_drives(() => {
-    expect run_command("label t upper a")
-      == refusal(`"a" is already labeled "lower". To label it afresh, add --replace`)
-    expect run_command("label t upper c") == refusal(
-      `another drive is already labeled "upper". If it was lost or erased, add --replace`
-    )
-    expect run_command("label t upper a --replace").exit_code == 0
-    expect run_command("label t lower c").exit_code == 0
-  })
-}
-
-test "a label needs a listed name, a folder and room" with scenarios {
-  with_blank_drives(() => {
-    expect run_command("label t middle a") == refusal(`"middle" isn't a listed drive`)
-    expect run_command("label t lower x") == refusal(`"x": no such file or folder`)
-    write_file("a/photos/1.jpg", "x".repeat(990))
-    expect run_command("label t lower a")
-      == refusal(`"a" has no room for a label within the capacity of "lower"`)
-    expect read_file("a/placer-label.json") is none and read_file("t/record.json") is none
-  })
+import ./two_drives {
+  copy_by_hand, large_contacts, large_plan, listing, with_blank_drives, with_crowded_drive,
+  with_labeled_drives, with_two_spare_copies,
 }
 
 test "a damaged record or listing stops the command" with scenarios {
@@ -107,12 +38,6 @@ test "a document whose name is special on Windows stops the command" with scenar
     expect run_command(each("scan t", "update t a b"))
       == refusal("tower.json: document \"{file}\": not every drive can hold a file of that name")
   })
-}
-
-fn copy_by_hand() {
-  write_file("a/emergency-documents/plan.pdf", "plan 1")
-  write_file("b/emergency-documents/plan.pdf", "plan 1")
-  write_file("b/emergency-documents/contacts.csv", "contacts 1")
 }
 
 test "a scan lists the drives and every gap" with scenarios {
@@ -194,22 +119,6 @@ test "nothing counts on a drive that can't be read, or that has been replaced" w
   })
 }
 
-test "a drive that's off the list is forgotten by the next command" with scenarios {
-  with_labeled_drives(() => {
-    copy_by_hand()
-    expect run_command("scan t a b").exit_code == 0
-
-    edit_listing("lower", "lobby")
-    next = each("scan t", "preview t", "update t", "label t lobby c", "label t upper b")
-    expect run_command(next).stderr == ""
-
-    // A new drive of that name has no copies, and the old one's label is no longer valid.
-    write_file("t/tower.json", listing)
-    expect gap_rows(run_command("scan t")) == ["plan.pdf / fire / no stairs / no copy"]
-    expect run_command("scan t a").stderr.contains("no valid label")
-  })
-}
-
 test "a path that isn't one of the drives is reported, and the rest are read" with scenarios {
   with_labeled_drives(() => {
     copy_by_hand()
@@ -287,21 +196,6 @@ test "a preview says why a gap can't be closed" with scenarios {
   })
 }
 
-const large_plan = "p".repeat(600)
-const large_contacts = "c".repeat(1500)
-
-// Without the flood, the plan on the upper drive isn't needed, and the contacts don't fit beside
-// it.
-fn with_crowded_drive(scene: fn()) {
-  with_labeled_drives(() => {
-    edit_listing(`, {"name": "flood", "loses": ["1F"]}`, "")
-    write_file("t/masters/plan.pdf", large_plan)
-    write_file("t/masters/contacts.csv", large_contacts)
-    write_file("b/emergency-documents/plan.pdf", large_plan)
-    scene()
-  })
-}
-
 test "a preview names the drives that a removal relies on" with scenarios {
   with_crowded_drive(() => {
     expect run_command("preview t a b").stdout.ends_with("""
@@ -315,12 +209,6 @@ test "a preview names the drives that a removal relies on" with scenarios {
 
       """)
   })
-}
-
-fn copies_on_drives() -> List<Text> {
-  files = files_on_drives()
-  paths = files.keys().filter(path => path.contains("emergency-documents/")).sorted()
-  paths.map(path => "{path.replace("emergency-documents/", "")}: {files[path]}")
 }
 
 test "drives can be updated one at a time, wherever they're mounted" with scenarios {
@@ -437,31 +325,6 @@ test "after a failed update, the next doesn't rely on a copy that was never sync
   })
 }
 
-test "whatever fails while a drive is renamed, its copies aren't credited to its old name"
-    with scenarios {
-  set_time_limit(120s)
-  with_labeled_drives(() => {
-    copy_by_hand()
-    expect run_command("scan t a b").exit_code == 0
-    _ = simulate(() => run_command("label t upper a --replace"))
-    power_loss()
-
-    expect run_command("label t upper a --replace").exit_code == 0
-    expect gap_rows(run_command("scan t a")).has("plan.pdf / fire / no stairs / no copy")
-  })
-}
-
-// Each drive is too full for the contacts, and each one's plan is spare as long as the other stays.
-fn with_two_spare_copies(scene: fn()) {
-  with_crowded_drive(() => {
-    edit_listing(`, "via": ["stairs"]`, "")
-    edit_listing("1 kB", "2 kB")
-    edit_listing(`[{"team": "fire"}]`, `[{"team": "fire"}, {"team": "medical"}]`)
-    write_file("a/emergency-documents/plan.pdf", large_plan)
-    scene()
-  })
-}
-
 table Concurrent | arguments: Str {
   update_both    | "update t a b"
   update_one     | "update t b"
@@ -538,18 +401,6 @@ test "a drive that holds the tower's folder is refused, since the record would f
     result = run_command(each("scan b/t b", "update b/t b", "label b/t upper b"))
     expect result == refusal(`the tower's folder can't be kept on the drive "b"`)
     expect files_on_drives() == before
-  })
-}
-
-test "a successor that was given the old drive's label still starts afresh" with scenarios {
-  with_labeled_drives(() => {
-    copy_by_hand()
-    expect run_command("scan t a b").exit_code == 0
-    write_file("c/placer-label.json", read_file("a/placer-label.json") else panic("it's labeled"))
-
-    expect run_command("label t lower c --replace").exit_code == 0
-    expect gap_rows(run_command("scan t")) == ["plan.pdf / fire / no stairs / no copy"]
-    expect run_command("scan t a c").stderr.starts_with(`placer: skipped "a", which has no valid`)
   })
 }
 
