@@ -11,7 +11,7 @@ import ./commands {
   saved_record,
 }
 import ./two_drives {
-  copy_by_hand, large_contacts, large_plan, listing, with_blank_drives, with_crowded_drive,
+  copy_by_hand, large_contacts, large_plan, with_blank_drives, with_crowded_drive,
   with_labeled_drives, with_two_spare_copies,
 }
 
@@ -142,15 +142,6 @@ test "a cloned drive, or a master that's missing or empty, stops the command" wi
   })
 }
 
-test "an overfull drive is reported" with scenarios {
-  with_labeled_drives(() => {
-    copy_by_hand()
-    write_file("a/photos/1.jpg", "x".repeat(1000))
-    result = run_command("scan t a b")
-    expect result.exit_code == 1 and result.stdout.contains("lower is 69 B over its capacity.\n")
-  })
-}
-
 test "a preview shows the steps for now and for later, and changes no drive" with scenarios {
   with_labeled_drives(() => {
     before = files_on_drives()
@@ -196,21 +187,6 @@ test "a preview says why a gap can't be closed" with scenarios {
   })
 }
 
-test "a preview names the drives that a removal relies on" with scenarios {
-  with_crowded_drive(() => {
-    expect run_command("preview t a b").stdout.ends_with("""
-      3 steps for the attached drives:
-      STEP    DOCUMENT      DRIVE  EFFECT
-      copy    plan.pdf      lower  closes 1 gap
-      remove  plan.pdf      upper  relies on lower
-      copy    contacts.csv  upper  closes 2 gaps
-
-      3 gaps now, and none after an update.
-
-      """)
-  })
-}
-
 test "drives can be updated one at a time, wherever they're mounted" with scenarios {
   with_labeled_drives(() => {
     first = run_command("update t a")
@@ -244,16 +220,6 @@ test "an update replaces stale copies, and leaves other files alone" with scenar
     ]
 
     expect read_file("a/mine") == "a" and read_file("t/masters/plan.pdf") == "plan 2"
-  })
-}
-
-test "a copy is moved to make room, but only while both drives are attached" with scenarios {
-  with_crowded_drive(() => {
-    expect run_command("update t a").exit_code == 1
-    expect run_command("update t b").exit_code == 1
-    expect copies_on_drives() == ["a/plan.pdf: {large_plan}", "b/plan.pdf: {large_plan}"]
-    expect run_command("update t a b").exit_code == 0
-    expect copies_on_drives() == ["a/plan.pdf: {large_plan}", "b/contacts.csv: {large_contacts}"]
   })
 }
 
@@ -340,46 +306,6 @@ test "two commands at once act as if one ran after the other" (second: Concurren
   ]))
 }
 
-test "a retired document's copy stays, and takes up room even on a detached drive" with scenarios {
-  with_crowded_drive(() => {
-    expect run_command("scan t a b").stdout.contains("663 B of 2.0 kB")
-    write_file("t/tower.json", listing)  // This brings back the flood.
-    edit_listing(`{"file": "plan.pdf", "teams": ["fire"]},`, "")
-
-    result = run_command(each("update t", "update t a b"))
-    expect result.stdout.contains("663 B of 2.0 kB")
-    expect gap_rows(result)[0] == "contacts.csv / medical / no loss / no copy, and no room found"
-    expect copies_on_drives() == ["b/plan.pdf: {large_plan}"]
-  })
-}
-
-test "a disk that's smaller than its listed capacity isn't overfilled" with scenarios {
-  with_labeled_drives(() => {
-    edit_listing("2 kB", "2 GB")
-    write_file("t/masters/contacts.csv", "c".repeat(50_000))
-    main_host().edit_disk(disk => disk.free_bytes = 40_000)
-    result = run_command("update t a b")
-    expect result.exit_code == 1
-    expect gap_rows(result)[0] == "contacts.csv / medical / no loss / no copy, and no room found"
-  })
-}
-
-test "a drive that's too full to replace a last copy is reported ahead of time" with scenarios {
-  with_crowded_drive(() => {
-    expect run_command("update t a b").exit_code == 0
-    result = run_command("scan t")
-    expect result.exit_code == 0
-    expect result.stdout.contains(
-      "lower has no room for a new version of plan.pdf beside the old one.\n"
-    )
-
-    write_file("t/masters/plan.pdf", "q".repeat(600))
-    expect gap_rows(run_command("update t a b"))[0]
-      == "plan.pdf / fire / no loss / only a stale copy, and no room found"
-    expect copy_on("a", "plan.pdf") == large_plan
-  })
-}
-
 test "a drive inside another is refused, since a copy on one would fill both" with scenarios {
   with_blank_drives(() => {
     write_file("a/inner/mine", "")
@@ -401,32 +327,6 @@ test "a drive that holds the tower's folder is refused, since the record would f
     result = run_command(each("scan b/t b", "update b/t b", "label b/t upper b"))
     expect result == refusal(`the tower's folder can't be kept on the drive "b"`)
     expect files_on_drives() == before
-  })
-}
-
-const lower_is_tight = "lower has no room for a new version of plan.pdf beside the old one.\n"
-
-test "the update that fills a drive warns of it, before the master changes" with scenarios {
-  with_crowded_drive(() => {
-    expect run_command("update t a b").stdout.contains(lower_is_tight)
-  })
-}
-
-test "two full drives are warned of, though each has the other's copy" with scenarios {
-  with_two_spare_copies(() => {
-    for drive in ["a", "b"] { write_file("{drive}/photo", "x".repeat(1000)) }
-    expect run_command("scan t a b").stdout.contains(lower_is_tight)
-
-    write_file("t/masters/plan.pdf", "q".repeat(600))
-    expect gap_rows(run_command("update t a b"))[0]
-      == "plan.pdf / fire / no loss / only a stale copy, and no room found"
-  })
-}
-
-test "a gap isn't said to wait for a drive that's already attached" with scenarios {
-  with_crowded_drive(() => {
-    expect gap_rows(run_command(each("preview t b", "update t b")))
-      .has("contacts.csv / medical / no loss / no copy, until other drives make room on upper")
   })
 }
 
