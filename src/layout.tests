@@ -1,8 +1,10 @@
-// Tries the tower's folder and two drives in every arrangement of a few folders.
+// Where the tower's folder and the drives are in relation to each other, through the real commands.
 import file_details
+import io
 import server/scenarios { main_host, read_file, run_command, write_file }
-import ./commands { bytes_in, files_on_drives }
+import ./commands { bytes_in, files_on_drives, refusal }
 import ./main
+import ./two_drives { large_plan, with_blank_drives, with_labeled_drives }
 
 const listing = `
   {
@@ -51,5 +53,29 @@ test "wherever the folders are, a drive gains only its own copy" with scenarios 
     }
 
     expect (result.exit_code == 0) == (not overlaps)
+  })
+}
+
+test "a drive inside another is refused, since a copy on one would fill both" with scenarios {
+  with_blank_drives(() => {
+    write_file("a/inner/mine", "")
+    write_file("t/masters/plan.pdf", large_plan)
+    expect run_command("label t lower a").exit_code == 0
+    expect run_command("label t upper a/inner").exit_code == 0
+
+    result = run_command("update t a a/inner")
+    expect bytes_in(files_on_drives(), "a") <= 1000
+    expect result == refusal(`"a/inner" is inside "a", so they can't be two drives`)
+  })
+}
+
+test "a drive that holds the tower's folder is refused, since the record would fill it"
+    with scenarios {
+  with_labeled_drives(() => {
+    main_host().run_function(() => io.rename("t", "b/t"))
+    before = files_on_drives()
+    result = run_command(each("scan b/t b", "update b/t b", "label b/t upper b"))
+    expect result == refusal(`the tower's folder can't be kept on the drive "b"`)
+    expect files_on_drives() == before
   })
 }

@@ -1,44 +1,13 @@
-// These tests run the real main on a simulated machine.
+// What scan, preview and update do on an ordinary day. Each other subject has a file of its own,
+// and commands.tests has the helpers that they share.
 import file_details
 import io
 import system
 import server/scenarios {
-  CommandResult, check_concurrent, main_host, power_loss, read_file, remove_file, run_command,
-  write_file,
+  CommandResult, main_host, read_file, remove_file, run_command, write_file,
 }
-import ./commands {
-  bytes_in, copies_on_drives, copy_on, edit_listing, files_on_drives, gap_rows, refusal,
-  saved_record,
-}
-import ./two_drives {
-  copy_by_hand, large_contacts, large_plan, with_blank_drives, with_crowded_drive,
-  with_labeled_drives, with_two_spare_copies,
-}
-
-test "a damaged record or listing stops the command" with scenarios {
-  with_labeled_drives(() => {
-    write_file("t/record.json", "\{")
-    damaged = run_command("label t lower a")
-    expect damaged.exit_code == 2 and damaged.stderr.starts_with("placer: record.json is damaged")
-    expect read_file("t/record.json") == "\{"
-
-    edit_listing(`"loses": ["1F"]`, `"loses": ["B1"]`)
-    expect run_command("label t lower a")
-      == refusal(`tower.json: scenario "flood": "B1" isn't a listed location, facility or drive`)
-    remove_file("t/tower.json")
-    expect run_command("label t lower a") == refusal(`"t/tower.json": no such file or folder`)
-  })
-}
-
-test "a document whose name is special on Windows stops the command" with scenarios {
-  with_labeled_drives(() => {
-    file = each("Aux.v2.pdf", "FLOORP~1.PDF", "COM¹.txt", "ConOut$.v2.pdf")
-    edit_listing("plan.pdf", file)
-    write_file("t/masters/{file}", "plan 1")
-    expect run_command(each("scan t", "update t a b"))
-      == refusal("tower.json: document \"{file}\": not every drive can hold a file of that name")
-  })
-}
+import ./commands { copies_on_drives, edit_listing, files_on_drives, gap_rows, refusal }
+import ./two_drives { copy_by_hand, with_labeled_drives }
 
 test "a scan lists the drives and every gap" with scenarios {
   with_labeled_drives(() => {
@@ -116,6 +85,23 @@ test "nothing counts on a drive that can't be read, or that has been replaced" w
 
     expect run_command("scan t a").exit_code == 3
     expect gap_rows(run_command("scan t")) == ["plan.pdf / fire / no stairs / no copy"]
+  })
+}
+
+test "a trash folder that's denied doesn't put a good drive out of use" with scenarios {
+  folder =
+    each(".Trashes/501", ".TemporaryItems/folders.501", ".Trash-1000", "$RECYCLE.BIN/S-1-5-21-1")
+  with_labeled_drives(() => {
+    copy_by_hand()
+    write_file("a/{folder}/old.txt", "old")
+    main_host().run_function(() => file_details.chmod(system.any_path("a/{folder}"), 0))
+
+    scanned = run_command("scan t a b")
+    expect scanned.stderr == ""
+      and scanned.exit_code == 0
+      and scanned.stdout.ends_with("No gaps.\n")
+    printed = run_command("cards t --team fire")
+    expect printed.exit_code == 0 and printed.stdout.count("current  plan.pdf") == 3
   })
 }
 
@@ -220,159 +206,5 @@ test "an update replaces stale copies, and leaves other files alone" with scenar
     ]
 
     expect read_file("a/mine") == "a" and read_file("t/masters/plan.pdf") == "plan 2"
-  })
-}
-
-test "if the new copy of a move can't be written, the old one stays" with scenarios {
-  with_crowded_drive(() => {
-    main_host().run_function(() => file_details.chmod("a", 0o555))
-    result = run_command("update t a b")
-    expect result.exit_code == 3 and result.stdout.contains("Did 0 of 3 steps.")
-    expect result.stderr.lines() == [
-      `placer: couldn't write "plan.pdf" on "lower": "a/emergency-documents": access is denied`,
-      `placer: skipped a step for "plan.pdf" on "upper", which an earlier failure ruled out`,
-      `placer: skipped a step for "contacts.csv" on "upper", which an earlier failure ruled out`,
-    ]
-
-    expect gap_rows(result)[0] == "plan.pdf / fire / no stairs / no copy, as the update failed"
-    expect copies_on_drives() == ["b/plan.pdf: {large_plan}"]
-    expect gap_rows(run_command("scan t")).size == 3
-  })
-}
-
-// The record alone, with no drive attached, never credits a copy that isn't there. This is for the
-// towers without the flood.
-fn expect_honest_record() {
-  gaps = gap_rows(run_command("scan t"))
-  plan = read_file("t/masters/plan.pdf")
-  for (is_met, need) in [
-    (
-      copy_on("a", "plan.pdf") == plan or copy_on("b", "plan.pdf") == plan,
-      "plan.pdf / fire / no loss",
-    ),
-    (copy_on("a", "plan.pdf") == plan, "plan.pdf / fire / no stairs"),
-    (
-      copy_on("b", "contacts.csv") == read_file("t/masters/contacts.csv"),
-      "contacts.csv / medical / no loss",
-    ),
-  ] {
-    expect is_met or gaps.any(gap => gap.starts_with(need))
-  }
-}
-
-test "whatever fails during a move and a replacement, no last copy is lost" with scenarios {
-  set_time_limit(120s)
-  with_crowded_drive(() => {
-    write_file("b/emergency-documents/contacts.csv", "contacts 0")
-    expect run_command("scan t a b").exit_code == 1
-    first = simulate(() => run_command("update t a b"))
-    power_loss()
-
-    expect copy_on("a", "plan.pdf") == large_plan or copy_on("b", "plan.pdf") == large_plan
-    expect copy_on("b", "contacts.csv") == "contacts 0"
-      or copy_on("b", "contacts.csv") == large_contacts
-    expect bytes_in(files_on_drives(), "a") <= 1000 and bytes_in(files_on_drives(), "b") <= 2000
-    expect_honest_record()
-    if first.exit_code == 0 { expect run_command("scan t").exit_code == 0 }
-
-    expect run_command("update t a b").exit_code == 0
-    power_loss()
-    expect copies_on_drives() == ["a/plan.pdf: {large_plan}", "b/contacts.csv: {large_contacts}"]
-  })
-}
-
-test "after a failed update, the next doesn't rely on a copy that was never synced" with scenarios {
-  set_time_limit(120s)
-  with_crowded_drive(() => {
-    _ = simulate(except: [:power_loss], () => run_command("update t a"))
-    expect run_command("update t a b").exit_code == 0
-    power_loss()
-    expect copies_on_drives() == ["a/plan.pdf: {large_plan}", "b/contacts.csv: {large_contacts}"]
-  })
-}
-
-table Concurrent | arguments: Str {
-  update_both    | "update t a b"
-  update_one     | "update t b"
-  scan           | "scan t a b"
-  label          | "label t lower c --replace"
-  issue          | "cards t --issue"
-}
-
-test "two commands at once act as if one ran after the other" (second: Concurrent) with scenarios {
-  set_time_limit(120s)
-  with_two_spare_copies(() => check_concurrent("update t a b", second.arguments, reads: [
-    "scan t", "scan t a b",
-  ]))
-}
-
-test "a drive inside another is refused, since a copy on one would fill both" with scenarios {
-  with_blank_drives(() => {
-    write_file("a/inner/mine", "")
-    write_file("t/masters/plan.pdf", large_plan)
-    expect run_command("label t lower a").exit_code == 0
-    expect run_command("label t upper a/inner").exit_code == 0
-
-    result = run_command("update t a a/inner")
-    expect bytes_in(files_on_drives(), "a") <= 1000
-    expect result == refusal(`"a/inner" is inside "a", so they can't be two drives`)
-  })
-}
-
-test "a drive that holds the tower's folder is refused, since the record would fill it"
-    with scenarios {
-  with_labeled_drives(() => {
-    main_host().run_function(() => io.rename("t", "b/t"))
-    before = files_on_drives()
-    result = run_command(each("scan b/t b", "update b/t b", "label b/t upper b"))
-    expect result == refusal(`the tower's folder can't be kept on the drive "b"`)
-    expect files_on_drives() == before
-  })
-}
-
-test "a record whose sizes add up to more than any drive is refused" with scenarios {
-  with_labeled_drives(() => {
-    copy_by_hand()
-    expect run_command("scan t a b").exit_code == 0
-    damaged = saved_record().replace(`"other_bytes": 63`, "\"other_bytes\": {(1 << 56) - 1}")
-    write_file("t/record.json", damaged.replace("plan.pdf", "retired.pdf"))
-
-    result = run_command("scan t")
-    expect result.exit_code == 2 and result.stderr.starts_with("placer: record.json is damaged")
-  })
-}
-
-test "whatever sizes the record has, it's used or refused, and never panics" with scenarios {
-  sizes = [-1, 0, 1 << 48, 1 << 56, Int.max_value()]
-  (size, other_bytes, count) = (each(sizes), each(sizes), each(1, 2, 200))
-  copies = List.filled_by(count, at => "\"{at}.pdf\": \{\"size\": {size}, \"sha256\": null}")
-  with_blank_drives(() => {
-    write_file(
-      "t/record.json",
-      """
-        \{"drives": \{"lower": \{"id": "1", "reading": \{"at": "2027-01-01T00:00:00Z",
-          "copies": \{{copies.join(", ")}}, "other_bytes": {other_bytes}, "disk_bytes": null}}}}
-        """,
-    )
-
-    is_possible = size >= 0 and other_bytes >= 0 and i128(size) * count + other_bytes <= (1 << 56)
-    expect run_command("preview t").exit_code == if is_possible { 1 } else { 2 }
-  })
-}
-
-test "a trash folder that's denied doesn't put a good drive out of use" with scenarios {
-  folder =
-    each(".Trashes/501", ".TemporaryItems/folders.501", ".Trash-1000", "$RECYCLE.BIN/S-1-5-21-1")
-  with_labeled_drives(() => {
-    copy_by_hand()
-    write_file("a/{folder}/old.txt", "old")
-    main_host().run_function(() => file_details.chmod(system.any_path("a/{folder}"), 0))
-
-    scanned = run_command("scan t a b")
-    expect scanned.stderr == ""
-      and scanned.exit_code == 0
-      and scanned.stdout.ends_with("No gaps.\n")
-    printed = run_command("cards t --team fire")
-    expect printed.exit_code == 0 and printed.stdout.count("current  plan.pdf") == 3
   })
 }
