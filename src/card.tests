@@ -165,7 +165,7 @@ test "an unlisted team is refused, and nothing is saved" with scenarios {
   })
 }
 
-test "the drives are read and remembered as in a scan, and an unreadable copy is stale"
+test "cards reads and remembers drives as scan does, and calls an unreadable copy stale"
     with scenarios {
   with_covered_tower(() => {
     main_host().run_function(() => file_details.chmod("usb/emergency-documents/aed.txt", 0))
@@ -180,7 +180,7 @@ test "the drives are read and remembered as in a scan, and an unreadable copy is
 
 fn issued() -> Map<Text, Text> { json.decode<Record>(saved_record()).cards }
 
-test "issuing prints the same cards, and only that remembers them" with scenarios {
+test "cards are printed the same with --issue, and are remembered only with it" with scenarios {
   with_covered_tower(() => {
     plain = run_command("cards t")
     expect not saved_record().contains("cards")

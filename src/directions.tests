@@ -46,7 +46,7 @@ test "each drive is chosen by what's still lacking, and not by all that it holds
     == ["2 current [0, 1, 2]", "1 current [3]"]
 }
 
-test "a tie goes to the shorter way, and then to the first listed" {
+test "a tie between drives goes to the shorter way, and then to the first listed" {
   expect outline([shelf("cccc", 2), shelf("cccc", 1), shelf("cccc", 1)])
     == ["1 current [0, 1, 2, 3]"]
 }
@@ -79,7 +79,7 @@ fn plain_next(shelves: [Shelf], lacking: [Size]) -> Row {
   Row { source: :nowhere, documents: lacking }
 }
 
-test "the rows are those of a plain model" (shelves: Shelves, needed: [Bool; 4]) {
+test "a card's rows are those of a plain model" (shelves: Shelves, needed: [Bool; 4]) {
   all: List<Size> = [0, 1, 2, 3]
   var lacking = all.filter(document => needed[document]), expected = List<Row>()
   while not lacking.is_empty() {

@@ -229,7 +229,7 @@ test "an update fills the attached drive, and leaves the expired one to be check
   })
 }
 
-test "a drive that's due for a check is the whole reason, even if the update failed"
+test "a drive that's due for a check is a gap's whole reason, even if the update failed"
     with scenarios {
   with_filled_drives(() => {
     date_readings("2019-03-01")
@@ -257,7 +257,7 @@ test "a reading at either end of the calendar has expired, and keeps its date" w
   })
 }
 
-test "a limit of no days stops the command" with scenarios {
+test "a max_age_days of 0 stops the command" with scenarios {
   with_filled_drives(() => {
     list(["plan.txt"], 0)
     expect run_command("scan t") == refusal(`tower.json: "max_age_days": must be 1 to 36500`)

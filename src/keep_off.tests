@@ -89,7 +89,7 @@ test "a gap says so if its document is kept off every drive in reach" with scena
   })
 }
 
-test "a gap with no drive in reach, or a full one that may hold it, keeps its reason"
+test "a gap isn't blamed on keep_off if no drive is in reach, or a permitted one is full"
     with scenarios {
   with_contacts(none, none, () => {
     edit_listing(`"loses": ["1F"]`, `"loses": ["1F", "12F"]`)
@@ -139,7 +139,8 @@ test "a kept-off copy is reported even if it's stale, or its reading has expired
   })
 }
 
-test "the line follows its drive's other lines, and comes before the next drive's" with scenarios {
+test "a kept-off copy's warning follows its drive's other warnings, and precedes the next drive's"
+    with scenarios {
   with_contacts(contacts, contacts, () => {
     edit_listing("10 kB", "90 B")
     write_file("red/emergency-documents/old.txt", "old")
@@ -218,7 +219,8 @@ test "an update removes a kept-off copy" with scenarios {
   })
 }
 
-test "a preview shows that a stale one would be removed, and not replaced" with scenarios {
+test "a preview shows that a stale kept-off copy would be removed, and not replaced"
+    with scenarios {
   with_contacts(old_contacts, contacts, () => {
     expect run_command("preview t red blue") == CommandResult {
       exit_code: 1,
@@ -241,7 +243,8 @@ test "a preview shows that a stale one would be removed, and not replaced" with 
   })
 }
 
-test "one on a detached drive is left for later, and the update repeats its line" with scenarios {
+test "a detached drive's kept-off copy is left for later, and the update ends by warning of it"
+    with scenarios {
   with_contacts(old_contacts, old_contacts, () => {
     expect run_command("update t blue") == CommandResult {
       exit_code: 1,
@@ -268,7 +271,8 @@ test "one on a detached drive is left for later, and the update repeats its line
   })
 }
 
-test "a team's only copy is written elsewhere before it's removed" with scenarios {
+test "a kept-off copy that's a team's only one is written elsewhere before it's removed"
+    with scenarios {
   held = each(contacts, old_contacts)
   with_contacts(held, none, () => {
     expect run_command("update t red").exit_code == 1 and contacts_on("red") == held
@@ -277,7 +281,8 @@ test "a team's only copy is written elsewhere before it's removed" with scenario
   })
 }
 
-test "a team's last copy in a scenario stays as it is, and is reported" with scenarios {
+test "a kept-off copy that's a team's last in a scenario stays as it is, and is reported"
+    with scenarios {
   (held, ending) = each(
     (contacts, "No gaps.\n"),
     (old_contacts, "only a stale copy, and kept off every drive in reach\n"),
@@ -384,7 +389,8 @@ test "a kept-off copy is reported even if it wasn't listed when its drive was re
   })
 }
 
-test "its line outlasts expiry and a failed read, and goes with the copy" with scenarios {
+test "a kept-off copy seen while unlisted is reported until it's gone, despite expiry or a failed read"
+    with scenarios {
   with_contacts(contacts, contacts, () => {
     _ = scan_red_without_contacts()
     move_clock(each(0h, 24h * 400))

@@ -287,7 +287,7 @@ test "no kept-off copy is left that could be removed" (start: Sketch) {
   expect_none_left_needlessly(start)
 }
 
-test "nor is one left on 2,000 small towers that were filled at random" {
+test "on 2,000 randomly filled towers, no kept-off copy is left that could be removed" {
   var rng = random.new(7)
   for _ in 0..2000 {
     var start = random_empty_tower(edit rng)
@@ -382,7 +382,7 @@ test "on 5,000 tight towers, no permitted copy is given up for a kept-off one if
   }
 }
 
-test "one kept-off copy goes ahead of the gaps, though another can't without costing one" {
+test "one kept-off copy is evicted early, though evicting another would cost a gap" {
   drives: List<SketchedDrive> = [
     barring([:current, :nothing, :nothing], 2),
     SketchedDrive { ..holding([:current, :nothing, :nothing], 2), access: [:direct, :closed] },

@@ -101,7 +101,7 @@ test "a name in the form of a short name is refused" {
   expect_unusable("{stem}{each("", ".a", ".PDF", ".図面集", ".~1")}")
 }
 
-test "a name that only resembles one of those is accepted" {
+test "a name that only resembles a device's or a short name is accepted" {
   near_devices: List<Text> = [
     "auxiliary.pdf",
     "com10.csv",
@@ -158,7 +158,7 @@ test "readings last for 365 days, unless the listing says otherwise" {
   ).max_age_days == days
 }
 
-test "any other limit is refused, in a message that names the key" {
+test "a max_age_days that isn't a whole number from 1 to 36500 is refused by name" {
   days =
     each("0", "-1", "36501", "1.5", "1e400", "99999999999999999999", `"90"`, `""`, "null", "true")
   expect refusal(`"scenarios"`, "\"max_age_days\": {days}, \"scenarios\"").contains("max_age_days")

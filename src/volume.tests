@@ -159,7 +159,7 @@ test "however a system's folder is denied, the copies count, and so does all tha
   expect found.reading.other_bytes == measurable
 }
 
-test "however any other folder is denied, the drive can't be read" {
+test "however a folder that isn't a system's own is denied, the drive can't be read" {
   top = each(
     "private",
     "private/.Trashes",
