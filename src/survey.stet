@@ -1,14 +1,13 @@
 // Reads the attached drives, and joins what it finds to what's remembered of the others.
 import io
 import unicode
+import ./attaching { Attached, has_label }
 import ./fingerprint { Fingerprint }
-import ./office { Office, Refusal }
+import ./office { Office }
 import ./placement { Need, Placement, Slot, Step, Stock }
 import ./record { Entry, Reading, Seen }
 import ./tower { Document, Drive }
 import ./volume
-
-pub type Attached { pub readonly root: io.Folder, pub readonly unlisted: List<Text> }
 
 pub type Survey {
   pub readonly home: Office,
@@ -19,14 +18,6 @@ pub type Survey {
 }
   // The placement that steps are checked against never drifts from the record that's saved.
   claim describes(@placement, @home, @masters, @attached)
-
-spec fn has_label(root: io.Folder, name: Str, home: Office) -> Bool {
-  any volume.read_label(labeled) returned label {
-    labeled.handle == root.handle
-      and label is some(found)
-      and home.record.drives.get(name)?.id == found.id
-  }
-}
 
 spec fn is_fresh(reading: Reading?, root: io.Folder) -> Bool {
   any volume.inspect(inspected, _) returned found {
@@ -85,7 +76,7 @@ pub fn take_stock(take opened: Office, paths: [Path]) -> Survey {
 
   var home = opened, attached = Map<Text, Attached>(), troubles = List<Text>()
   masters = home.read_masters()
-  var roots = identify(home, paths, edit troubles)
+  var roots = attaching.identify(home, paths, edit troubles)
   for name in roots.keys() {
     invariant every unread, root in roots {
       has_label(root, unread, old opened) and not attached.has(unread)
@@ -125,57 +116,6 @@ pub fn take_stock(take opened: Office, paths: [Path]) -> Survey {
 
   placement = placement_of(home, masters, attached)
   Survey { home, masters, attached, placement, troubles }
-}
-
-// Returns each of this tower's drives that's at one of the paths, by its name.
-fn identify(home: Office, paths: [Path], edit troubles: List<Text>) -> Map<Text, io.Folder> {
-  claim if succeeds {
-    every name, root in result { has_label(root, name, home) }
-  }
-
-  var roots = Map<Text, io.Folder>(), places = Map<Text, Path>()
-  for path in paths {
-    {
-      root = io.Folder.open_to_edit(path)
-      label = volume.read_label(root)
-      some(name) = (if label is some(found) { home.record.owner(found.id) } else { none }) else {
-        troubles.push(
-          "skipped \"{root.name}\", which has no valid label for this tower. If it's a listed drive that was erased, label it again"
-        )
-        continue
-      }
-
-      // A clone would count as a second location, and there's no telling which is the real one.
-      if roots.get(name) is some(first) and not is_same_folder(first, root) {
-        fail Refusal { message: "\"{first.name}\" and \"{root.name}\" are both labeled \"{name}\"" }
-      }
-
-      home.refuse_if_on(path)
-      for other, place in places {
-        if other == name { continue }
-        refuse_if_inside(path, place)
-        refuse_if_inside(place, path)
-      }
-
-      roots[name] = root
-      places[name] = path
-    } catch io.Error(e) {
-      troubles.push("skipped {e}")
-    }
-  }
-
-  roots
-}
-
-// A copy on the inner drive would take up room on both, and be lost with either.
-fn refuse_if_inside(inner: Path, outer: Path) {
-  if io.is_within(inner, outer) {
-    fail Refusal { message: "\"{inner}\" is inside \"{outer}\", so they can't be two drives" }
-  }
-}
-
-fn is_same_folder(first: io.Folder, second: io.Folder) -> Bool {
-  first.stat() is some(one) and second.stat() is some(other) and one.is_same_file(other)
 }
 
 // The rule of expiry, for claims. An attached drive is exempt.
