@@ -4,9 +4,10 @@ import unicode
 import ./attaching { Attached, has_label }
 import ./fingerprint { Fingerprint }
 import ./office { Office }
-import ./placement { Need, Placement, Slot, Step, Stock }
+import ./placement { Need, Placement, Step }
+import ./readings
 import ./record { Entry, Reading, Seen }
-import ./tower { Document, Drive }
+import ./tower { Document }
 import ./volume
 
 pub type Survey {
@@ -17,7 +18,7 @@ pub type Survey {
   pub readonly troubles: List<Text>,  // what went wrong without ending the run
 }
   // The placement that steps are checked against never drifts from the record that's saved.
-  claim describes(@placement, @home, @masters, @attached)
+  claim readings.describes(@placement, @home, @masters, @attached)
 
 spec fn is_fresh(reading: Reading?, root: io.Folder) -> Bool {
   any volume.inspect(inspected, _) returned found {
@@ -114,195 +115,17 @@ pub fn take_stock(take opened: Office, paths: [Path]) -> Survey {
     attached[name] = Attached { root, unlisted: found.unlisted }
   }
 
-  placement = placement_of(home, masters, attached)
+  placement = readings.placement_of(home, masters, attached)
   Survey { home, masters, attached, placement, troubles }
 }
 
-// The rule of expiry, for claims. An attached drive is exempt.
-spec fn is_out_of_date(name: Str, home: Office, attached: Map<Text, Attached>) -> Bool {
-  last = home.record.drives.get(name)?.reading else return false
-  day = 24 * 60 * 60 * 1_000_000
-  age = home.started.micros() - last.at.micros()
-  not attached.has(name) and not (-day <= age <= home.tower.max_age_days * day)
-}
-
-// An attached drive was read in this run, whatever the clock has done since it started.
-fn has_expired(name: Str, home: Office, attached: Map<Text, Attached>) -> Bool {
-  claim result == is_out_of_date(name, home, attached)
-
-  not attached.has(name)
-    and home.record.drives.get(name) is some(entry)
-    and entry.reading is some(last)
-    and last.has_expired(home.started, home.tower.max_age_days)
-}
-
-pub fn Survey.has_expired(self, name: Str) -> Bool { has_expired(name, @home, @attached) }
-
-// Whether the placement says of every drive just what its own reading does.
-spec fn describes(
-  placement: Placement,
-  home: Office,
-  masters: [Fingerprint],
-  attached: Map<Text, Attached>,
-) -> Bool {
-  placement.tower == Frozen.of(home.tower)
-    and placement.sizes.size == masters.size
-    and (every at, master in masters { placement.sizes[at] == master.size })
-    and every at, drive in home.tower.drives {
-      is_stock_for(
-        placement.stocks[at],
-        drive,
-        home.record.drives.get(drive.name)?.reading,
-        attached.has(drive.name),
-        is_out_of_date(drive.name, home, attached),
-        home.tower.documents,
-        masters,
-      )
-    }
-}
-
-// Every byte of the reading takes up room, whether or not it belongs to a listed document.
-spec fn is_stock_for(
-  stock: Stock,
-  drive: Drive,
-  reading: Reading?,
-  is_attached: Bool,
-  is_expired: Bool,
-  documents: [Document],
-  masters: [Fingerprint],
-) -> Bool {
-  stock.slots.size == documents.size and masters.size == documents.size and match reading {
-    none => not stock.is_attached
-      and stock.capacity == drive.capacity
-      and stock.used == 0
-      and every slot in stock.slots { slot is :empty }
-    some(last) => stock.is_attached == is_attached
-      and stock.capacity == min(drive.capacity, last.disk_bytes else drive.capacity)
-      and stock.used == last.other_bytes + last.copies.values().sum(seen => seen.size)
-      and every at, slot in stock.slots {
-        is_slot_for(slot, last.copies.get(documents[at].file), masters[at], is_expired)
-      }
-  }
-}
-
-// A copy that was seen is never taken for no copy, even if it couldn't be read or has expired.
-spec fn is_slot_for(slot: Slot, found: Seen?, master: Fingerprint, is_expired: Bool) -> Bool {
-  verified = Seen { size: master.size, sha256: master.sha256 }
-  match slot {
-    :empty => found is none
-    :stale(size) => found is some(seen) and (is_expired or seen != verified) and size == seen.size
-    :current(size) => not is_expired and found == verified and size == master.size
-  }
-}
-
-fn placement_of(home: Office, masters: [Fingerprint], attached: Map<Text, Attached>) -> Placement {
-  require masters.size == home.tower.documents.size
-
-  // Each drive is judged by its own reading and its own listed capacity.
-  claim result.stocks.size == home.tower.drives.size
-  claim every at, drive in home.tower.drives {
-    result.stocks[at].capacity <= drive.capacity
-      and (not result.stocks[at].is_attached or attached.has(drive.name))
-  }
-
-  claim every at, drive in home.tower.drives {
-    every document, slot in result.stocks[at].slots {
-      if slot is :current(_) {
-        document < home.tower.documents.size
-          and document < masters.size
-          and home.record.drives.get(drive.name) is some(entry)
-          and entry.reading is some(last)
-          and last.copies.get(home.tower.documents[document].file) is some(seen)
-          and seen.sha256 == masters[document].sha256
-      }
-    }
-  }
-
-  // Nobody is told to count on a drive that has lain unread for longer than they allow.
-  claim every at, drive in home.tower.drives {
-    if not attached.has(drive.name)
-        and any slot in result.stocks[at].slots { slot is :current(_) } {
-      home.record.drives.get(drive.name)?.reading is some(last)
-        and last.at + 24h * home.tower.max_age_days >= home.started
-    }
-  }
-
-  // However old a reading is, each of its copies is still known, and so is protected as a last one.
-  claim every at, drive in home.tower.drives {
-    every document, listed in home.tower.documents {
-      if home.record.seen(drive.name, listed.file) is not none {
-        result.slot(document, at) is not :empty
-      }
-    }
-  }
-
-  claim describes(result, home, masters, attached)
-
-  stocks = home.tower.drives.map(
-    drive => stock_of(
-      drive,
-      home.record.reading(drive.name),
-      attached.has(drive.name),
-      has_expired(drive.name, home, attached),
-      home.tower.documents,
-      masters,
-    )
-  )
-  Placement(home.tower, masters.map(master => master.size), stocks)
-}
-
-// A drive that has never been read is taken to be empty.
-fn stock_of(
-  drive: Drive,
-  reading: Reading?,
-  is_attached: Bool,
-  is_expired: Bool,
-  documents: [Document],
-  masters: [Fingerprint],
-) -> Stock {
-  require masters.size == documents.size
-  claim is_stock_for(result, drive, reading, is_attached, is_expired, documents, masters)
-  claim result.capacity <= drive.capacity
-
-  // Only a copy that was read, and had the master's hash, is ever current.
-  claim every at, slot in result.slots {
-    if slot is :current(_) {
-      at < documents.size
-        and at < masters.size
-        and reading is some(last)
-        and last.copies.get(documents[at].file) is some(seen)
-        and seen.sha256 == masters[at].sha256
-    }
-  }
-
-  last =
-    reading else return Stock(false, drive.capacity, 0, List.filled(documents.size, Slot.empty))
-  slots = List.filled_by(
-    documents.size,
-    at => slot_of(last.copies.get(documents[at].file), masters[at], is_expired),
-  )
-
-  // The copies of a document that's no longer listed still take up room.
-  retired_bytes =
-    last.copies.values().sum(seen => Int(seen.size)) - slots.sum(slot => Int(slot.size()))
-  capacity = if last.disk_bytes is some(real) { min(real, drive.capacity) } else { drive.capacity }
-  Stock(is_attached, capacity, last.other_bytes + retired_bytes, slots)
-}
-
-fn slot_of(found: Seen?, master: Fingerprint, is_expired: Bool) -> Slot {
-  seen = found else return :empty
-  if matches(seen, master) and not is_expired { :current(seen.size) } else { :stale(seen.size) }
-}
-
-fn matches(seen: Seen, master: Fingerprint) -> Bool {
-  seen.sha256 == master.sha256 and seen.size == master.size
-}
+pub fn Survey.has_expired(self, name: Str) -> Bool { readings.has_expired(name, @home, @attached) }
 
 pub spec fn Survey.held_before_expiry(self, document: Size, drive: Size) -> Bool {
   document < @masters.size
     and document < @home.tower.documents.size
     and drive < @home.tower.drives.size
-    and is_out_of_date(@home.tower.drives[drive].name, @home, @attached)
+    and readings.is_out_of_date(@home.tower.drives[drive].name, @home, @attached)
     and @home.record.seen(@home.tower.drives[drive].name, @home.tower.documents[document].file)
       == Seen { size: @masters[document].size, sha256: @masters[document].sha256 }
 }
@@ -315,7 +138,7 @@ pub fn Survey.is_unchecked(self, document: Size, drive: Size) -> Bool {
   @has_expired(name)
     and @home.record.drives[name].reading is some(last)
     and last.copies.get(@home.tower.documents[document].file) is some(seen)
-    and matches(seen, @masters[document])
+    and readings.matches(seen, @masters[document])
 }
 
 // Returns the first expired drive in the gap's reach that held today's master when it was read.
@@ -447,7 +270,7 @@ pub fn Survey.note_failed(edit self, step: Step) {
   }
 
   @home.record.drives[name].note_failed(after)
-  @placement = placement_of(@home, @masters, @attached)
+  @placement = readings.placement_of(@home, @masters, @attached)
 }
 
 fn given_up(name: Str, failure: io.Error) -> Text {
