@@ -2,6 +2,7 @@
 import time
 import unicode
 import ./directions { Grade, Grades, Row }
+import ./expiry
 import ./placement { Need, Placement }
 import ./record { Seen }
 import ./survey { Survey }
@@ -27,7 +28,11 @@ pub fn grades(found: Survey, placement: Placement) -> Grades {
         :empty => grade is none
         :current(_) => grade == Grade.current
         :stale(_) => grade
-          == if found.held_before_expiry(document, drive) { Grade.unchecked } else { Grade.stale }
+          == if expiry.held_before_expiry(found, document, drive) {
+            Grade.unchecked
+          } else {
+            Grade.stale
+          }
       }
     }
   }
@@ -45,7 +50,11 @@ fn grade_of(found: Survey, placement: Placement, document: Size, drive: Size) ->
   match placement.slot(document, drive) {
     :empty => none
     :current(_) => Grade.current
-    :stale(_) => if found.is_unchecked(document, drive) { Grade.unchecked } else { Grade.stale }
+    :stale(_) => if expiry.is_unchecked(found, document, drive) {
+      Grade.unchecked
+    } else {
+      Grade.stale
+    }
   }
 }
 

@@ -2,6 +2,7 @@ import cli
 import io
 import system
 import ./card
+import ./keep_off
 import ./labeling
 import ./office
 import ./placement { Need }
@@ -206,7 +207,9 @@ fn conclude(found: Survey) -> Outcome {
 
   spec is_within_capacity = every stock in found.placement.stocks { stock.used <= stock.capacity }
   spec is_private = every drive in found.home.tower.drives {
-    every document in found.home.tower.documents { not found.is_misplaced(document, drive.name) }
+    every document in found.home.tower.documents {
+      not keep_off.is_misplaced(found.home, document, drive.name)
+    }
   }
 
   // The exit code is 0 exactly when all is well, and a failure outranks a shortfall.
@@ -218,8 +221,9 @@ fn conclude(found: Survey) -> Outcome {
   for trouble in found.troubles { _ = complain(:trouble, trouble) }
   if not found.troubles.is_empty() { return :trouble }
   is_overfull = found.placement.stocks.any(stock => stock.room() < 0)
-  has_misplaced =
-    found.home.tower.drives.any(drive => not found.misplaced_on(drive.name).is_empty())
+  has_misplaced = found.home.tower.drives.any(
+    drive => not keep_off.misplaced_on(found.home, drive.name).is_empty()
+  )
   if is_overfull or has_misplaced or not found.placement.gaps().is_empty() {
     :shortfall
   } else {

@@ -3,8 +3,11 @@ import printf
 import time
 import unicode
 import ./card
+import ./expiry
+import ./keep_off
 import ./placement { Need, Placement, Step }
 import ./planner { Plan }
+import ./readings
 import ./survey { Survey }
 
 pub fn drives(found: Survey) -> Text {
@@ -20,7 +23,7 @@ pub fn drives(found: Survey) -> Text {
 
     state = if stock.is_attached {
       "attached"
-    } else if found.has_expired(drive.name) {
+    } else if readings.has_expired(drive.name, found.home, found.attached) {
       "expired, last read {time.date(reading.at)} UTC"
     } else {
       "last read {time.date(reading.at)} UTC"
@@ -52,7 +55,7 @@ pub fn drives(found: Survey) -> Text {
 }
 
 fn keep_off_warnings(found: Survey, name: Str) -> Text {
-  found.misplaced_on(name)
+  keep_off.misplaced_on(found.home, name)
     .map(document => "{name} holds {document.file}, which is to be kept off it.\n")
     .join("")
 }
@@ -209,7 +212,7 @@ fn gap_table(found: Survey, open: [Need], why: fn(Need) -> Text) -> Text {
       listed.documents[gap.document].file,
       listed.teams[gap.team],
       listed.scenarios[gap.scenario].name,
-      if found.due_for_check(gap) is some(drive) {
+      if expiry.due_for_check(found, gap) is some(drive) {
         "{listed.drives[drive].name} is due for a check"
       } else {
         why(gap)

@@ -1,13 +1,13 @@
-// Reads the attached drives, and joins what it finds to what's remembered of the others.
+// What one run knows of the drives: what it read from the attached ones, and what's remembered of
+// the others. Only this module can change a Survey, which keeps its record and its placement in
+// step.
 import io
-import unicode
 import ./attaching { Attached, has_label }
 import ./fingerprint { Fingerprint }
 import ./office { Office }
-import ./placement { Need, Placement, Step }
+import ./placement { Placement, Step }
 import ./readings
 import ./record { Entry, Reading, Seen }
-import ./tower { Document }
 import ./volume
 
 pub type Survey {
@@ -117,66 +117,6 @@ pub fn take_stock(take opened: Office, paths: [Path]) -> Survey {
 
   placement = readings.placement_of(home, masters, attached)
   Survey { home, masters, attached, placement, troubles }
-}
-
-pub fn Survey.has_expired(self, name: Str) -> Bool { readings.has_expired(name, @home, @attached) }
-
-pub spec fn Survey.held_before_expiry(self, document: Size, drive: Size) -> Bool {
-  document < @masters.size
-    and document < @home.tower.documents.size
-    and drive < @home.tower.drives.size
-    and readings.is_out_of_date(@home.tower.drives[drive].name, @home, @attached)
-    and @home.record.seen(@home.tower.drives[drive].name, @home.tower.documents[document].file)
-      == Seen { size: @masters[document].size, sha256: @masters[document].sha256 }
-}
-
-// Whether this copy matched today's master, in a reading that has expired.
-pub fn Survey.is_unchecked(self, document: Size, drive: Size) -> Bool {
-  claim result == @held_before_expiry(document, drive)
-
-  name = @home.tower.drives[drive].name
-  @has_expired(name)
-    and @home.record.drives[name].reading is some(last)
-    and last.copies.get(@home.tower.documents[document].file) is some(seen)
-    and readings.matches(seen, @masters[document])
-}
-
-// Returns the first expired drive in the gap's reach that held today's master when it was read.
-pub fn Survey.due_for_check(self, gap: Need) -> Size? {
-  // Staff are sent to check a drive exactly when that could close the gap.
-  claim (result is none)
-    == every drive in @placement.reach(gap) { not @held_before_expiry(gap.document, drive) }
-  claim if result is some(drive) {
-    @placement.reach(gap).has(drive) and @held_before_expiry(gap.document, drive)
-  }
-
-  @placement.reach(gap).first_where(drive => @is_unchecked(gap.document, drive))
-}
-
-pub spec fn Survey.is_misplaced(self, document: Document, name: Str) -> Bool {
-  document.keep_off.has(name)
-    and (@home.record.knows_of(name, document.file)
-      or @home.record.name_keys(name).has(unicode.name_key(document.file)))
-}
-
-// Returns the documents that are kept off the drive but known to be on it, in listing order.
-pub fn Survey.misplaced_on(self, name: Str) -> List<Document> {
-  claim every document: Document {
-    result.has(document) == (@home.tower.documents.has(document) and @is_misplaced(document, name))
-  }
-
-  // However old the reading is, and whatever state the copy is in, it isn't overlooked.
-  claim every document in @home.tower.documents {
-    if document.keep_off.has(name) and @home.record.seen(name, document.file) is not none {
-      result.has(document)
-    }
-  }
-
-  keys = @home.record.name_keys(name)
-  @home.tower.documents.filter(
-    document => document.keep_off.has(name)
-      and (@home.record.knows_of(name, document.file) or keys.has(unicode.name_key(document.file)))
-  )
 }
 
 // Saves the record, and returns whether that worked. It doesn't vouch for the copies that the

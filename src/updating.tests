@@ -2,6 +2,7 @@
 import system { FakeDisk }
 import tasks
 import ./labeling
+import ./readings
 
 with Fs, Disk, FileInfo, FileControl = FakeDisk.new()
 
@@ -109,7 +110,8 @@ test "an attached drive doesn't expire, even if the clock jumps during the run" 
   home = office.open("t")
   _ = tasks.sleep(24h * 400)
   var found = survey.take_stock(home, ["a", "b"])
-  expect not found.has_expired("a") and found.placement.gaps().is_empty()
+  expect not readings.has_expired("a", found.home, found.attached)
+    and found.placement.gaps().is_empty()
   expect carry_out(edit found, move_to_b) == 2
 }
 
