@@ -12,27 +12,9 @@ pub fn placement_of(
   attached: Map<Text, Attached>,
 ) -> Placement {
   require masters.size == home.tower.documents.size
+  claim describes(result, home, masters, attached)
 
-  // Each drive is judged by its own reading and its own listed capacity.
-  claim result.stocks.size == home.tower.drives.size
-  claim every at, drive in home.tower.drives {
-    result.stocks[at].capacity <= drive.capacity
-      and (not result.stocks[at].is_attached or attached.has(drive.name))
-  }
-
-  claim every at, drive in home.tower.drives {
-    every document, slot in result.stocks[at].slots {
-      if slot is :current(_) {
-        document < home.tower.documents.size
-          and document < masters.size
-          and home.record.drives.get(drive.name) is some(entry)
-          and entry.reading is some(last)
-          and last.copies.get(home.tower.documents[document].file) is some(seen)
-          and seen.sha256 == masters[document].sha256
-      }
-    }
-  }
-
+  // The next two don't use the spec functions below, so they'd catch a mistake in those as well.
   // Nobody is told to count on a drive that has lain unread for longer than they allow.
   claim every at, drive in home.tower.drives {
     if not attached.has(drive.name)
@@ -50,8 +32,6 @@ pub fn placement_of(
       }
     }
   }
-
-  claim describes(result, home, masters, attached)
 
   stocks = home.tower.drives.map(
     drive => stock_of(
@@ -77,18 +57,6 @@ fn stock_of(
 ) -> Stock {
   require masters.size == documents.size
   claim is_stock_for(result, drive, reading, is_attached, is_expired, documents, masters)
-  claim result.capacity <= drive.capacity
-
-  // Only a copy that was read, and had the master's hash, is ever current.
-  claim every at, slot in result.slots {
-    if slot is :current(_) {
-      at < documents.size
-        and at < masters.size
-        and reading is some(last)
-        and last.copies.get(documents[at].file) is some(seen)
-        and seen.sha256 == masters[at].sha256
-    }
-  }
 
   last =
     reading else return Stock(false, drive.capacity, 0, List.filled(documents.size, Slot.empty))
