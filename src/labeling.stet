@@ -3,6 +3,7 @@ import io
 import uuid
 import ./office { Office, Refusal }
 import ./record { Entry }
+import ./space
 import ./volume { Label }
 
 pub fn label_drive(edit home: Office, name: Str, path: Path, is_replacing: Bool) {
@@ -28,7 +29,7 @@ pub fn label_drive(edit home: Office, name: Str, path: Path, is_replacing: Bool)
 
   // The label fits beside all that's on the drive.
   claim before volume.write_label(labeled, written) {
-    last volume.bytes_used(measured) returned used
+    last space.bytes_used(measured) returned used
       and measured.handle == labeled.handle
       and any listed in (old home.tower).drives {
         listed.name == name and used + written.contents().size <= listed.capacity
@@ -59,7 +60,7 @@ pub fn label_drive(edit home: Office, name: Str, path: Path, is_replacing: Bool)
   }
 
   label = Label { drive: name, id: "{uuid.v4(Random.bytes(16))}" }
-  if volume.bytes_used(root) + label.contents().size > drive.capacity {
+  if space.bytes_used(root) + label.contents().size > drive.capacity {
     fail Refusal {
       message: "\"{root.name}\" has no room for a label within the capacity of \"{name}\"",
     }

@@ -1,10 +1,11 @@
-// The files on an attached drive. All of them are reached through its open folder, so a link on the
-// drive can't lead anywhere else.
+// The label and the copies on an attached drive. All of them are reached through its open folder,
+// so a link on the drive can't lead anywhere else.
 import io
 import json { Json }
 import unicode
 import ./fingerprint { Fingerprint }
 import ./record { Reading, Seen }
+import ./space
 import ./tower { Document }
 
 const label_file = "placer-label.json"
@@ -12,28 +13,6 @@ const copies_folder = "emergency-documents"
 
 // A new copy has this name until it's verified. No document's name can begin with a dot.
 const draft_file = ".placer-draft"
-
-// Operating systems keep these for themselves, and may not let anyone else look inside.
-const system_folders: List<Text> = [
-  "lost+found",
-  "System Volume Information",
-  ".Trash",
-  ".Trashes",
-  ".Spotlight-V100",
-  ".fseventsd",
-  ".TemporaryItems",
-  ".DocumentRevisions-V100",
-]
-
-// Whether the path, from the drive's top, is a system's own folder or is inside one.
-fn is_system_path(path: Str) -> Bool {
-  (top, _) = path.cut('/')
-  if top.strip_prefix(".Trash-") is some(user) {
-    return not user.is_empty() and user.bytes.all(byte => byte.is_digit())
-  }
-
-  system_folders.has(top) or top.equals_no_case_ascii("$RECYCLE.BIN")
-}
 
 // A drive is known by its label, because it isn't always mounted in the same place. The name is
 // only for people to read.
@@ -58,71 +37,6 @@ pub fn write_label(root: io.Folder, label: Label) {
   claim if succeeds { io.Folder.save returned _ }
 
   root.save(label_file, label.contents())
-}
-
-fn may_leave_out(path: Str, failure: io.Error) -> Bool {
-  failure.reason == :denied and is_system_path(path)
-}
-
-fn path_in(folder: Str, name: Str) -> Text {
-  if folder == "" { name } else { "{folder}/{name}" }
-}
-
-// `Folder.list` and `Folder.walk` give up a whole folder if one name in it can't be looked up.
-fn list_folder(root: io.Folder, folder: Str) -> List<io.Entry> {
-  root.list(folder) catch io.Error { reason: :denied, .. } {
-    root.list_names(folder).filter_map(name => {
-      path = path_in(folder, name)
-      stat = root.stat(path) catch e {
-        if may_leave_out(path, e) { none } else { fail e }
-      }
-
-      io.Entry { name, stat: try stat }
-    })
-  }
-}
-
-// Returns all that's on the drive, by its path, but for what's denied in a system's own folders.
-fn walk(root: io.Folder) -> List<io.Entry> {
-  var found = List<io.Entry>(), waiting = list_folder(root, "")
-  while waiting.pop() is some(entry) {
-    if entry.stat.kind == :folder {
-      below = list_folder(root, entry.name) catch e {
-        if e.reason == :missing or may_leave_out(entry.name, e) { continue }
-        fail e
-      }
-
-      waiting += below.map(inner => io.Entry { ..inner, name: path_in(entry.name, inner.name) })
-    }
-
-    found.push(entry)
-  }
-
-  found
-}
-
-spec fn size_of_files(entries: [io.Entry]) -> Int {
-  entries.sum(entry => if entry.stat.kind == :folder { 0 } else { entry.stat.size })
-}
-
-// Adds up the sizes of all of the drive's files, whoever put them there.
-pub fn bytes_used(root: io.Folder) -> Size {
-  claim if succeeds {
-    any walk(walked) returned found {
-      walked.handle == root.handle and result == size_of_files(found)
-    }
-  }
-
-  entries = walk(root)
-  var total: Size = 0
-  for at, entry in entries {
-    invariant total == size_of_files(entries[..at])
-
-    if entry.stat.kind == :folder { continue }
-    total = Size.of(i128(total) + entry.stat.size) else fail root.error(entry.name, :too_large)
-  }
-
-  total
 }
 
 fn copy_path(file: Str) -> Text { "{copies_folder}/{file}" }
@@ -193,7 +107,7 @@ pub fn inspect(root: io.Folder, documents: [Document]) -> Inspection {
 // Whether the reading's bytes add up to what the drive was found to hold, apart from a draft.
 spec fn counts_every_byte(reading: Reading, root: io.Folder) -> Bool {
   counted = reading.other_bytes + reading.copies.values().sum(seen => seen.size)
-  any bytes_used(measured) returned used {
+  any space.bytes_used(measured) returned used {
     measured.handle == root.handle and any size_at(_, path) returned draft {
       path == copy_path(draft_file) and counted + (draft else 0) == used
     }
@@ -203,7 +117,7 @@ spec fn counts_every_byte(reading: Reading, root: io.Folder) -> Bool {
 // Completes a reading with how full the drive is. A draft that a crash left behind doesn't count,
 // since it's removed before anything is written.
 fn measure(root: io.Folder, take copies: Map<Text, Seen>) -> Reading {
-  used = bytes_used(root)
+  used = space.bytes_used(root)
   own_bytes =
     copies.values().sum(seen => Int(seen.size)) + (size_at(root, copy_path(draft_file)) else 0)
   other_bytes = Size.of(used - own_bytes) else fail root.error("", :changed)

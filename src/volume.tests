@@ -1,4 +1,3 @@
-import file_details
 import system { FakeDisk }
 
 with Fs, Disk, FileInfo, FileControl = FakeDisk.new()
@@ -13,19 +12,7 @@ test "a copy that doesn't match what was planned never replaces the old one" {
   root = io.Folder.open_to_edit("drive")
   expect write_copy(root, "plan", io.open("master"), expected) fails Mismatch {}
   expect io.read_text("drive/emergency-documents/plan") == "version 1"
-  expect bytes_used(root) <= "version 1".size + expected.size
-}
-
-test "only the system's own folders may be unreadable" {
-  io.make_folders("drive/lost+found")
-  io.make_folders("drive/private")
-  io.save("drive/private/photo", "12345")
-  root = io.Folder.open_to_edit("drive")
-
-  file_details.chmod("drive/lost+found", 0)
-  expect bytes_used(root) == 5
-  file_details.chmod("drive/private", 0)
-  expect bytes_used(root) fails io.Error { reason: :denied, .. }
+  expect space.bytes_used(root) <= "version 1".size + expected.size
 }
 
 const plan_only: List<Document> = [Document { file: "plan", teams: [0] }]
@@ -112,70 +99,6 @@ test "each visible file is either checked as a copy or reported, and never both"
 
   // Each file has one byte.
   found = inspect(root, [Document { file: spellings[0], teams: [0] }])
-  expect found.reading.copies.size + found.unlisted.size == bytes_used(root)
+  expect found.reading.copies.size + found.unlisted.size == space.bytes_used(root)
   expect not found.unlisted.has(spellings[0])
-}
-
-type Denial = no_access | no_listing | no_entering | no_lookup
-
-// Returns a drive with the plan, and with files of 1, 2 and 4 bytes at three depths below `top`.
-// The folder at this depth is denied.
-fn drive_denying(top: Str, depth: Size, denial: Denial) -> io.Folder {
-  folders: List<Text> = [top, "{top}/501", "{top}/501/files"]
-  for at, folder in folders { Fs.write_file("drive/{folder}/old", "x".repeat(1 << at)) }
-  root = drive_with([("emergency-documents/plan", "version 1")])
-  path = "drive/{folders[depth]}"
-  match denial {
-    :no_access => file_details.chmod(system.any_path(path), 0)
-    :no_listing => file_details.chmod(system.any_path(path), 0o333)
-    :no_entering => file_details.chmod(system.any_path(path), 0o666)
-    :no_lookup => Fs.denied = [path]
-  }
-
-  root
-}
-
-test "however a system's folder is denied, the copies count, and so does all that can be measured" {
-  top = each(
-    "lost+found",
-    "System Volume Information",
-    ".Trashes",
-    ".Spotlight-V100",
-    ".fseventsd",
-    ".TemporaryItems",
-    ".DocumentRevisions-V100",
-    ".Trash",
-    ".Trash-0",
-    ".Trash-1000",
-    ".Trash-99999999999999999999",
-    "$RECYCLE.BIN",
-    "$Recycle.Bin",
-    "$recycle.bin",
-  )
-
-  (depth, measurable) = each((0, 0), (1, 1), (2, 3))
-  found = inspect(drive_denying(top, depth, each(Denial.all)), plan_only)
-  expect found.reading.copies["plan"].sha256 is not none and found.unreadable.is_empty()
-  expect found.reading.other_bytes == measurable
-}
-
-test "however a folder that isn't a system's own is denied, the drive can't be read" {
-  top = each(
-    "private",
-    "private/.Trashes",
-    "emergency-documents/.Trash-1000",
-    ".Trash-",
-    ".Trash-1a",
-    ".Trash-+1",
-    ".Trash-\u{ff11}",
-    ".Trash1000",
-    ".Trashes2",
-    ".trash",
-    "LOST+FOUND",
-    "RECYCLE.BIN",
-    "$RECYCLE.BIN.old",
-  )
-
-  root = drive_denying(top, each(0..3), each(Denial.all))
-  expect inspect(root, plan_only) fails io.Error { reason: :denied, .. }
 }
