@@ -126,9 +126,10 @@ fn run(edit tower: World, command: Str, attached: [Text]) -> CommandResult {
     } else {
       expect not row[3].contains("due for a check")
       reach = tower.drives.keys().filter(name => tower.reaches(gap, name))
-      is_barred = not reach.is_empty() and reach.all(name => tower.is_kept_off(gap.file, name))
+      is_kept_off_all =
+        not reach.is_empty() and reach.all(name => tower.is_kept_off(gap.file, name))
       expect row[3].ends_with(", and kept off every drive in reach")
-        == (is_barred and command != "scan")
+        == (is_kept_off_all and command != "scan")
     }
   }
 

@@ -460,13 +460,13 @@ fn tight_listing() -> Text {
 test "the kept-off copy makes way for a gap, and the permitted one stays, in any listing order"
     with scenarios {
   scenarios.run(main.main, autostart: false, () => {
-    private = "fire,0119\n".repeat(10)
+    long_contacts = "fire,0119\n".repeat(10)
     write_file("t/tower.json", tight_listing())
-    write_file("t/masters/contacts.csv", private)
+    write_file("t/masters/contacts.csv", long_contacts)
     write_file("t/masters/plan.txt", "Go east..\n".repeat(10))
     write_file("green/mine", "")
     for drive in ["red", "blue"] {
-      write_file("{drive}/emergency-documents/contacts.csv", private)
+      write_file("{drive}/emergency-documents/contacts.csv", long_contacts)
     }
 
     for drive in ["red", "blue", "green"] {
@@ -482,7 +482,7 @@ test "the kept-off copy makes way for a gap, and the permitted one stays, in any
       remove  contacts.csv  red    relies on
       """)
     expect result.stdout.contains("copy    plan.txt      red    closes 1 gap\n\nDid 3 of 3 steps.")
-    expect contacts_on("red") is none and contacts_on("blue") == private
+    expect contacts_on("red") is none and contacts_on("blue") == long_contacts
 
     again = run_command("update t red blue green")
     expect again.exit_code == 0

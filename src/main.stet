@@ -206,25 +206,25 @@ fn conclude(found: Survey) -> Outcome {
   }
 
   spec is_within_capacity = every stock in found.placement.stocks { stock.used <= stock.capacity }
-  spec is_private = every drive in found.home.tower.drives {
+  spec has_no_kept_off_copy = every drive in found.home.tower.drives {
     every document in found.home.tower.documents {
-      not keep_off.is_misplaced(found.home, document, drive.name)
+      not keep_off.is_known_copy(found.home, document, drive.name)
     }
   }
 
   // The exit code is 0 exactly when all is well, and a failure outranks a shortfall.
   claim (result.exit_code == 0)
-    == (found.troubles.is_empty() and is_covered and is_within_capacity and is_private)
+    == (found.troubles.is_empty() and is_covered and is_within_capacity and has_no_kept_off_copy)
   claim (result.exit_code == 3) == (not found.troubles.is_empty())
   claim result.exit_code is 0 | 1 | 3
 
   for trouble in found.troubles { _ = complain(:trouble, trouble) }
   if not found.troubles.is_empty() { return :trouble }
   is_overfull = found.placement.stocks.any(stock => stock.room() < 0)
-  has_misplaced = found.home.tower.drives.any(
-    drive => not keep_off.misplaced_on(found.home, drive.name).is_empty()
+  has_kept_off_copy = found.home.tower.drives.any(
+    drive => not keep_off.known_copies(found.home, drive.name).is_empty()
   )
-  if is_overfull or has_misplaced or not found.placement.gaps().is_empty() {
+  if is_overfull or has_kept_off_copy or not found.placement.gaps().is_empty() {
     :shortfall
   } else {
     :all_well

@@ -75,8 +75,9 @@ pub fn Placement.slot(self, document: Size, drive: Size) -> Slot { @stocks[drive
 
 pub fn Placement.reach(self, need: Need) -> [Size] { @tower.reach[need.team][need.scenario] }
 
-// Whether the drive holds a copy, current or stale, of a document that's kept off it.
-pub fn Placement.is_misplaced(self, document: Size, drive: Size) -> Bool {
+// Whether the slot holds a copy, current or stale, of a document that's kept off the drive. Only
+// these can be planned for. The record may know of more, as `keep_off.known_copies` explains.
+pub fn Placement.has_kept_off_copy(self, document: Size, drive: Size) -> Bool {
   @slot(document, drive) is not :empty and @tower.is_kept_off(document, drive)
 }
 
@@ -196,7 +197,7 @@ pub fn Placement.allows(self, step: Step) -> Bool {
   // A drive that isn't attached is never changed.
   claim if result { stock.is_attached }
 
-  // A private document is never written where it mustn't be.
+  // A document is never written to a drive that it's kept off.
   claim if result and step.action == :write {
     not @tower.documents[step.document].keep_off.has(@tower.drives[step.drive].name)
   }

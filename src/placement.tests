@@ -39,8 +39,8 @@ test "a write needs room for the new copy beside the old one" {
 
 test "a document is neither copied to a drive that it's kept off, nor replaced there" {
   drive = holding(each(sketch.Held.nothing, sketch.Held.stale(1)))
-  expect not allows_on_first(:write, [SketchedDrive { ..drive, bars: [true, false, false] }])
-  expect allows_on_first(:write, [SketchedDrive { ..drive, bars: [false, true, true] }])
+  expect not allows_on_first(:write, [SketchedDrive { ..drive, kept_off: [true, false, false] }])
+  expect allows_on_first(:write, [SketchedDrive { ..drive, kept_off: [false, true, true] }])
 }
 
 test "a copy is removed only if an attached, current one serves in every scenario" {

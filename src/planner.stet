@@ -60,7 +60,7 @@ fn without_waste(start: Placement, take draft: Draft) -> Draft {
 
 // Whether the outcome would be as good if this slot were left as it began.
 fn could_stay(start: Placement, outcome: Placement, document: Size, drive: Size) -> Bool {
-  if start.is_misplaced(document, drive) { return false }
+  if start.has_kept_off_copy(document, drive) { return false }
   match start.slot(document, drive) {
     :stale(_) => false
     :current(size) =>
@@ -138,25 +138,25 @@ fn retries(need_count: Size) -> Int { (200_000 / (need_count + 1)).clamp(3, 60) 
 // A team that lacks a document even when nothing is lost is the worst off.
 fn is_everyday(gap: Need) -> Bool { gap.scenario == tower.no_loss }
 
-data Cost is Ordered { everyday_gaps: Int, gaps: Int, misplaced: Int, steps: Int }
+data Cost is Ordered { everyday_gaps: Int, gaps: Int, kept_off_copies: Int, steps: Int }
 
 fn cost(draft: Draft, gaps: [Need]) -> Cost {
   open = gaps.filter(gap => not draft.outcome.covers(gap))
   Cost {
     everyday_gaps: open.count(is_everyday),
     gaps: open.size,
-    misplaced: evictions(draft.outcome).size,
+    kept_off_copies: evictions(draft.outcome).size,
     steps: draft.steps.size,
   }
 }
 
-// Returns the removal of each misplaced copy on an attached drive, whether or not it's allowed yet.
+// Returns the removal of each kept-off copy on an attached drive, whether or not it's allowed yet.
 fn evictions(placement: Placement) -> List<Step> {
   var steps = List<Step>()
   for drive, stock in placement.stocks {
     if not stock.is_attached { continue }
     for document in 0..placement.sizes.size {
-      if placement.is_misplaced(document, drive) {
+      if placement.has_kept_off_copy(document, drive) {
         steps.push(Step { action: :remove, document, drive })
       }
     }

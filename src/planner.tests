@@ -49,7 +49,7 @@ test "no gap remains that one more copy would close" (start: Sketch) {
   model = after_plan(start)
   for gap in model.gaps() {
     for at, drive in model.drives {
-      if drive.is_attached and drive.is_reached(gap) and not drive.bars[gap.document] {
+      if drive.is_attached and drive.is_reached(gap) and not drive.kept_off[gap.document] {
         expect model.room(at) < model.documents[gap.document].size
       }
     }
@@ -206,20 +206,21 @@ test "a removal waits until the drive with the other copy is attached" {
 }
 
 // The first document is kept off this drive.
-fn barring(held: [sketch.Held; 3], capacity: sketch.Room) -> SketchedDrive {
-  SketchedDrive { capacity, held, bars: [true, false, false] }
+fn with_first_kept_off(held: [sketch.Held; 3], capacity: sketch.Room) -> SketchedDrive {
+  SketchedDrive { capacity, held, kept_off: [true, false, false] }
 }
 
 test "of two kept-off copies that are all a team has, one stays" {
-  first = barring([each(sketch.Held.current, sketch.Held.stale(1)), :nothing, :nothing], 9)
-  expect steps_for([2, 0, 0], [first, barring([:current, :nothing, :nothing], 9)])
+  first =
+    with_first_kept_off([each(sketch.Held.current, sketch.Held.stale(1)), :nothing, :nothing], 9)
+  expect steps_for([2, 0, 0], [first, with_first_kept_off([:current, :nothing, :nothing], 9)])
     == ["remove 0 on 0"]
 }
 
 test "the copy that may stay isn't given up for a kept-off one, even to close a gap" {
   drives: List<SketchedDrive> = [
     holding([:current, :nothing, :nothing], 3),
-    barring([:current, :nothing, :nothing], 2),
+    with_first_kept_off([:current, :nothing, :nothing], 2),
   ]
 
   expect steps_for([2, 3, 0], drives) == ["remove 0 on 1"]
@@ -227,7 +228,7 @@ test "the copy that may stay isn't given up for a kept-off one, even to close a 
 
 test "a gap gets room before the stand-in for a kept-off copy does" {
   drives: List<SketchedDrive> = [
-    barring([:current, :nothing, :nothing], 2),
+    with_first_kept_off([:current, :nothing, :nothing], 2),
     SketchedDrive { capacity: 3 },
   ]
 
@@ -236,7 +237,7 @@ test "a gap gets room before the stand-in for a kept-off copy does" {
 
 test "a kept-off copy changes places with another document" {
   drives: List<SketchedDrive> = [
-    barring([:current, :nothing, :nothing], 5),
+    with_first_kept_off([:current, :nothing, :nothing], 5),
     holding([:nothing, :current, :nothing], 3),
   ]
 
@@ -246,7 +247,7 @@ test "a kept-off copy changes places with another document" {
 
 test "a kept-off copy stands in while a full drive's stale one is replaced" {
   drives: List<SketchedDrive> = [
-    barring([:current, :nothing, :nothing], 2),
+    with_first_kept_off([:current, :nothing, :nothing], 2),
     holding([:stale(2), :nothing, :nothing], 2),
   ]
 
@@ -263,7 +264,7 @@ fn expect_none_left_needlessly(start: Sketch) {
   model = after_plan(start)
   for drive, listed in model.drives {
     for document in 0..3 {
-      if not listed.bars[document] or listed.held[document] == :nothing { continue }
+      if not listed.kept_off[document] or listed.held[document] == :nothing { continue }
       var filled = copy model
       for other in 0..model.drives.size {
         _ = filled.apply(Step { action: :write, document, drive: other })
@@ -272,7 +273,9 @@ fn expect_none_left_needlessly(start: Sketch) {
       // Two kept-off copies can each be spare at the start, though one has to stay.
       var alone = copy start
       for other, there in start.drives {
-        if other != drive and there.bars[document] { alone.drives[other].held[document] = :nothing }
+        if other != drive and there.kept_off[document] {
+          alone.drives[other].held[document] = :nothing
+        }
       }
 
       removal = Step { action: :remove, document, drive }
@@ -294,7 +297,7 @@ test "on 2,000 randomly filled towers, no kept-off copy is left that could be re
     for edit drive in start.drives {
       drive.is_attached = rng.below(5) > 0
       for document in 0..3 {
-        drive.bars[document] = rng.below(3) == 0
+        drive.kept_off[document] = rng.below(3) == 0
         drive.held[document] = match rng.below(5) {
           0 => :stale(1 + rng.below(5))
           1 | 2 => :current
@@ -320,7 +323,7 @@ fn random_tight_tower(edit rng: random.Rng) -> Sketch {
 
     for document in 0..3 {
       is_given = document == 0 and at < 2
-      drive.bars[document] = if is_given { at == 0 } else { rng.below(6) == 0 }
+      drive.kept_off[document] = if is_given { at == 0 } else { rng.below(6) == 0 }
       if is_given or rng.below(4) == 0 {
         drive.held[document] = :current
         drive.capacity += sizes[document]
@@ -340,7 +343,7 @@ fn random_tight_tower(edit rng: random.Rng) -> Sketch {
 }
 
 fn Sketch.has_kept_off_copy(self, document: Size) -> Bool {
-  @drives.any(drive => drive.bars[document] and drive.held[document] != :nothing)
+  @drives.any(drive => drive.kept_off[document] and drive.held[document] != :nothing)
 }
 
 // Tries every series of safe steps, for one that leaves no gap and no kept-off copy.
@@ -376,7 +379,7 @@ test "on 5,000 tight towers, no permitted copy is given up for a kept-off one if
       for at, drive in start.drives {
         was_removed =
           drive.held[document] != :nothing and model.drives[at].held[document] == :nothing
-        if was_removed and not drive.bars[document] { expect not could_end_well(start) }
+        if was_removed and not drive.kept_off[document] { expect not could_end_well(start) }
       }
     }
   }
@@ -384,13 +387,13 @@ test "on 5,000 tight towers, no permitted copy is given up for a kept-off one if
 
 test "one kept-off copy is evicted early, though evicting another would cost a gap" {
   drives: List<SketchedDrive> = [
-    barring([:current, :nothing, :nothing], 2),
+    with_first_kept_off([:current, :nothing, :nothing], 2),
     SketchedDrive { ..holding([:current, :nothing, :nothing], 2), access: [:direct, :closed] },
     SketchedDrive { capacity: 2, access: [:closed, :direct] },
     SketchedDrive {
       ..holding([:nothing, :nothing, :current], 1),
       access: [:direct, :closed],
-      bars: [false, false, true],
+      kept_off: [false, false, true],
     },
   ]
 

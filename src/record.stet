@@ -50,7 +50,7 @@ pub fn Entry.note_read(
   @ignores_case = ignores_case
 }
 
-// Keeps what's left of the reading. A failure doesn't show that a private copy has gone, since the
+// Keeps what's left of the reading. A failure doesn't show that a kept-off copy has gone, since the
 // drive may only be unreadable, and a removal that wasn't flushed can be undone.
 pub fn Entry.note_failed(edit self, take left: Reading?) {
   claim every file: Text {

@@ -55,7 +55,7 @@ pub fn drives(found: Survey) -> Text {
 }
 
 fn keep_off_warnings(found: Survey, name: Str) -> Text {
-  keep_off.misplaced_on(found.home, name)
+  keep_off.known_copies(found.home, name)
     .map(document => "{name} holds {document.file}, which is to be kept off it.\n")
     .join("")
 }

@@ -17,7 +17,7 @@ pub data SketchedDrive {
   needs_circuit: Bool = false,
   is_attached: Bool = true,
   has_other_file: Bool = false,
-  bars: [Bool; 3] = [false, false, false],  // whether each document is kept off it
+  kept_off: [Bool; 3] = [false, false, false],  // whether each document is kept off it
 }
 
 pub type SketchedDrives = List<SketchedDrive> where it.size <= 4
@@ -41,7 +41,7 @@ pub fn Sketch.placement(self) -> Placement {
 
     var keep_off = List<Text>()
     for number, drive in @drives {
-      if drive.bars[at] { keep_off.push("drive {number}") }
+      if drive.kept_off[at] { keep_off.push("drive {number}") }
     }
 
     documents.push(Document { file: "document {at}", teams, keep_off })
@@ -132,7 +132,7 @@ pub fn Sketch.apply(edit self, step: Step) -> Bool {
   if not @drives[step.drive].is_attached { return false }
   held = @drives[step.drive].held[step.document]
   if step.action == :write {
-    if @drives[step.drive].bars[step.document] { return false }
+    if @drives[step.drive].kept_off[step.document] { return false }
     if held == :current or @room(step.drive) < @documents[step.document].size { return false }
     @drives[step.drive].held[step.document] = :current
     return true

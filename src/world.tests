@@ -139,8 +139,8 @@ fn quoted(names: [Text]) -> Text { "[{names.map(name => "'{name}'").join(", ")}]
 
 fn World.listing(self) -> Text {
   documents = @documents.map((file, needing) => {
-    barred = @drives.keys().filter(name => @is_kept_off(file, name))
-    "\{'file': '{file}', 'teams': {quoted(needing)}, 'keep_off': {quoted(barred)}}"
+    kept_off = @drives.keys().filter(name => @is_kept_off(file, name))
+    "\{'file': '{file}', 'teams': {quoted(needing)}, 'keep_off': {quoted(kept_off)}}"
   })
 
   drives = @drives.map((name, drive) => drive.listing(name))
