@@ -2,7 +2,7 @@
 import time
 import unicode
 import ./directions { Grade, Grades, Row }
-import ./expiry
+import ./expiry { is_unchecked, is_unchecked_spec }
 import ./placement { Need, Placement }
 import ./record { Seen }
 import ./survey { Survey }
@@ -28,11 +28,7 @@ pub fn grades(found: Survey, placement: Placement) -> Grades {
         :empty => grade is none
         :current(_) => grade == Grade.current
         :stale(_) => grade
-          == if expiry.held_before_expiry(found, document, drive) {
-            Grade.unchecked
-          } else {
-            Grade.stale
-          }
+          == if is_unchecked_spec(found, document, drive) { Grade.unchecked } else { Grade.stale }
       }
     }
   }
@@ -50,11 +46,7 @@ fn grade_of(found: Survey, placement: Placement, document: Size, drive: Size) ->
   match placement.slot(document, drive) {
     :empty => none
     :current(_) => Grade.current
-    :stale(_) => if expiry.is_unchecked(found, document, drive) {
-      Grade.unchecked
-    } else {
-      Grade.stale
-    }
+    :stale(_) => if is_unchecked(found, document, drive) { Grade.unchecked } else { Grade.stale }
   }
 }
 

@@ -5,20 +5,9 @@ import ./readings
 import ./record { Seen }
 import ./survey { Survey }
 
-pub spec fn held_before_expiry(found: Survey, document: Size, drive: Size) -> Bool {
-  document < found.masters.size
-    and document < found.home.tower.documents.size
-    and drive < found.home.tower.drives.size
-    and readings.is_out_of_date(found.home.tower.drives[drive].name, found.home, found.attached)
-    and found.home.record.seen(
-      found.home.tower.drives[drive].name,
-      found.home.tower.documents[document].file,
-    ) == Seen { size: found.masters[document].size, sha256: found.masters[document].sha256 }
-}
-
 // Whether this copy matched today's master, in a reading that has expired.
 pub fn is_unchecked(found: Survey, document: Size, drive: Size) -> Bool {
-  claim result == held_before_expiry(found, document, drive)
+  claim result == is_unchecked_spec(found, document, drive)
 
   name = found.home.tower.drives[drive].name
   readings.has_expired(name, found.home, found.attached)
@@ -27,15 +16,27 @@ pub fn is_unchecked(found: Survey, document: Size, drive: Size) -> Bool {
     and readings.matches(seen, found.masters[document])
 }
 
+// Specifies `is_unchecked`. It shares no code with it, so that one slip can't change both.
+pub spec fn is_unchecked_spec(found: Survey, document: Size, drive: Size) -> Bool {
+  document < found.masters.size
+    and document < found.home.tower.documents.size
+    and drive < found.home.tower.drives.size
+    and readings.has_expired_spec(found.home.tower.drives[drive].name, found.home, found.attached)
+    and found.home.record.seen(
+      found.home.tower.drives[drive].name,
+      found.home.tower.documents[document].file,
+    ) == Seen { size: found.masters[document].size, sha256: found.masters[document].sha256 }
+}
+
 // Returns the first expired drive in the gap's reach that held today's master when it was read.
 pub fn due_for_check(found: Survey, gap: Need) -> Size? {
   // Staff are sent to check a drive exactly when that could close the gap.
   claim (result is none) == every drive in found.placement.reach(gap) {
-    not held_before_expiry(found, gap.document, drive)
+    not is_unchecked_spec(found, gap.document, drive)
   }
 
   claim if result is some(drive) {
-    found.placement.reach(gap).has(drive) and held_before_expiry(found, gap.document, drive)
+    found.placement.reach(gap).has(drive) and is_unchecked_spec(found, gap.document, drive)
   }
 
   found.placement.reach(gap).first_where(drive => is_unchecked(found, gap.document, drive))

@@ -83,7 +83,7 @@ pub fn matches(seen: Seen, master: Fingerprint) -> Bool {
 
 // An attached drive was read in this run, whatever the clock has done since it started.
 pub fn has_expired(name: Str, home: Office, attached: Map<Text, Attached>) -> Bool {
-  claim result == is_out_of_date(name, home, attached)
+  claim result == has_expired_spec(name, home, attached)
 
   not attached.has(name)
     and home.record.drives.get(name) is some(entry)
@@ -91,8 +91,8 @@ pub fn has_expired(name: Str, home: Office, attached: Map<Text, Attached>) -> Bo
     and last.has_expired(home.started, home.tower.max_age_days)
 }
 
-// The rule of expiry, for claims. An attached drive is exempt.
-pub spec fn is_out_of_date(name: Str, home: Office, attached: Map<Text, Attached>) -> Bool {
+// Specifies `has_expired`. It shares no code with it, so that one slip can't change both.
+pub spec fn has_expired_spec(name: Str, home: Office, attached: Map<Text, Attached>) -> Bool {
   last = home.record.drives.get(name)?.reading else return false
   day = 24 * 60 * 60 * 1_000_000
   age = home.started.micros() - last.at.micros()
@@ -115,7 +115,7 @@ pub spec fn describes(
         drive,
         home.record.drives.get(drive.name)?.reading,
         attached.has(drive.name),
-        is_out_of_date(drive.name, home, attached),
+        has_expired_spec(drive.name, home, attached),
         home.tower.documents,
         masters,
       )
