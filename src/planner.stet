@@ -6,17 +6,17 @@ import ./tower
 import ./placement { Need, Placement, Step, Stock }
 
 // Some steps, and the placement that they lead to.
-pub data Draft { outcome: Placement, steps: List<Step> = [] }
+pub data Proposal { outcome: Placement, steps: List<Step> = [] }
 
 pub data Plan {
-  now: Draft,    // what the attached drives allow, in the order that it has to be done
-  later: Draft,  // what would be left to do after that, with every drive attached
+  now: Proposal,    // what the attached drives allow, in the order that it has to be done
+  later: Proposal,  // what would be left to do after that, with every drive attached
 }
 
 pub fn plan(start: Placement) -> Plan {
   // The attached drives get their share of a plan for the whole tower first. Otherwise one could
   // fill up with documents that an absent drive might hold, and leave out those that only it can.
-  var share = Draft { outcome: start }
+  var share = Proposal { outcome: start }
   if not start.stocks.all(stock => stock.is_attached) {
     for step in plan_for_every_drive(start).steps {
       if step.action == :write { _ = share.offer(step) }
@@ -27,31 +27,32 @@ pub fn plan(start: Placement) -> Plan {
   Plan { now, later: plan_for_every_drive(now.outcome) }
 }
 
-fn plan_for_every_drive(start: Placement) -> Draft {
+fn plan_for_every_drive(start: Placement) -> Proposal {
   supposed = start.with_every_drive_attached()
-  complete(supposed, Draft { outcome: supposed })
+  complete(supposed, Proposal { outcome: supposed })
 }
 
-fn complete(start: Placement, take begun: Draft) -> Draft {
-  var draft = begun
+fn complete(start: Placement, take begun: Proposal) -> Proposal {
+  var proposal = begun
 
   // One step can make way for another. Each search that finds any closes a gap or clears up a
   // drive, and undoes neither, so this ends.
   loop {
-    found = search(draft.outcome)
-    if found.steps.is_empty() { return draft }
-    draft = without_waste(start, Draft { outcome: found.outcome, steps: draft.steps + found.steps })
+    found = search(proposal.outcome)
+    if found.steps.is_empty() { return proposal }
+    proposal =
+      without_waste(start, Proposal { outcome: found.outcome, steps: proposal.steps + found.steps })
   }
 }
 
 // A later choice can make an earlier step pointless, as when a new copy is then moved. This leaves
 // out such steps, unless others depend on them.
-fn without_waste(start: Placement, take draft: Draft) -> Draft {
-  var best = draft
+fn without_waste(start: Placement, take proposal: Proposal) -> Proposal {
+  var best = proposal
   for (document, drive) in Set.of(best.steps.map(step => (step.document, step.drive))) {
     if not could_stay(start, best.outcome, document, drive) { continue }
     others = best.steps.filter(step => step.document != document or step.drive != drive)
-    var shorter = Draft { outcome: start }
+    var shorter = Proposal { outcome: start }
     if others.all(step => shorter.offer(step)) { best = shorter }
   }
 
@@ -71,7 +72,7 @@ fn could_stay(start: Placement, outcome: Placement, document: Size, drive: Size)
 
 // Packing drives exactly is too hard in general, so this tries the gaps in several orders and keeps
 // the best. The seed is fixed, so that an update does what its preview showed.
-fn search(start: Placement) -> Draft {
+fn search(start: Placement) -> Proposal {
   var gaps =
     start.gaps().filter(gap => start.reach(gap).any(drive => start.stocks[drive].is_attached))
 
@@ -90,11 +91,11 @@ fn search(start: Placement) -> Draft {
       else => {}
     }
 
-    draft = attempt(start, gaps)
-    draft_cost = cost(draft, gaps)
-    if draft_cost < best_cost {
-      best = draft
-      best_cost = draft_cost
+    proposal = attempt(start, gaps)
+    proposal_cost = cost(proposal, gaps)
+    if proposal_cost < best_cost {
+      best = proposal
+      best_cost = proposal_cost
       best_order = copy gaps
     }
   }
@@ -102,9 +103,9 @@ fn search(start: Placement) -> Draft {
   with_early_evictions(start, best_order, best)
 }
 
-// A draft can trap a kept-off copy, by taking the room for its stand-in or by removing a permitted
-// copy. So this tries again, and first evicts those that were left.
-fn with_early_evictions(start: Placement, gaps: [Need], take found: Draft) -> Draft {
+// A proposal can trap a kept-off copy, by taking the room for its stand-in or by removing a
+// permitted copy. So this tries again, and first evicts those that were left.
+fn with_early_evictions(start: Placement, gaps: [Need], take found: Proposal) -> Proposal {
   left = evictions(found.outcome)
   if left.is_empty() { return found }
   all_first = attempt(start, gaps, left)
@@ -117,14 +118,14 @@ fn with_early_evictions(start: Placement, gaps: [Need], take found: Draft) -> Dr
   var best = found, early = List<Step>()
   for step in trapped.first_items(retries(work)) {
     early.push(step)
-    draft = attempt(start, gaps, early)
-    if cost(draft, gaps) < cost(best, gaps) { best = draft } else { _ = early.pop() }
+    proposal = attempt(start, gaps, early)
+    if cost(proposal, gaps) < cost(best, gaps) { best = proposal } else { _ = early.pop() }
   }
 
   best
 }
 
-fn Draft.removes_permitted(self, document: Size) -> Bool {
+fn Proposal.removes_permitted(self, document: Size) -> Bool {
   @steps.any(
     step => step.action == :remove
       and step.document == document
@@ -140,13 +141,13 @@ fn is_everyday(gap: Need) -> Bool { gap.scenario == tower.no_loss }
 
 data Cost is Ordered { everyday_gaps: Int, gaps: Int, kept_off_copies: Int, steps: Int }
 
-fn cost(draft: Draft, gaps: [Need]) -> Cost {
-  open = gaps.filter(gap => not draft.outcome.covers(gap))
+fn cost(proposal: Proposal, gaps: [Need]) -> Cost {
+  open = gaps.filter(gap => not proposal.outcome.covers(gap))
   Cost {
     everyday_gaps: open.count(is_everyday),
     gaps: open.size,
-    kept_off_copies: evictions(draft.outcome).size,
-    steps: draft.steps.size,
+    kept_off_copies: evictions(proposal.outcome).size,
+    steps: proposal.steps.size,
   }
 }
 
@@ -173,38 +174,40 @@ type Effort = use_free_room | remove_spares | move_copies
 type Failures = Map<(Size, Effort), Size>
 
 // The `early` evictions get room for their stand-ins before the gaps get any.
-fn attempt(start: Placement, gaps: [Need], early: [Step] = []) -> Draft {
-  var draft = Draft { outcome: start }, failures = Failures()
+fn attempt(start: Placement, gaps: [Need], early: [Step] = []) -> Proposal {
+  var proposal = Proposal { outcome: start }, failures = Failures()
 
   // These go first, or a copy that may stay could be taken for the spare one, and removed instead.
-  for step in evictions(start) { _ = draft.offer(step) }
-  draft.evict(early, edit failures)
+  for step in evictions(start) { _ = proposal.offer(step) }
+  proposal.evict(early, edit failures)
   failures = Failures()  // Those evictions have made new room.
   for gap in gaps {
-    if not draft.outcome.covers(gap) { _ = draft.place(gap, :move_copies, none, edit failures) }
+    if not proposal.outcome.covers(gap) {
+      _ = proposal.place(gap, :move_copies, none, edit failures)
+    }
   }
 
   // Any others need stand-ins, for which they get the room that the gaps have left.
-  draft.evict(evictions(draft.outcome), edit failures)
+  proposal.evict(evictions(proposal.outcome), edit failures)
 
   for drive, stock in start.stocks {
     if not stock.is_attached { continue }
-    _ = draft.make_room(drive, 0, :move_copies, edit failures)  // It may have begun overfull.
-    draft.clear_stale_copies(drive)
+    _ = proposal.make_room(drive, 0, :move_copies, edit failures)  // It may have begun overfull.
+    proposal.clear_stale_copies(drive)
   }
 
-  draft
+  proposal
 }
 
 // Removes each of these copies for which stand-ins can be found.
-fn Draft.evict(edit self, removals: [Step], edit failures: Failures) {
+fn Proposal.evict(edit self, removals: [Step], edit failures: Failures) {
   for step in removals {
     @move_copy(step.document, step.drive, :move_copies, edit failures)
   }
 }
 
 // Takes the step if the rules allow it, and returns whether they do.
-fn Draft.offer(edit self, step: Step) -> Bool {
+fn Proposal.offer(edit self, step: Step) -> Bool {
   if not @outcome.apply(step) { return false }
   @steps.push(step)
   true
@@ -212,7 +215,7 @@ fn Draft.offer(edit self, step: Step) -> Bool {
 
 // Writes a copy that meets the need, with the least effort that will do. If it's to stand in for
 // another copy, `leaving` is that one's drive.
-fn Draft.place(
+fn Proposal.place(
   edit self,
   need: Need,
   limit: Effort,
@@ -261,7 +264,7 @@ fn may_make_room(
 }
 
 // Frees enough of the drive for `size` more bytes, or else changes nothing.
-fn Draft.make_room(
+fn Proposal.make_room(
   edit self,
   drive: Size,
   size: Size,
@@ -305,7 +308,13 @@ fn removal_order(stock: Stock) -> List<Size> {
 }
 
 // Gives everyone who relies on this copy another one and then removes it, or else changes nothing.
-fn Draft.move_copy(edit self, document: Size, drive: Size, limit: Effort, edit failures: Failures) {
+fn Proposal.move_copy(
+  edit self,
+  document: Size,
+  drive: Size,
+  limit: Effort,
+  edit failures: Failures,
+) {
   var trial = copy self
   for need in @outcome.needs_for(document) {
     if not trial.outcome.relies_on(need, drive) { continue }
@@ -324,7 +333,7 @@ fn rank(placement: Placement, document: Size, wanted: [Need], drive: Size) -> (I
 
 // A stale copy misleads whoever opens it, so it's replaced even where that closes no gap. If the
 // old and the new don't fit together, the old one goes first, provided that nobody relies on it.
-fn Draft.clear_stale_copies(edit self, drive: Size) {
+fn Proposal.clear_stale_copies(edit self, drive: Size) {
   for document in 0..@outcome.sizes.size {
     if @outcome.slot(document, drive) is not :stale(_) { continue }
     write = Step { action: :write, document, drive }
