@@ -26,16 +26,20 @@ pub fn Reading.has_expired(self, now: Moment, max_age_days: Int) -> Bool {
 pub data Entry {
   id: Text,  // matches the label on the drive itself
   reading: Reading? = none,
-  // files that weren't listed, or that a failure took out of the reading
-  unaccounted: List<Text> = [],
+  // Files that may be on the drive, though the reading has no size or hash for them, because they
+  // weren't listed or a failure took them out of it. They only serve to report kept-off copies.
+  known_by_name: List<Text> = [],
   ignores_case: Bool = false,
 }
 
 // Defaults are left out, since an earlier version refuses a record that has those keys.
-pub Entry is Json { omits_defaults = true }
+pub Entry is Json {
+  omits_defaults = true
+  known_by_name as "unaccounted"
+}
 
 pub fn Entry.knows_of(self, file: Str) -> Bool {
-  @unaccounted.has(file) or (@reading is some(last) and last.copies.has(file))
+  @known_by_name.has(file) or (@reading is some(last) and last.copies.has(file))
 }
 
 // An unlisted file isn't verified, but its name is kept, as it may later be kept off this drive.
@@ -46,7 +50,7 @@ pub fn Entry.note_read(
   ignores_case: Bool,
 ) {
   @reading = reading
-  @unaccounted = unlisted
+  @known_by_name = unlisted
   @ignores_case = ignores_case
 }
 
@@ -58,7 +62,7 @@ pub fn Entry.note_failed(edit self, take left: Reading?) {
   }
 
   if @reading is some(last) {
-    @unaccounted += last.copies.keys()
+    @known_by_name += last.copies.keys()
       .filter(file => not (left is some(kept) and kept.copies.has(file)))
   }
 
@@ -102,7 +106,7 @@ pub fn Record.name_keys(self, drive: Str) -> Set<Text> {
 
   entry = @drives.get(drive) else return Set()
   if not entry.ignores_case { return Set() }
-  var files = copy entry.unaccounted
+  var files = copy entry.known_by_name
   if entry.reading is some(last) { files += last.copies.keys() }
   Set.of(files.map(file => unicode.name_key(file)))
 }
