@@ -2,6 +2,7 @@
 // which holds the rules, so a mistake here can leave a gap open but can't lose a copy or overfill a
 // drive.
 import random
+import ./eviction
 import ./tower
 import ./placement { Need, Placement, Step }
 import ./proposal { Failures, Proposal }
@@ -104,14 +105,15 @@ fn search(start: Placement) -> Proposal {
 // A proposal can trap a kept-off copy, by taking the room for its stand-in or by removing a
 // permitted copy. So this tries again, and first evicts those that were left.
 fn with_early_evictions(start: Placement, gaps: [Need], take found: Proposal) -> Proposal {
-  left = evictions(found.outcome)
+  left = eviction.pending(found.outcome)
   if left.is_empty() { return found }
   all_first = attempt(start, gaps, left)
   if cost(all_first, gaps) < cost(found, gaps) { return all_first }
 
   // Some may cost a gap, so each that outlasted a permitted copy gets a try of its own.
-  trapped =
-    left.filter(step => all_first.steps.has(step) and found.removes_permitted(step.document))
+  trapped = left.filter(
+    step => all_first.steps.has(step) and eviction.gives_up_permitted_copy(found, step.document)
+  )
   work = gaps.size + left.sum(step => start.needs_for(step.document).size)
   var best = found, early = List<Step>()
   for step in trapped.first_items(retries(work)) {
@@ -136,43 +138,21 @@ fn cost(proposal: Proposal, gaps: [Need]) -> Cost {
   Cost {
     everyday_gaps: open.count(is_everyday),
     gaps: open.size,
-    kept_off_copies: evictions(proposal.outcome).size,
+    kept_off_copies: eviction.pending(proposal.outcome).size,
     steps: proposal.steps.size,
   }
 }
 
-// Returns the removal of each kept-off copy on an attached drive, whether or not it's allowed yet.
-fn evictions(placement: Placement) -> List<Step> {
-  var steps = List<Step>()
-  for drive, stock in placement.stocks {
-    if not stock.is_attached { continue }
-    for document in 0..placement.sizes.size {
-      if placement.has_kept_off_copy(document, drive) {
-        steps.push(Step { action: :remove, document, drive })
-      }
-    }
-  }
-
-  steps
-}
-
 // The `early` evictions get room for their stand-ins before the gaps get any.
 fn attempt(start: Placement, gaps: [Need], early: [Step] = []) -> Proposal {
-  var proposal = Proposal { outcome: start }, failures = Failures()
-
-  // These go first, or a copy that may stay could be taken for the spare one, and removed instead.
-  for step in evictions(start) { _ = proposal.offer(step) }
-  proposal.evict(early, edit failures)
-  failures = Failures()  // Those evictions have made new room.
+  var proposal = eviction.before_gaps(start, early), failures = Failures()
   for gap in gaps {
     if not proposal.outcome.covers(gap) {
       _ = proposal.place(gap, :move_copies, none, edit failures)
     }
   }
 
-  // Any others need stand-ins, for which they get the room that the gaps have left.
-  proposal.evict(evictions(proposal.outcome), edit failures)
-
+  eviction.after_gaps(edit proposal, edit failures)
   for drive, stock in start.stocks {
     if not stock.is_attached { continue }
     _ = proposal.make_room(drive, 0, :move_copies, edit failures)  // It may have begun overfull.

@@ -8,7 +8,7 @@ pub data Proposal { outcome: Placement, steps: List<Step> = [] }
 pub type Effort = use_free_room | remove_spares | move_copies
 
 // The smallest size that each effort has failed to make room for, by drive. It saves trying a full
-// drive again for every gap. It can go out of date, so each attempt starts a new one.
+// drive again for every gap. It goes out of date as room is made, so it isn't kept for long.
 pub type Failures = Map<(Size, Effort), Size>
 
 // Takes the step if the rules allow it, and returns whether they do.
@@ -144,19 +144,4 @@ pub fn Proposal.clear_stale_copies(edit self, drive: Size) {
     write = Step { action: :write, document, drive }
     if not @offer(write) and @offer(Step { ..write, action: :remove }) { _ = @offer(write) }
   }
-}
-
-// Removes each of these copies for which stand-ins can be found.
-pub fn Proposal.evict(edit self, removals: [Step], edit failures: Failures) {
-  for step in removals {
-    @move_copy(step.document, step.drive, :move_copies, edit failures)
-  }
-}
-
-pub fn Proposal.removes_permitted(self, document: Size) -> Bool {
-  @steps.any(
-    step => step.action == :remove
-      and step.document == document
-      and not @outcome.tower.is_kept_off(document, step.drive)
-  )
 }
