@@ -1,4 +1,5 @@
 import random
+import ./placement { Step }
 import ./sketch { Sketch, SketchedDrive }
 
 fn steps_for(sizes: [Int; 3], take drives: List<SketchedDrive>) -> List<Text> {
