@@ -183,12 +183,47 @@ pub fn Placement.can_stand_in(self, other: Size, document: Size, drive: Size) ->
   other != drive and @stocks[other].is_attached and @slot(document, other) is :current(_)
 }
 
+// Returns drives that are enough to allow a removal, so that staff know which to attach together.
+pub fn Placement.stand_ins_for(self, step: Step) -> List<Size> {
+  var drives = List<Size>()
+  for need in @needs_for(step.document) {
+    reach = @reach(need)
+    if not reach.has(step.drive) or drives.any(drive => reach.has(drive)) { continue }
+    drives.push(
+      reach.first_where(other => @can_stand_in(other, step.document, step.drive))
+        else panic("the removal is allowed")
+    )
+  }
+
+  drives
+}
+
 // Whether there would be no more gaps without this copy. That isn't enough to allow its removal.
 pub fn Placement.is_redundant(self, document: Size, drive: Size) -> Bool {
   @slot(document, drive) is not :current(_)
     or @relying_on(document, drive).all(
       need => @reach(need).any(other => other != drive and @slot(document, other) is :current(_))
     )
+}
+
+// Whether a team that uses this copy has no current one with room for the next version beside it.
+pub fn Placement.is_hard_to_replace(self, document: Size, drive: Size) -> Bool {
+  // Staff are never asked to make room for a document that won't be written there.
+  claim if result {
+    not @tower.documents[document].keep_off.has(@tower.drives[drive].name)
+  }
+
+  if @tower.is_kept_off(document, drive) { return false }
+  :current(bytes) = @slot(document, drive) else return false
+  bytes > @stocks[drive].room() and @needs_for(document).any(need => {
+    reach = @reach(need)
+    reach.has(drive)
+      and not reach.any(
+        other => @slot(document, other) is :current(_)
+          and bytes <= @stocks[other].room()
+          and not @tower.is_kept_off(document, other)
+      )
+  })
 }
 
 pub fn Placement.allows(self, step: Step) -> Bool {

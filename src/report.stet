@@ -66,32 +66,12 @@ fn room_warning(placement: Placement, drive: Size) -> Text {
   room = placement.stocks[drive].room()
   if room < 0 { return "{name} is {size(-room)} over its capacity.\n" }
   for at, document in placement.tower.documents {
-    if is_hard_to_replace(placement, at, drive) {
+    if placement.is_hard_to_replace(at, drive) {
       return "{name} has no room for a new version of {document.file} beside the old one.\n"
     }
   }
 
   ""
-}
-
-// Whether a team that uses this copy has no current one with room for the next version beside it.
-fn is_hard_to_replace(placement: Placement, document: Size, drive: Size) -> Bool {
-  // Staff are never asked to make room for a document that won't be written there.
-  claim if result {
-    not placement.tower.documents[document].keep_off.has(placement.tower.drives[drive].name)
-  }
-
-  if placement.tower.is_kept_off(document, drive) { return false }
-  :current(bytes) = placement.slot(document, drive) else return false
-  bytes > placement.stocks[drive].room() and placement.needs_for(document).any(need => {
-    reach = placement.reach(need)
-    reach.has(drive)
-      and not reach.any(
-        other => placement.slot(document, other) is :current(_)
-          and bytes <= placement.stocks[other].room()
-          and not placement.tower.is_kept_off(document, other)
-      )
-  })
 }
 
 fn size(bytes: Int) -> Text { printf.format_size(bytes, :decimal) }
@@ -116,7 +96,7 @@ fn step_table(start: Placement, planned: [Step]) -> Text {
   for step in planned {
     held = placement.slot(step.document, step.drive)
     gaps_before = placement.gaps_in(step.document).size
-    stand_ins = if step.action == :remove { stand_ins_for(placement, step) } else { [] }
+    stand_ins = if step.action == :remove { placement.stand_ins_for(step) } else { [] }
     if not placement.apply(step) { panic("a plan holds only steps that are allowed") }
 
     closed = gaps_before - placement.gaps_in(step.document).size
@@ -125,7 +105,10 @@ fn step_table(start: Placement, planned: [Step]) -> Text {
       :write =>
         (if held is :empty { "copy" } else { "replace" }, "closes {closed.with_noun("gap")}")
       :remove if stand_ins.is_empty() => ("remove", "no team that needs it can reach it")
-      :remove => ("remove", "relies on {stand_ins.join(", ")}")
+      :remove => {
+        names = stand_ins.map(drive => start.tower.drives[drive].name)
+        ("remove", "relies on {names.join(", ")}")
+      }
     }
 
     rows.push([
@@ -137,21 +120,6 @@ fn step_table(start: Placement, planned: [Step]) -> Text {
   }
 
   unicode.format_table(rows, [])
-}
-
-// Names drives that are enough to allow a removal, so that staff know which to attach together.
-fn stand_ins_for(placement: Placement, step: Step) -> List<Text> {
-  var drives = List<Size>()
-  for need in placement.needs_for(step.document) {
-    reach = placement.reach(need)
-    if not reach.has(step.drive) or drives.any(drive => reach.has(drive)) { continue }
-    drives.push(
-      reach.first_where(other => placement.can_stand_in(other, step.document, step.drive))
-        else panic("the removal is allowed")
-    )
-  }
-
-  drives.map(drive => placement.tower.drives[drive].name)
 }
 
 pub fn gaps(found: Survey) -> Text {
