@@ -148,7 +148,8 @@ fn update(tower: Path, drives: [Path]) -> Outcome {
   plan = planner.plan(found.placement)
   if show(edit found, "{report.drives(found)}\n{report.steps(found.placement, plan)}\n") {
     done = if is_saved { updating.carry_out(edit found, plan.now.steps) } else { 0 }
-    _ = show(edit found, report.result(found, plan, done) + report.reprints(found))
+    progress = report.progress(found, plan, done)
+    _ = show(edit found, "{progress}{report.gaps_left(found, plan)}{report.reprints(found)}")
   }
 
   conclude(found)

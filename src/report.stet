@@ -5,59 +5,55 @@ import unicode
 import ./card
 import ./expiry
 import ./keep_off
-import ./placement { Need, Placement, Step }
+import ./placement { Need, Placement, Step, Stock }
 import ./planner { Plan }
 import ./readings
 import ./survey { Survey }
 
-pub fn drives(found: Survey) -> Text {
-  var rows: List<List<Text>> = [["DRIVE", "LOCATION", "STATE", "USED", "COPIES"]], warnings = ""
+pub fn drives(found: Survey) -> Text { drive_table(found) + warnings(found, with_unlisted: true) }
+
+fn drive_table(found: Survey) -> Text {
+  var rows: List<List<Text>> = [["DRIVE", "LOCATION", "STATE", "USED", "COPIES"]]
   for at, drive in found.placement.tower.drives {
-    stock = found.placement.stocks[at]
-    reading = found.home.record.reading(drive.name) else {
-      state = if found.home.record.drives.has(drive.name) { "not verified" } else { "not labeled" }
-      rows.push([drive.name, drive.location, state])
-      warnings.add(keep_off_warnings(found, drive.name))
-      continue
+    var row: List<Text> = [drive.name, drive.location, drive_state(found, drive.name)]
+    if found.home.record.drives.get(drive.name)?.reading is not none {
+      stock = found.placement.stocks[at]
+      row += ["{size(stock.used)} of {size(stock.capacity)}", copy_counts(stock)]
     }
 
-    state = if stock.is_attached {
-      "attached"
-    } else if readings.has_expired(drive.name, found.home, found.attached) {
-      "expired, last read {time.date(reading.at)} UTC"
-    } else {
-      "last read {time.date(reading.at)} UTC"
-    }
-
-    current = stock.slots.count(slot => slot is :current(_))
-    stale = stock.slots.count(slot => slot is :stale(_))
-    rows.push([
-      drive.name,
-      drive.location,
-      state,
-      "{size(stock.used)} of {size(stock.capacity)}",
-      if stale == 0 { "{current} current" } else { "{current} current, {stale} stale" },
-    ])
-
-    warnings.add(room_warning(found.placement, at))
-    if found.attached.get(drive.name) is some(attached) {
-      for name in attached.unlisted {
-        warnings.add(
-          "{drive.name} holds {printf.replace_control_chars(name)}, which isn't listed and won't be kept current.\n"
-        )
-      }
-    }
-
-    warnings.add(keep_off_warnings(found, drive.name))
+    rows.push(row)
   }
 
-  unicode.format_table(rows, []) + warnings
+  unicode.format_table(rows, [])
 }
 
-fn keep_off_warnings(found: Survey, name: Str) -> Text {
-  keep_off.known_copies(found.home, name)
-    .map(document => "{name} holds {document.file}, which is to be kept off it.\n")
-    .join("")
+fn drive_state(found: Survey, name: Str) -> Text {
+  entry = found.home.record.drives.get(name) else return "not labeled"
+  reading = entry.reading else return "not verified"
+  if found.attached.has(name) { return "attached" }
+  last_read = "last read {time.date(reading.at)} UTC"
+  if readings.has_expired(name, found.home, found.attached) {
+    "expired, {last_read}"
+  } else {
+    last_read
+  }
+}
+
+fn copy_counts(stock: Stock) -> Text {
+  current = stock.slots.count(slot => slot is :current(_))
+  stale = stock.slots.count(slot => slot is :stale(_))
+  if stale == 0 { "{current} current" } else { "{current} current, {stale} stale" }
+}
+
+fn warnings(found: Survey, with_unlisted: Bool) -> Text {
+  var text = ""
+  for at, drive in found.placement.tower.drives {
+    text.add(room_warning(found.placement, at))
+    if with_unlisted { text.add(unlisted_warnings(found, drive.name)) }
+    text.add(keep_off_warnings(found, drive.name))
+  }
+
+  text
 }
 
 // Returns a line if the drive is too full, and otherwise nothing.
@@ -72,6 +68,18 @@ fn room_warning(placement: Placement, drive: Size) -> Text {
   }
 
   ""
+}
+
+fn unlisted_warnings(found: Survey, name: Str) -> Text {
+  attached = found.attached.get(name) else return ""
+  files = attached.unlisted.map(file => printf.replace_control_chars(file))
+  files.map(file => "{name} holds {file}, which isn't listed and won't be kept current.\n").join("")
+}
+
+fn keep_off_warnings(found: Survey, name: Str) -> Text {
+  keep_off.known_copies(found.home, name)
+    .map(document => "{name} holds {document.file}, which is to be kept off it.\n")
+    .join("")
 }
 
 fn size(bytes: Int) -> Text { printf.format_size(bytes, :decimal) }
@@ -122,10 +130,12 @@ fn step_table(start: Placement, planned: [Step]) -> Text {
   unicode.format_table(rows, [])
 }
 
-pub fn gaps(found: Survey) -> Text {
+pub fn gaps(found: Survey) -> Text { open_gaps(found, gap => cause(found.placement, gap)) }
+
+fn open_gaps(found: Survey, why: fn(Need) -> Text) -> Text {
   open = found.placement.gaps()
   if open.is_empty() { return "No gaps.\n" }
-  "{open.size.with_noun("gap")}:\n{gap_table(found, open, gap => cause(found.placement, gap))}"
+  "{open.size.with_noun("gap")}:\n{gap_table(found, open, why)}"
 }
 
 // Lists the gaps that would be left after the steps for the attached drives.
@@ -137,29 +147,21 @@ pub fn gaps_after(found: Survey, plan: Plan) -> Text {
   "{count}, and {open.size.with_commas()} after an update:\n{rows}"
 }
 
-// Lists the full drives and the gaps that are really left after an update did this many steps.
-pub fn result(found: Survey, plan: Plan, done: Size) -> Text {
-  placement = found.placement
-  planned = plan.now.steps.size
-  var progress = ""
-  if planned > 0 {
-    progress.add("Did {done.with_commas()} of {planned.with_noun("step")}.\n")
-    for at, drive in placement.tower.drives {
-      progress.add(room_warning(placement, at))
-      progress.add(keep_off_warnings(found, drive.name))
-    }
-  }
+// Says how many steps an update did, and warns of the drives as they are now. No step touches an
+// unlisted file, so those warnings aren't repeated.
+pub fn progress(found: Survey, plan: Plan, done: Size) -> Text {
+  if plan.now.steps.is_empty() { return "" }
+  count = "Did {done.with_commas()} of {plan.now.steps.size.with_noun("step")}.\n"
+  count + warnings(found, with_unlisted: false)
+}
 
-  open = placement.gaps()
-  if open.is_empty() { return "{progress}No gaps.\n" }
-
-  rows = gap_table(found, open, gap => if plan.now.outcome.covers(gap) {
-    "{cause(placement, gap)}, as the update failed"
+// Lists the gaps that are really left after an update.
+pub fn gaps_left(found: Survey, plan: Plan) -> Text {
+  open_gaps(found, gap => if plan.now.outcome.covers(gap) {
+    "{cause(found.placement, gap)}, as the update failed"
   } else {
-    obstacle(placement, plan.later.outcome, gap)
+    obstacle(found.placement, plan.later.outcome, gap)
   })
-
-  "{progress}{open.size.with_noun("gap")}:\n{rows}"
 }
 
 pub fn reprints(found: Survey) -> Text {
