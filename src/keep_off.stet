@@ -11,7 +11,7 @@ pub spec fn is_known_copy(home: Office, document: Document, name: Str) -> Bool {
 }
 
 // Returns the documents that are kept off the drive but known to be on it, in listing order.
-// That's all that `Placement.has_kept_off_copy` finds, and three kinds that have no slot there:
+// That's all that `Placement.has_kept_off_copy` finds, and three kinds that it can miss:
 // - a file that wasn't listed when the drive was read
 // - a copy that a failed read or step took out of the reading
 // - a file whose name is spelled another way, on a drive that ignores case

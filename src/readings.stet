@@ -14,7 +14,8 @@ pub fn placement_of(
   require masters.size == home.tower.documents.size
   claim describes(result, home, masters, attached)
 
-  // The next two don't use the spec functions below, so they'd catch a mistake in those as well.
+  // The next two claims name a harm without the spec functions below, and so check those as well.
+
   // Nobody is told to count on a drive that has lain unread for longer than they allow.
   claim every at, drive in home.tower.drives {
     if not attached.has(drive.name)
