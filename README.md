@@ -114,6 +114,8 @@ When a document changes, replace its master and update the drives again.
 
 ## Commands
 
+`TOWER` is the tower's folder, and each `DRIVE` is the folder where a drive is mounted.
+
 | Command | What it does |
 |-|-|
 | `placer label TOWER NAME DRIVE` | Gives a drive its listed name |
@@ -235,8 +237,8 @@ as you listed it and the drives as they were read. These are the main promises:
    - take a team's last reachable copy of a document that it needs, current or stale, in any scenario
    - write a copy that doesn't fit within the drive's capacity, beside the old one and all else there
    - write a document to a drive that it's kept off
-4. **A bad write doesn't replace a copy.** A new copy is first written as a hidden *draft*, and takes its
-   name only after it has been flushed, read back and found to match the master.
+4. **A new copy is verified before it replaces the old one.** It's first written as a hidden *draft*, and
+   takes its name only after it has been flushed, read back and found to match the master.
 5. **A card never sends a team to a lost drive or along a lost route.** Under each scenario it gives each
    document that the team needs exactly once, and says `current` exactly where there's no gap. Choosing
    among drives and routes, and printing the rows, are only tested.
@@ -258,9 +260,10 @@ or unusable name are only tested.
 - A drive counts as attached only if it has the label that's recorded for its name, and was read in this
   run. Reading the label, noticing a clone or a folder inside another, and reading every drive that you
   gave are only tested.
-- Each hash comes from the file with the document's name, on that drive or among the masters. A copy
-  that's found but isn't current counts as stale, and never as missing. Spelling the file's path, telling
-  whether it's there, and flushing it are only tested.
+- Each hash in a new reading is that of the file with the document's name on that drive, and each
+  master's is that of its own file. Spelling the file's path and flushing it are only tested.
+- A copy that's found but isn't current counts as stale, and never as missing. Telling whether a file
+  is there is only tested.
 - A drive's used bytes add up every file that was found, including a retired document's, but not a
   leftover draft. Finding all of the files, allowing for a denied system folder such as the trash, and
   reading the disk's free space are only tested.
@@ -289,9 +292,9 @@ or unusable name are only tested.
   the copy has gone are only tested.
 - A drive is never found to lack room for a new version of a document that's kept off it. Otherwise, the
   warnings of full drives and unlisted files are only tested, as is the reason that's given for a gap.
-- The outcome of `scan`, `preview`, `update` or `cards` is 3 if any failure was noted, and a planned step
-  that isn't done always is. Otherwise it's 0 if there's no gap, no drive over its capacity and no known
-  kept-off copy, and 1 if there is. Noting other failures, and exiting with that code, are only tested.
+- The outcome of `scan`, `preview`, `update` or `cards` is 3 if any failure was noted. Otherwise it's 0
+  if there's no gap, no drive over its capacity and no known kept-off copy, and 1 if there is. A planned
+  step that isn't done is always noted. Noting other failures, and exiting with that code, are only tested.
 - The choice of steps is only tested. It matches an exhaustive search on 500 small towers with empty
   drives. On 5,000 small, tight towers, it never gives up a permitted copy for a kept-off one where safe
   steps could have left no gap and no kept-off copy.
